@@ -1,9 +1,20 @@
 // Turns a retention time into a retention index, by a ladder of n-alkanes.
 
+pub type Hundredths = Decimal(2)
+pub type Millionths = Decimal(6)
+
 // These ranges are far past any real run, and keep the arithmetic exact. A time can be in any unit.
-pub type Time = Decimal(6) where 0 <= it <= 1_000_000_000
+pub type Time = Millionths where 0 <= it <= 1_000_000_000
 pub type Carbons = Int where 1 <= it <= 1000
-pub type Index = Decimal(2) where 0 <= it <= 100_000
+pub type Index = Hundredths where 0 <= it <= 100_000
+
+// Rounds a number to a Time, or returns none if it's out of range.
+pub fn nearest_time(number: F64) -> Time? { Time.of(try Millionths.from_float(number, :half_up)) }
+
+// Rounds a number to an Index, or returns none if it's out of range.
+pub fn nearest_index(number: F64) -> Index? {
+  Index.of(try Hundredths.from_float(number, :half_up))
+}
 
 pub data Alkane { carbons: Carbons, time: Time }
 

@@ -1,0 +1,74 @@
+const header = "column,phase,polarity,carbons,time\n"
+const ladder_a = header + "A,DB-5,nonpolar,9,4\nA,DB-5,nonpolar,10,6\n"
+
+fn ladder_problem(text: Str) -> Text {
+  _ = read_columns(text) catch e { return "{e}" }
+  "accepted"
+}
+
+fn peak_problem(text: Str) -> Text {
+  _ = read_peaks(text, read_columns(ladder_a)) catch e { return "{e}" }
+  "accepted"
+}
+
+test "each column gets its own alkanes, however the rows are mixed" {
+  columns = read_columns(
+    header + "A,DB-5,nonpolar,10,6\nB,WAX,polar,9,1\nA,DB-5,nonpolar,9,4\nB,WAX,polar,10,5\n"
+  )
+  expect columns.keys() == ["A", "B"]
+  expect columns["A"].phase == "DB-5" and columns["A"].polarity == :nonpolar
+  expect columns["B"].phase == "WAX" and columns["B"].polarity == :polar
+  expect columns["A"].ladder.index_at(5) == 950
+  expect columns["B"].ladder.index_at(5) == 1000
+}
+
+test "an instrument's export is read as it is" {
+  text =
+    "\u{feff}Time, Area, Peak, Column\r\n 4.3333333333333335 ,81,\"u,1\", A\r\n\r\n5e0,7,u2,A\r\n"
+  expect read_peaks(text, read_columns(ladder_a)) == [
+    Peak { name: "u,1", column: "A", time: 4.333333 },
+    Peak { name: "u2", column: "A", time: 5 },
+  ]
+}
+
+test "a run may have no peaks, but needs its header" {
+  expect peak_problem("column,peak,time\n") == "accepted"
+  expect peak_problem("") == "the header has no column"
+  expect peak_problem("column,peak,rt\n") == "the header has no time"
+}
+
+test "a mistake in the ladders is explained" {
+  expect ladder_problem(ladder_a + "A,DB-1,nonpolar,11,8\n")
+    == "line 4: column A already has another phase"
+  expect ladder_problem(ladder_a + "B,DB-5,polar,11,8\n")
+    == "line 4: phase DB-5 already has another polarity"
+  expect ladder_problem(ladder_a + "A,DB-5,nonpolar,11,5\n")
+    == "column A: C11 has to elute after C10"
+  expect ladder_problem(ladder_a + "A,DB-5,nonpolar,10,7\n") == "column A: C10 is listed twice"
+  expect ladder_problem(ladder_a + "B,WAX,polar,11,8\n")
+    == "column B: a ladder needs at least two alkanes"
+  expect ladder_problem(ladder_a + "B,WAX,waxy,11,8\n")
+    == "polarity: must be one of the allowed values (nonpolar, midpolar, polar), on line 4"
+  expect ladder_problem(ladder_a + "B,WAX,polar,0,8\n") == "carbons: must be 1 to 1000, on line 4"
+  expect ladder_problem(ladder_a + "B, ,polar,11,8\n") == "phase: can't be blank, on line 4"
+}
+
+test "a mistake in a run is explained" {
+  expect peak_problem("column,peak,time\nB,u1,5\n") == "line 2: column B has no ladder"
+  expect peak_problem("column,peak,time\nA,u1,{each("-1", "1e10", "1e300", "NaN")}\n")
+    == "line 2: the time must be 0 to 1000000000"
+  expect peak_problem("column,peak,time\nA,u1,{each("soon", "\"5,5\"")}\n")
+    == "time: must be a number, on line 2"
+  expect peak_problem("column,peak,time\nA,u1,\n")
+    == "time: is empty, but must be a number, on line 2"
+  expect peak_problem("column,peak,time\nA,u1\n")
+    == "a row has a different number of cells than the header, on line 2"
+}
+
+test "a damaged file is read or refused, and never panics" (position: u16, new_byte: u8?) {
+  var bytes = copy ladder_a.bytes
+  at = Int(position) % bytes.size
+  if new_byte is some(byte) { bytes[at] = byte } else { bytes.truncate(at) }
+  _ = ladder_problem(bytes.utf8_lossy())
+  _ = peak_problem(bytes.utf8_lossy().replace("phase", "peak"))
+}

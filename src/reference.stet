@@ -1,0 +1,72 @@
+// The client of the reference index server. README.md describes the server's API.
+import error
+import json { Json }
+import rate_limit
+import web
+import ./ranking { Compound }
+import ./retention
+
+pub type Server { api: web.Client }
+
+pub type RequestsPerSecond = Int where 1 <= it <= 1_000_000
+
+// Asks for a phase's compounds whose indices are from `min` to `max`, inclusive.
+pub data Query { phase: Text, min: Int, max: Int }
+
+// `phase` is the one that the server says its compounds are for.
+pub data Reply { phase: Text, compounds: List<Compound> }
+
+pub type LookupFailure =
+  | unknown_phase
+  | other_phase(Text)
+  | bad_compound(name: Text)
+  | call_failed(error.Error)
+
+pub LookupFailure is Shown {
+  fn text(self) -> LogLine {
+    match self {
+      :unknown_phase => "the server doesn't know that phase, or its URL is wrong (404)"
+      :other_phase(phase) => "the server answered for {phase} instead"
+      :bad_compound(name) => "the server gave {name} an index that isn't 0 to 100000"
+      :call_failed(e) => "{e}"
+    }
+  }
+}
+
+// The client counts each retry against the rate too, and pauses when the server asks it to.
+pub fn Server.new(url: Url, rate: RequestsPerSecond) -> Server {
+  Server {
+    api: web.Client {
+      site: web.site(url),
+      timeout: 10s,
+      retry: web.Retry { max_attempts: 3, first_delay: 500ms, time_limit: 2m },
+      max_rate: rate_limit.WindowLimit { n: rate, per: 1s },
+    },
+  }
+}
+
+type CompoundName = Text where not it.is_blank(), "can't be blank"
+data CompoundJson is Json { name: CompoundName, index: F64 }
+data ReplyJson is Json { phase: Text, compounds: List<CompoundJson> }
+
+pub fn Server.ask(self, query: Query) -> Reply {
+  claim if succeeds { result.phase == query.phase }
+
+  path: Url = "/compounds?phase={query.phase}&min={query.min}&max={query.max}"
+  body = @api.get_json<ReplyJson>(path) catch e {
+    if e.cause is :missing { fail LookupFailure.unknown_phase }
+    fail LookupFailure.call_failed(e)
+  }
+
+  // A proxy that ignores the query, or a server that falls back to a default phase, would
+  // otherwise give believable but wrong candidates.
+  if body.phase != query.phase { fail LookupFailure.other_phase(body.phase) }
+
+  compounds = body.compounds.map(compound => Compound {
+    name: compound.name,
+    index: retention.nearest_index(compound.index)
+      else fail LookupFailure.bad_compound(compound.name),
+  })
+
+  Reply { phase: body.phase, compounds }
+}

@@ -1,0 +1,86 @@
+import client
+import fake_net
+import test_peers
+import ./scripted { reply, respond, with_server }
+
+with fake_net, Http = client.new_pool(quiet: true)
+
+const wax = Query { phase: "WAX", min: 970, max: 1130 }
+
+fn outcome(server: Server, query: Query = wax) -> Text {
+  answer = server.ask(query) catch e { return "{e}" }
+  answer.compounds.map(compound => "{compound.name} {compound.index}").join(", ")
+}
+
+test "a reply's indices are rounded to hundredths, and its other fields are ignored" {
+  compounds = `{"name":"Camphene","index":1071,"cas":"79-92-5"},{"name":"Hexanal","index":1083.456}`
+  requests = with_server([reply("WAX", compounds)], server => {
+    expect outcome(server) == "Camphene 1071.00, Hexanal 1083.46"
+  })
+
+  expect requests[0].target == "/compounds?phase=WAX&min=970&max=1130"
+}
+
+test "a phase's name can't change the query" {
+  phase = "SE-30/OV 1&min=0"
+  requests =
+    with_server([reply(phase)], server => { expect outcome(server, Query { ..wax, phase }) == "" })
+  expect requests[0].target == "/compounds?phase=SE-30%2FOV%201%26min%3D0&min=970&max=1130"
+}
+
+test "a reply for another phase is refused" {
+  _ = with_server([reply("DB-5")], server => {
+    expect outcome(server) == "the server answered for DB-5 instead"
+  })
+}
+
+test "an unknown phase isn't taken for one with no compounds" {
+  _ = with_server([respond(404)], server => { expect server.ask(wax) fails :unknown_phase })
+}
+
+test "a reply that can't be read is refused" {
+  response = each(
+    respond(200, "<html>"),
+    respond(200, `{"phase":"WAX"}`),
+    respond(200, `{"phase":"WAX","compounds":[{"name":"Hexanal"`),
+    reply("WAX", `{"name":"Hexanal","index":null}`),
+    reply("WAX", `{"name":" ","index":1083}`),
+  )
+  _ = with_server([response], server => { expect server.ask(wax) fails :call_failed(_) })
+}
+
+test "an impossible index is refused" {
+  compound = each(`{"name":"Hexanal","index":-1}`, `{"name":"Hexanal","index":1e30}`)
+  _ = with_server([reply("WAX", compound)], server => {
+    expect outcome(server) == "the server gave Hexanal an index that isn't 0 to 100000"
+  })
+}
+
+test "a busy or broken server is tried three times" {
+  reset: List<test_peers.Step> = [test_peers.Step { action: :reset }]
+  _ = with_server([respond(503), reset, reply("WAX")], server => { expect outcome(server) == "" })
+}
+
+test "the third failure is final" {
+  _ = with_server([respond(503), respond(503), respond(503)], server => {
+    expect server.ask(wax) fails :call_failed(_)
+  })
+}
+
+test "a server that asks for a pause gets it" {
+  slow_down: List<test_peers.Step> = [
+    test_peers.send(
+      10,
+      "HTTP/1.1 429 Too Many Requests\r\nretry-after: 7\r\ncontent-length: 0\r\n\r\n",
+    ),
+  ]
+  requests = with_server([slow_down, reply("WAX")], server => { expect outcome(server) == "" })
+  expect requests[1].at_ms - requests[0].at_ms >= 7000
+}
+
+test "no second holds more requests than the rate, counting retries" {
+  rate = each(1, 3)
+  script = List.filled_by(12, i => if i % 4 == 0 { respond(503) } else { reply("WAX") })
+  requests = with_server(script, rate, server => for _ in 0..9 { expect outcome(server) == "" })
+  for i in rate..requests.size { expect requests[i].at_ms - requests[i - rate].at_ms >= 1000 }
+}
