@@ -1,0 +1,47 @@
+// Keeps the reference server's replies, so that neighbouring peaks share a request.
+import bytes
+import lru
+import ./ranking { Polarity }
+import ./reference { Query, Reply, Server }
+import ./retention { Index }
+
+// One phase needs about 40 replies. Past these sizes a reply is dropped, and asked for again.
+const max_replies = 4096
+const max_bytes = 256 << 20
+
+// Peaks whose indices are in the same hundred make the same query.
+const band_width = 100
+
+pub type Cache { server: Server, replies: lru.Lru<Query, Frozen<Reply>> }
+  claim lru.is_well_formed(@replies)
+  claim every entry in @replies.entries { entry.value.phase == entry.key.phase }
+
+pub fn Cache.new(take server: Server, capacity: Int = max_replies) -> Cache {
+  Cache { server, replies: lru.Lru.new(max_entries: capacity, max_weight: max_bytes) }
+}
+
+// Returns the query for the band that `index` is in, with room for a window at either end.
+pub fn query_for(phase: Str, polarity: Polarity, index: Index) -> Query {
+  claim result.phase == phase
+  claim every other: Index {
+    if (other.units - index.units).abs() <= polarity.window.units {
+      result.min * 100 <= other.units <= result.max * 100
+    }
+  }
+
+  start = index.to_int(:floor) / band_width * band_width
+  margin = polarity.window.to_int(:ceiling)
+  Query { phase, min: max(start - margin, 0), max: start + band_width + margin }
+}
+
+// Returns the server's reply to `query`, and only asks if it has none. A failure isn't kept.
+pub fn Cache.reply_to(edit self, query: Query) -> Frozen<Reply> {
+  claim if succeeds { result.phase == query.phase }
+
+  if @replies.get(query) is some(kept) { return kept }
+
+  reply = Frozen.of(@server.ask(query))
+  weight = bytes.memory_size(reply) else panic("a reply holds only text and numbers")
+  _ = @replies.put(query, reply, weight)
+  reply
+}
