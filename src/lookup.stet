@@ -1,0 +1,30 @@
+// Looks up one peak, from its time to its ranked candidates.
+import ./cache { Cache }
+import ./inputs { Column }
+import ./ranking { Compound }
+import ./retention { Index, Time }
+
+// A peak outside the ladder has nowhere to keep an index or a candidate.
+pub type Finding = outside_ladder | indexed(index: Index, candidates: List<Compound>)
+
+pub fn identify(column: Column, time: Time, edit replies: Cache) -> Finding {
+  claim if not column.ladder.covers(time) { succeeds and result is :outside_ladder }
+  claim if succeeds and result is :outside_ladder { not column.ladder.covers(time) }
+  claim if succeeds and result is :indexed(index, candidates) {
+    column.ladder.index_at(time) == index
+      and ranking.is_ranked(candidates, index)
+      and every candidate in candidates { candidate.is_in_window(index, column.polarity) }
+  }
+
+  // The candidates come from a reply for this column's phase, so a failure can't become "none".
+  claim if succeeds and result is :indexed(index, candidates) {
+    any Cache.reply_to(_, _) returned reply {
+      reply.phase == column.phase
+        and candidates == ranking.rank(reply.compounds, index, column.polarity)
+    }
+  }
+
+  index = column.ladder.index_at(time) else return :outside_ladder
+  reply = replies.reply_to(cache.query_for(column.phase, column.polarity, index))
+  :indexed(index, ranking.rank(reply.compounds, index, column.polarity))
+}
