@@ -1,0 +1,147 @@
+// These tests run the real main against a fake reference server, on a simulated network and clock.
+import json
+import server/scenarios {
+  CommandResult, FakeResponse, PeerRequest, Peers, peer_address, run_command, write_file,
+}
+
+with scenarios
+
+// ## The fake server
+
+data Entry { phase: Text, name: Text, hundredths: Int }
+
+fn usual_entries() -> List<Entry> {
+  [
+    Entry { phase: "DB-5", name: "Limonene", hundredths: 103_000 },
+    Entry { phase: "DB-5", name: "1,8-Cineole", hundredths: 103_200 },
+    Entry { phase: "DB-5", name: "p-Cymene", hundredths: 102_500 },
+    Entry { phase: "DB-5", name: "Linalool", hundredths: 109_900 },
+    Entry { phase: "WAX", name: "alpha-Pinene", hundredths: 102_500 },
+    Entry { phase: "WAX", name: "Camphene", hundredths: 106_900 },
+  ]
+}
+
+shared type Library { entries: List<Entry> = usual_entries(), asked_at: List<Moment> = [] }
+
+Library is Peers {
+  fn respond(edit self, request: PeerRequest) -> FakeResponse {
+    expect request.route == ["GET", "compounds"]
+    @asked_at.push(request.at)
+    phase = request.query["phase"]
+    if not ["DB-5", "DB-1", "WAX"].has(phase) { return FakeResponse { status: 404 } }
+
+    low = request.query["min"].to_int() else panic("min is a number")
+    high = request.query["max"].to_int() else panic("max is a number")
+    compounds = @entries
+      .filter(entry => entry.phase == phase and low * 100 <= entry.hundredths <= high * 100)
+      .map(entry => "\{\"name\":{json.quote(entry.name)},\"index\":{decimal(entry.hundredths)}\}")
+    FakeResponse {
+      body: json.object().put("phase", phase).raw_list("compounds", compounds).finish(),
+    }
+  }
+}
+
+fn Library.replace_entries(edit self, take entries: List<Entry>) { @entries = entries }
+
+with Peers = Library {}
+
+fn decimal(hundredths: Int) -> Text { "{hundredths / 100}.{(hundredths % 100).zero_pad(2)}" }
+
+// ## Running the tool
+
+const ladders = """
+  column,phase,polarity,carbons,time
+  A,DB-5,nonpolar,10,6
+  A,DB-5,nonpolar,11,8
+  A,DB-5,nonpolar,12,11
+  B,WAX,polar,10,2
+  B,WAX,polar,11,3
+  """
+
+const header = "run,peak,phase,time,index,result,rank,candidate,reference,distance\n"
+const both_runs = "--ladders ladders.csv a.csv b.csv"
+
+const both_reports = """
+  a.csv,u1,DB-5,6.62,1031.00,candidate,1,"1,8-Cineole",1032.00,1.00
+  a.csv,u1,DB-5,6.62,1031.00,candidate,2,Limonene,1030.00,1.00
+  a.csv,u1,DB-5,6.62,1031.00,candidate,3,p-Cymene,1025.00,6.00
+  a.csv,u2,DB-5,7.3,1065.00,no candidates,,,,
+  a.csv,u3,DB-5,8.06,1102.00,candidate,1,Linalool,1099.00,3.00
+  a.csv,u4,DB-5,20,,outside ladder,,,,
+  b.csv,u1,WAX,2.5,1050.00,candidate,1,Camphene,1069.00,19.00
+  b.csv,u1,WAX,2.5,1050.00,candidate,2,alpha-Pinene,1025.00,25.00
+
+  """
+
+fn with_tool(scene: fn()) {
+  scenarios.run(
+    main,
+    autostart: false,
+    settings: ["REFERENCE_URL={peer_address("reference")}"],
+    files: [
+      ("ladders.csv", ladders),
+      ("a.csv", "column,peak,time\nA,u1,6.62\nA,u2,7.3\nA,u3,8.06\nA,u4,20\n"),
+      ("b.csv", "column,peak,time\nB,u1,2.5\n"),
+    ],
+    scene,
+  )
+}
+
+fn failure(exit_code: u8, message: Str) -> CommandResult {
+  CommandResult { exit_code, stderr: "peak-lookup: {message}\n" }
+}
+
+// ## Tests
+
+test "it reports each peak of each run, with a request for each phase and band" {
+  with_tool(() => {
+    expect run_command(both_runs) == CommandResult { stdout: header + both_reports }
+    expect Peers.asked_at.size == 3
+  })
+}
+
+test "a bad file stops it before any request" {
+  with_tool(() => {
+    write_file("c.csv", "column,peak,time\nC,u1,2.5\n")
+    expect run_command("{both_runs} c.csv") == failure(1, "c.csv: line 2: column C has no ladder")
+    expect run_command("{both_runs} d.csv") == failure(1, "\"d.csv\": no such file or folder")
+    expect run_command("--ladders a.csv b.csv") == failure(1, "a.csv: the header has no phase")
+    expect Peers.asked_at.is_empty()
+  })
+}
+
+test "a bad command line or setting exits with 2" {
+  with_tool(() => {
+    expect run_command(each("a.csv", "--ladders ladders.csv", "{both_runs} --rate 0")).exit_code
+      == 2
+    expect run_command("REFERENCE_URL= {both_runs}") == failure(2, "REFERENCE_URL isn't set")
+    expect run_command("REFERENCE_URL=ftp://x {both_runs}").exit_code == 2
+  })
+}
+
+test "a lookup that fails prints no report, even of the earlier peaks" {
+  with_tool(() => {
+    write_file("ladders.csv", ladders.replace("WAX", "WAXX"))
+    expect run_command(both_runs) == failure(
+      3,
+      "can't look up u1 of b.csv on WAXX: the server doesn't know that phase, or its URL is wrong (404)",
+    )
+  })
+}
+
+test "--rate spaces the requests" {
+  with_tool(() => {
+    expect run_command("{both_runs} --rate 1").exit_code == 0
+    times = Peers.asked_at
+    expect times[1] - times[0] >= 1s and times[2] - times[1] >= 1s
+  })
+}
+
+test "a name from the server can't run in a spreadsheet or a terminal" {
+  with_tool(() => {
+    Peers.replace_entries([Entry { phase: "WAX", name: "=1+1\u{1b}[2J\n", hundredths: 105_000 }])
+    expect run_command("--ladders ladders.csv b.csv").stdout
+      == header
+        + "b.csv,u1,WAX,2.5,1050.00,candidate,1,\"'=1+1\u{fffd}[2J\u{fffd}\",\"1050.00\",\"0.00\"\n"
+  })
+}
