@@ -1,7 +1,7 @@
 // These tests run the real main against a fake reference server, on a simulated network and clock.
 import json
 import server/scenarios {
-  CommandResult, FakeResponse, PeerRequest, Peers, peer_address, run_command, write_file,
+  CommandResult, FakeResponse, PeerRequest, Peers, peer_address, run_command, set_peer, write_file,
 }
 
 with scenarios
@@ -143,5 +143,86 @@ test "a name from the server can't run in a spreadsheet or a terminal" {
     expect run_command("--ladders ladders.csv b.csv").stdout
       == header
         + "b.csv,u1,WAX,2.5,1050.00,candidate,1,\"'=1+1\u{fffd}[2J\u{fffd}\",\"1050.00\",\"0.00\"\n"
+  })
+}
+
+test "whatever fails, the report is whole or isn't printed" {
+  with_tool(() => {
+    set_peer("reference", :flaky(30))
+    run = simulate(() => run_command(both_runs))
+    if run.exit_code == 0 {
+      expect run.stdout == header + both_reports
+    } else {
+      expect run.stdout == ""
+    }
+
+    set_peer("reference", :ok)
+    expect run_command(both_runs) == CommandResult { stdout: header + both_reports }
+  })
+}
+
+// ## A model of the spec
+// On each column, C10 elutes at 100 and C13 at 400, so a peak's index is 900 more than its time.
+// Times and indices are multiples of five, so they often tie, and meet a window's or a band's edge.
+
+table Setup | phase: Str | polarity: Str | window: Int {
+  first     | "DB-5"     | "nonpolar"    | 10
+  twin      | "DB-5"     | "nonpolar"    | 10
+  other     | "DB-1"     | "midpolar"    | 20
+  wax       | "WAX"      | "polar"       | 30
+}
+
+type Step = Int where 0 <= it <= 70
+type Letter = a | b | c
+
+// The rows for one peak, found by trying each distance in turn, and each name at that distance.
+fn model_rows(setup: Setup, time: Int, entries: [Entry]) -> Text {
+  start = "run.csv,u,{setup.phase},{time}"
+  if time < 100 or time > 400 { return "{start},,outside ladder,,,,\n" }
+
+  index = 900 + time
+  var rows = List<Text>()
+  for distance in 0..=setup.window {
+    for letter in Letter.all {
+      for target in Set.of([index - distance, index + distance]) {
+        for entry in entries {
+          if entry == (Entry { phase: setup.phase, name: letter.name, hundredths: target * 100 }) {
+            rows.push(
+              "{start},{index}.00,candidate,{rows.size + 1},{entry.name},{target}.00,{distance}.00\n"
+            )
+          }
+        }
+      }
+    }
+  }
+
+  if rows.is_empty() { "{start},{index}.00,no candidates,,,,\n" } else { rows.join("") }
+}
+
+test "matches a simple model" (peaks: List<(Setup, Step)>, known: List<(Setup, Letter, Step)>) {
+  entries = known.map(((setup, letter, step)) => Entry {
+    phase: setup.phase,
+    name: letter.name,
+    hundredths: (975 + 5 * step) * 100,
+  })
+
+  var ladder_file = "column,phase,polarity,carbons,time\n"
+  for setup in Setup.all {
+    column = "{setup.name},{setup.phase},{setup.polarity}"
+    ladder_file.add("{column},13,400\n{column},10,100\n{column},11,200\n")
+  }
+
+  var run_file = "column,peak,time\n", expected = copy header
+  for (setup, step) in peaks {
+    time = 75 + 5 * step
+    run_file.add("{setup.name},u,{time}\n")
+    expected.add(model_rows(setup, time, entries))
+  }
+
+  with_tool(() => {
+    Peers.replace_entries(entries)
+    write_file("ladders.csv", ladder_file)
+    write_file("run.csv", run_file)
+    expect run_command("--ladders ladders.csv run.csv") == CommandResult { stdout: expected }
   })
 }
