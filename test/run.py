@@ -1,0 +1,69 @@
+#!/usr/bin/env python3
+# Runs the built tool, $PROGRAM, against the example's server over a real socket.
+import csv
+import io
+import os
+import pathlib
+import subprocess
+import sys
+
+project = pathlib.Path(__file__).resolve().parent.parent
+sys.dont_write_bytecode = True
+sys.path.insert(0, str(project / "example"))
+import server
+
+# The large phase has a compound at each whole index from C8 to C40.
+large = [(f"compound {index}", index) for index in range(800, 4001)]
+queries = server.start(int(os.environ["PORT"]), {**server.LIBRARY, "large": large})
+
+
+def run(*arguments, folder=".", url=os.environ["URL"]):
+    return subprocess.run(
+        [os.environ["PROGRAM"], *arguments],
+        cwd=folder,
+        env={**os.environ, "REFERENCE_URL": url},
+        capture_output=True,
+        text=True,
+        timeout=120,
+    )
+
+
+example = ["--ladders", "example/ladders.csv", "example/oil.csv"]
+done = run(*example, folder=project)
+assert (done.returncode, done.stderr) == (0, ""), done
+assert done.stdout == """\
+run,peak,phase,time,index,result,rank,candidate,reference,distance
+example/oil.csv,u1,DB-5,6.61,1030.50,candidate,1,Limonene,1030.00,0.50
+example/oil.csv,u1,DB-5,6.61,1030.50,candidate,2,"1,8-Cineole",1032.00,1.50
+example/oil.csv,u1,DB-5,6.61,1030.50,candidate,3,p-Cymene,1025.00,5.50
+example/oil.csv,u2,DB-5,7.3,1065.00,no candidates,,,,
+example/oil.csv,u3,DB-5,20,,outside ladder,,,,
+example/oil.csv,u4,WAX,2.5,1050.00,candidate,1,Camphene,1069.00,19.00
+example/oil.csv,u4,WAX,2.5,1050.00,candidate,2,alpha-Pinene,1025.00,25.00
+""", done.stdout
+assert [query["phase"] for query in queries] == ["DB-5", "WAX"], queries
+
+# Nothing listens on the next port.
+done = run(*example, folder=project, url=f"http://127.0.0.1:{int(os.environ['PORT']) + 1}")
+assert (done.returncode, done.stdout) == (3, ""), done
+
+# 32,000 peaks, in a scattered order. Each alkane elutes at its index, so a peak's index is its time.
+tenths = [8000 + i * 7919 % 32_000 for i in range(32_000)]
+pathlib.Path("ladders.csv").write_text(
+    "column,phase,polarity,carbons,time\n"
+    + "".join(f"A,large,nonpolar,{carbons},{carbons * 100}\n" for carbons in range(8, 41))
+)
+pathlib.Path("run.csv").write_text("column,peak,time\n" + "".join(f"A,{t},{t / 10}\n" for t in tenths))
+queries.clear()
+done = run("--ladders", "ladders.csv", "--rate", "100", "run.csv")
+assert (done.returncode, done.stderr) == (0, ""), done.stderr
+assert len(queries) == 32, len(queries)
+
+expected = []
+for t in tenths:
+    nearby = range(max(t // 10 - 20, 800), min(t // 10 + 20, 4000) + 1)
+    ranked = sorted((abs(index * 10 - t), f"compound {index}") for index in nearby)
+    expected += [(str(t), name, f"{distance / 10:.2f}") for distance, name in ranked if distance <= 100]
+
+rows = csv.DictReader(io.StringIO(done.stdout))
+assert [(row["peak"], row["candidate"], row["distance"]) for row in rows] == expected
