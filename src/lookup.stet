@@ -18,8 +18,9 @@ pub fn identify(column: Column, time: Time, edit replies: Cache) -> Finding {
 
   // The candidates come from a reply for this column's phase, so a failure can't become "none".
   claim if succeeds and result is :indexed(index, candidates) {
-    any Cache.reply_to(_, _) returned reply {
-      reply.phase == column.phase
+    any Cache.reply_to(_, query) returned reply {
+      query == cache.query_for(column.phase, column.polarity, index)
+        and reply.phase == column.phase
         and candidates == ranking.rank(reply.compounds, index, column.polarity)
     }
   }
