@@ -1,7 +1,7 @@
 # Notes
 
 ## Open questions
-- **Which server?** The spec names none, so its API is made up here, and README.md gives it. A real server will need src/reference.stet changed to match.
+- **Which server?** The spec names none, so its API is made up here, and README.md gives it. A real server will need src/reference.stet changed to match, and may allow another rate than the default of 5 a second.
 - **How wide are the windows?** The spec gives no numbers. They are ±10 index units on a nonpolar phase, ±20 on a midpolar one and ±30 on a polar one. The chemist says which polarity a phase has.
 - **Are any runs isothermal?** The index is the linear one (van den Dool and Kratz), which suits temperature-programmed runs. An isothermal run needs Kováts's logarithmic index and a hold-up time, and isn't supported.
 
@@ -12,4 +12,18 @@
 4. A cached reply for one phase is never used for another.
 5. Candidates are ordered by absolute difference, then by name, so equal inputs give the same order.
 6. A lookup that failed never looks like a peak with no candidates.
-7. The server is never asked faster than its rate allows.
+7. The server is never asked faster than `--rate` allows.
+
+## Other rules
+- A peak at the very time of the first or last alkane is inside the ladder. A compound at the very edge of the window is listed.
+- Times are rounded to six places, and indices, the server's too, to two. Halves go up. The window and the order use the rounded values, which are the ones printed.
+- A time is 0 to 1,000,000,000, a carbon number is 1 to 1,000, and a reference index is 0 to 100,000.
+- A ladder needs two alkanes or more, with no carbon number twice, and a heavier one has to elute later. Its rows may be in any order, and may skip carbon numbers.
+- A column has one phase, and a phase has one polarity. Their names are compared exactly, so DB-5 and db-5 are two phases.
+- Headings may be in any order or case. Other headings, and spaces around a cell, are ignored.
+- Peaks are reported in the order of the files and their rows. A peak's name may be repeated.
+- Names are ordered by code point, so capitals come first. A compound that the server lists twice is a candidate twice, and at equal distances its lower index is first.
+- Peaks on one phase whose indices are in the same hundred share a request. The cache and the count of requests last for one command, so commands that run at once don't share them.
+- A request is tried up to three times, for 10 s each and 2 minutes in all, after a lost connection, a timeout, a 429, a 502, a 503 or a 504. Retry-After is obeyed. A reply may be up to 16 MiB.
+- All the files are checked before the first request. The report is held in memory until the last reply.
+- In the report, a control character in a name is replaced by U+FFFD, and a name that a spreadsheet would run as a formula gets a ' before it.
