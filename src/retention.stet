@@ -49,8 +49,19 @@ pub BadLadder is Shown {
   }
 }
 
+// Two alkanes or more, in any order. Of any two, one is both lighter and earlier than the other.
+pub spec fn is_ladder(alkanes: [Alkane]) -> Bool {
+  alkanes.size >= 2 and every i in 0..alkanes.size {
+    every j in i + 1..alkanes.size {
+      (a, b) = (alkanes[i], alkanes[j])
+      (a.carbons < b.carbons and a.time < b.time) or (b.carbons < a.carbons and b.time < a.time)
+    }
+  }
+}
+
 // Takes the alkanes in any order.
 pub fn Ladder.new(unsorted: [Alkane]) -> Ladder {
+  claim succeeds == is_ladder(unsorted)
   claim if succeeds { is_permutation(result.alkanes, unsorted) }
 
   if unsorted.size < 2 { fail BadLadder.too_short }
@@ -73,6 +84,14 @@ pub spec fn Ladder.covers(self, time: Time) -> Bool {
     and (any alkane in @alkanes { time <= alkane.time })
 }
 
+// Whether `index` is the mean of two alkanes' indices, each weighted by how near it is to `time`,
+// to the nearest hundredth. A half goes up.
+spec fn is_linear_index(index: Index, before: Alkane, after: Alkane, time: Time) -> Bool {
+  (since, until) = (time.units - before.time.units, after.time.units - time.units)
+  weighted = 10_000 * (before.carbons * until + after.carbons * since)
+  (2 * index.units - 1) * (since + until) <= 2 * weighted < (2 * index.units + 1) * (since + until)
+}
+
 // Returns the index of a peak at this time, or none if it's outside the ladder.
 pub fn Ladder.index_at(self, time: Time) -> Index? {
   claim (result is not none) == @covers(time)
@@ -85,16 +104,32 @@ pub fn Ladder.index_at(self, time: Time) -> Index? {
     }
   }
 
+  claim if result is some(index) {
+    every i in 1..@alkanes.size {
+      (before, after) = (@alkanes[i - 1], @alkanes[i])
+      if before.time <= time <= after.time { is_linear_index(index, before, after, time) }
+    }
+  }
+
   if time < @alkanes[0].time { return none }
 
   before = try @alkanes[1..].find_where(alkane => time <= alkane.time)
   interpolate(@alkanes[before], @alkanes[before + 1], time)
 }
 
+// Two peaks never swap places: the later one doesn't get the lower index.
+pub proof fn indices_keep_the_order_of_elution(ladder: Ladder, earlier: Time, later: Time) {
+  require earlier <= later
+  claim if ladder.index_at(earlier) is some(low) and ladder.index_at(later) is some(high) {
+    low <= high
+  }
+}
+
 // The linear index of van den Dool and Kratz, to the nearest hundredth.
 fn interpolate(before: Alkane, after: Alkane, time: Time) -> Index {
   require before.carbons < after.carbons, before.time < after.time
   require before.time <= time <= after.time
+  claim is_linear_index(result, before, after, time)
   claim before.index() <= result <= after.index()
   claim if time == before.time { result == before.index() }
   claim if time == after.time { result == after.index() }
