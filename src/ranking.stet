@@ -22,6 +22,19 @@ pub spec fn Compound.is_in_window(self, index: Index, polarity: Polarity) -> Boo
   (@index.units - index.units).abs() <= polarity.window.units
 }
 
+// Each compound in the window is a candidate just as many times as it's given, and no other is.
+pub spec fn is_selection(
+  candidates: [Compound],
+  compounds: [Compound],
+  index: Index,
+  polarity: Polarity,
+) -> Bool {
+  every compound: Compound {
+    candidates.count_of(compound)
+      == if compound.is_in_window(index, polarity) { compounds.count_of(compound) } else { 0 }
+  }
+}
+
 // Nearest first, and then by name. A name that's listed on both sides has its lower index first.
 pub spec fn is_ranked(candidates: [Compound], index: Index) -> Bool {
   every i in 1..candidates.size {
@@ -41,9 +54,21 @@ pub fn rank(compounds: [Compound], index: Index, polarity: Polarity) -> List<Com
     if compound.is_in_window(index, polarity) { result.has(compound) }
   }
 
+  claim is_selection(result, compounds, index, polarity)
   claim is_ranked(result, index)
 
   var candidates = compounds.filter(compound => compound.distance_from(index) <= polarity.window)
   candidates.sort_by(compound => (compound.distance_from(index), compound.name[..], compound.index))
   candidates
+}
+
+// The server may list its compounds in any order, and the candidates are the same.
+pub proof fn order_of_arrival_is_ignored(
+  a: [Compound],
+  b: [Compound],
+  index: Index,
+  polarity: Polarity,
+) {
+  require is_permutation(a, b)
+  claim rank(a, index, polarity) == rank(b, index, polarity)
 }
