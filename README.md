@@ -32,7 +32,7 @@ It exits with 1 for a bad file, 2 for a bad option or REFERENCE_URL, and 3 if a 
 
 ## The server's API
 
-`GET /compounds?phase=DB-5&min=990&max=1110` has to return all of that phase's compounds whose indices are from `min` to `max`, inclusive, or 404 for a phase that it doesn't know:
+`GET /compounds?phase=DB-5&min=989&max=1110` has to return all of that phase's compounds whose indices are from `min` to `max`, inclusive, or 404 for a phase that it doesn't know:
 
     {"phase": "DB-5", "compounds": [{"name": "Limonene", "index": 1030}]}
 

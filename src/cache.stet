@@ -24,14 +24,14 @@ pub fn Cache.new(take server: Server, capacity: Int = max_replies) -> Cache {
 pub fn query_for(phase: Str, polarity: Polarity, index: Index) -> Query {
   claim result.phase == phase
   claim every other: Index {
-    if (other.units - index.units).abs() <= polarity.window.units {
-      result.min * 100 <= other.units <= result.max * 100
-    }
+    if (other.units - index.units).abs() <= polarity.window.units { result.covers(other) }
   }
 
   start = index.to_int(:floor) / band_width * band_width
   margin = polarity.window.to_int(:ceiling)
-  Query { phase, min: max(start - margin, 0), max: start + band_width + margin }
+
+  // The server compares its indices unrounded, and one just below a window is rounded up into it.
+  Query { phase, min: max(start - margin - 1, 0), max: start + band_width + margin }
 }
 
 // Returns the server's reply to `query`, and only asks if it has none. A failure isn't kept.

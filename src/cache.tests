@@ -15,8 +15,8 @@ fn Cache.names_near(edit self, phase: Str, index: Index) -> Text {
 
 test "a query covers its band, and a window on either side" {
   expect query_for("DB-5", :nonpolar, each<Index>(1000, 1099.99))
-    == Query { phase: "DB-5", min: 990, max: 1110 }
-  expect query_for("WAX", :polar, 1100) == Query { phase: "WAX", min: 1070, max: 1230 }
+    == Query { phase: "DB-5", min: 989, max: 1110 }
+  expect query_for("WAX", :polar, 1100) == Query { phase: "WAX", min: 1069, max: 1230 }
 }
 
 test "neighbouring peaks share a request, even if its reply is empty" {
@@ -39,7 +39,7 @@ test "each phase has its own reply for the same range" {
   })
 
   expect requests.map(request => request.target)
-    == ["/compounds?phase=DB-5&min=990&max=1110", "/compounds?phase=DB-5ms&min=990&max=1110"]
+    == ["/compounds?phase=DB-5&min=989&max=1110", "/compounds?phase=DB-5ms&min=989&max=1110"]
 }
 
 test "a failure, or a reply for the wrong phase, isn't kept" {

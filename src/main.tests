@@ -8,16 +8,16 @@ with scenarios
 
 // ## The fake server
 
-data Entry { phase: Text, name: Text, hundredths: Int }
+data Entry { phase: Text, name: Text, thousandths: Int }
 
 fn usual_entries() -> List<Entry> {
   [
-    Entry { phase: "DB-5", name: "Limonene", hundredths: 103_000 },
-    Entry { phase: "DB-5", name: "1,8-Cineole", hundredths: 103_200 },
-    Entry { phase: "DB-5", name: "p-Cymene", hundredths: 102_500 },
-    Entry { phase: "DB-5", name: "Linalool", hundredths: 109_900 },
-    Entry { phase: "WAX", name: "alpha-Pinene", hundredths: 102_500 },
-    Entry { phase: "WAX", name: "Camphene", hundredths: 106_900 },
+    Entry { phase: "DB-5", name: "Limonene", thousandths: 1_030_000 },
+    Entry { phase: "DB-5", name: "1,8-Cineole", thousandths: 1_032_000 },
+    Entry { phase: "DB-5", name: "p-Cymene", thousandths: 1_025_000 },
+    Entry { phase: "DB-5", name: "Linalool", thousandths: 1_099_000 },
+    Entry { phase: "WAX", name: "alpha-Pinene", thousandths: 1_025_000 },
+    Entry { phase: "WAX", name: "Camphene", thousandths: 1_069_000 },
   ]
 }
 
@@ -33,8 +33,8 @@ Library is Peers {
     low = request.query["min"].to_int() else panic("min is a number")
     high = request.query["max"].to_int() else panic("max is a number")
     compounds = @entries
-      .filter(entry => entry.phase == phase and low * 100 <= entry.hundredths <= high * 100)
-      .map(entry => "\{\"name\":{json.quote(entry.name)},\"index\":{decimal(entry.hundredths)}\}")
+      .filter(entry => entry.phase == phase and low * 1000 <= entry.thousandths <= high * 1000)
+      .map(entry => "\{\"name\":{json.quote(entry.name)},\"index\":{decimal(entry.thousandths)}\}")
     FakeResponse {
       body: json.object().put("phase", phase).raw_list("compounds", compounds).finish(),
     }
@@ -45,7 +45,7 @@ fn Library.replace_entries(edit self, take entries: List<Entry>) { @entries = en
 
 with Peers = Library {}
 
-fn decimal(hundredths: Int) -> Text { "{hundredths / 100}.{(hundredths % 100).zero_pad(2)}" }
+fn decimal(thousandths: Int) -> Text { "{thousandths / 1000}.{(thousandths % 1000).zero_pad(3)}" }
 
 // ## Running the tool
 
@@ -100,6 +100,22 @@ test "it reports each peak of each run, with a request for each phase and band" 
   })
 }
 
+test "a compound that's rounded into the window is listed, even at the edge of a band" {
+  with_tool(() => {
+    Peers.replace_entries([
+      Entry { phase: "DB-5", name: "too low", thousandths: 989_994 },
+      Entry { phase: "DB-5", name: "low", thousandths: 989_995 },
+      Entry { phase: "DB-5", name: "high", thousandths: 1_109_994 },
+      Entry { phase: "DB-5", name: "too high", thousandths: 1_109_995 },
+    ])
+    write_file("a.csv", "column,peak,time\nA,u1,6\nA,u2,7.9998\n")
+    expect run_command("--ladders ladders.csv a.csv").stdout
+      == header
+        + "a.csv,u1,DB-5,6,1000.00,candidate,1,low,990.00,10.00\n"
+        + "a.csv,u2,DB-5,7.9998,1099.99,candidate,1,high,1109.99,10.00\n"
+  })
+}
+
 test "a bad file stops it before any request" {
   with_tool(() => {
     write_file("c.csv", "column,peak,time\nC,u1,2.5\n")
@@ -139,7 +155,7 @@ test "--rate spaces the requests" {
 
 test "a name from the server can't run in a spreadsheet or a terminal" {
   with_tool(() => {
-    Peers.replace_entries([Entry { phase: "WAX", name: "=1+1\u{1b}[2J\n", hundredths: 105_000 }])
+    Peers.replace_entries([Entry { phase: "WAX", name: "=1+1\u{1b}[2J\n", thousandths: 1_050_000 }])
     expect run_command("--ladders ladders.csv b.csv").stdout
       == header
         + "b.csv,u1,WAX,2.5,1050.00,candidate,1,\"'=1+1\u{fffd}[2J\u{fffd}\",\"1050.00\",\"0.00\"\n"
@@ -186,7 +202,8 @@ fn model_rows(setup: Setup, time: Int, entries: [Entry]) -> Text {
     for letter in Letter.all {
       for target in Set.of([index - distance, index + distance]) {
         for entry in entries {
-          if entry == (Entry { phase: setup.phase, name: letter.name, hundredths: target * 100 }) {
+          if entry
+              == (Entry { phase: setup.phase, name: letter.name, thousandths: target * 1000 }) {
             rows.push(
               "{start},{index}.00,candidate,{rows.size + 1},{entry.name},{target}.00,{distance}.00\n"
             )
@@ -203,7 +220,7 @@ test "matches a simple model" (peaks: List<(Setup, Step)>, known: List<(Setup, L
   entries = known.map(((setup, letter, step)) => Entry {
     phase: setup.phase,
     name: letter.name,
-    hundredths: (975 + 5 * step) * 100,
+    thousandths: (975 + 5 * step) * 1000,
   })
 
   var ladder_file = "column,phase,polarity,carbons,time\n"

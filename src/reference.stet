@@ -4,7 +4,7 @@ import json { Json }
 import rate_limit
 import web
 import ./ranking { Compound }
-import ./retention
+import ./retention { Index }
 
 pub type Server { api: web.Client }
 
@@ -12,6 +12,11 @@ pub type RequestsPerSecond = Int where 1 <= it <= 1_000_000
 
 // Asks for a phase's compounds whose indices are from `min` to `max`, inclusive.
 pub data Query { phase: Text, min: Int, max: Int }
+
+// Whether the range has every number from 0 up that's rounded to `index`. This is in thousandths.
+pub spec fn Query.covers(self, index: Index) -> Bool {
+  @min * 1000 <= max(index.units * 10 - 5, 0) and index.units * 10 + 5 <= @max * 1000
+}
 
 // `phase` is the one that the server says its compounds are for.
 pub data Reply { phase: Text, compounds: List<Compound> }
