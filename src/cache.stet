@@ -14,7 +14,7 @@ const band_width = 100
 
 pub type Cache { server: Server, replies: lru.Lru<Query, Frozen<Reply>> }
   claim lru.is_well_formed(@replies)
-  claim every entry in @replies.entries { entry.value.phase == entry.key.phase }
+  claim every entry in @replies.entries { entry.value.query == entry.key }
 
 pub fn Cache.new(take server: Server, capacity: Int = max_replies) -> Cache {
   Cache { server, replies: lru.Lru.new(max_entries: capacity, max_weight: max_bytes) }
@@ -36,7 +36,8 @@ pub fn query_for(phase: Str, polarity: Polarity, index: Index) -> Query {
 
 // Returns the server's reply to `query`, and only asks if it has none. A failure isn't kept.
 pub fn Cache.reply_to(edit self, query: Query) -> Frozen<Reply> {
-  claim if succeeds { result.phase == query.phase }
+  claim if succeeds { result.query == query }
+  claim fails == (Server.ask failed _)
 
   if @replies.get(query) is some(kept) { return kept }
 

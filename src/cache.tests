@@ -60,3 +60,15 @@ test "a reply that was dropped is asked for again" {
     expect cache.names_near("DB-5", 1050) == "Limonene"
   })
 }
+
+test "each range has its own reply on the same phase" {
+  _ = with_server([reply("DB-5", limonene), reply("DB-5", hexanal)], server => {
+    var cache = Cache.new(server)
+    narrow = Query { phase: "DB-5", min: 1000, max: 1050 }
+    other = each(Query { ..narrow, min: 999 }, Query { ..narrow, max: 1100 })
+    for _ in 0..2 {
+      expect cache.reply_to(narrow).compounds[0].name == "Limonene"
+      expect cache.reply_to(other).compounds[0].name == "Hexanal"
+    }
+  })
+}

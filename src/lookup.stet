@@ -9,6 +9,7 @@ pub type Finding = outside_ladder | indexed(index: Index, candidates: List<Compo
 
 pub fn identify(column: Column, time: Time, edit replies: Cache) -> Finding {
   claim if not column.ladder.covers(time) { succeeds and result is :outside_ladder }
+  claim fails == (Cache.reply_to failed _)
   claim if succeeds and result is :outside_ladder { not column.ladder.covers(time) }
   claim if succeeds and result is :indexed(index, candidates) {
     column.ladder.index_at(time) == index
@@ -17,11 +18,17 @@ pub fn identify(column: Column, time: Time, edit replies: Cache) -> Finding {
   }
 
   // The candidates come from a reply for this column's phase, so a failure can't become "none".
+  // If the server kept to its API, they're all that it knows of in the window.
   claim if succeeds and result is :indexed(index, candidates) {
-    any Cache.reply_to(_, query) returned reply {
-      query == cache.query_for(column.phase, column.polarity, index)
-        and reply.phase == column.phase
+    any Cache.reply_to returned reply {
+      reply.query == cache.query_for(column.phase, column.polarity, index)
+        and reply.query.phase == column.phase
         and candidates == ranking.rank(reply.compounds, index, column.polarity)
+        and every library: List<Compound> {
+          if reply.is_true_to(library) {
+            ranking.is_selection(candidates, library, index, column.polarity)
+          }
+        }
     }
   }
 

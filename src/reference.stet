@@ -18,8 +18,15 @@ pub spec fn Query.covers(self, index: Index) -> Bool {
   @min * 1000 <= max(index.units * 10 - 5, 0) and index.units * 10 + 5 <= @max * 1000
 }
 
-// `phase` is the one that the server says its compounds are for.
-pub data Reply { phase: Text, compounds: List<Compound> }
+// What the server sent for `query`. Only `Server.ask` makes one, and no other module can change it.
+pub type Reply { pub readonly query: Query, pub readonly compounds: List<Compound> }
+
+// Whether the server kept to its API, if `library` is all that it knows of the query's phase.
+pub spec fn Reply.is_true_to(self, library: [Compound]) -> Bool {
+  every compound: Compound {
+    if @query.covers(compound.index) { @compounds.count_of(compound) == library.count_of(compound) }
+  }
+}
 
 pub type LookupFailure =
   | unknown_phase
@@ -54,11 +61,28 @@ type CompoundName = Text where not it.is_blank(), "can't be blank"
 data CompoundJson is Json { name: CompoundName, index: F64 }
 data ReplyJson is Json { phase: Text, compounds: List<CompoundJson> }
 
-pub fn Server.ask(self, query: Query) -> Reply {
-  claim if succeeds { result.phase == query.phase }
+fn Query.path(self) -> Url { "/compounds?phase={@phase}&min={@min}&max={@max}" }
 
-  path: Url = "/compounds?phase={query.phase}&min={query.min}&max={query.max}"
-  body = @api.get_json<ReplyJson>(path) catch e {
+spec fn is_read_from(compounds: [Compound], sent: [CompoundJson]) -> Bool {
+  compounds.size == sent.size and every i, compound in compounds {
+    compound.name == sent[i].name and retention.nearest_index(sent[i].index) == compound.index
+  }
+}
+
+pub fn Server.ask(self, query: Query) -> Reply {
+  claim if succeeds { result.query == query }
+
+  // The reply is what the server sent for this query and labelled with this phase, with nothing
+  // added or left out.
+  claim if succeeds {
+    any web.Client.get_json<ReplyJson>(_, path) returned sent {
+      path == query.path()
+        and sent.phase == query.phase
+        and is_read_from(result.compounds, sent.compounds)
+    }
+  }
+
+  body = @api.get_json<ReplyJson>(query.path()) catch e {
     if e.cause is :missing { fail LookupFailure.unknown_phase }
     fail LookupFailure.call_failed(e)
   }
@@ -73,5 +97,5 @@ pub fn Server.ask(self, query: Query) -> Reply {
       else fail LookupFailure.bad_compound(compound.name),
   })
 
-  Reply { phase: body.phase, compounds }
+  Reply { query, compounds }
 }
