@@ -46,27 +46,68 @@ fn time_of(number: F64, line: Int) -> Time {
   retention.nearest_time(number) else fail BadInput.bad_time(line)
 }
 
-// Calls `handle` with each row and its line number. The header is checked even if there are no
-// rows, so that an empty or a wrong file isn't taken for a run with no peaks.
-fn each_row<Row: csv.Csv + Owned>(text: Str, handle: fn(Row, Int) fails BadInput) {
+// The header is checked even if there are no rows, so that an empty or a wrong file isn't taken for
+// a run with no peaks.
+fn reader_for<Row: csv.Csv + Owned>(text: Str) -> csv.Reader {
   var reader = csv.named_reader(text, ',')
   reader.rename_columns(name => name.trim().lower_ascii())
   for name in csv.column_names<Row>() {
     if not reader.names.has(name) { fail BadInput.missing_header(name) }
   }
 
-  while reader.next() {
-    handle(reader.decode<Row>(csv.RecordOptions { trim_cells: true }), reader.line)
-  }
+  reader
+}
+
+// Returns none at the end of the file. The claims below are about the rows that this returns.
+fn next_row<Row: csv.Csv + Owned>(edit reader: csv.Reader) -> Row? {
+  if reader.next() { reader.decode<Row>(csv.RecordOptions { trim_cells: true }) } else { none }
+}
+
+spec fn LadderRow.gives(self, alkane: Alkane) -> Bool {
+  alkane.carbons == @carbons and retention.nearest_time(@time) == alkane.time
+}
+
+// Whether a row that has been read gives this alkane to the column `name`.
+spec fn has_row(name: Str, alkane: Alkane) -> Bool {
+  any next_row<LadderRow> returned some(row) { row.column == name and row.gives(alkane) }
 }
 
 // A column whose rows are still being read.
 data Draft { phase: Name, polarity: Polarity, alkanes: List<Alkane> = [] }
 
-// Returns the columns by name.
-pub fn read_columns(text: Str) -> Map<Text, Column> {
+// Whether the drafts hold each row that has been read, and nothing else.
+spec fn holds_the_rows(drafts: Map<Text, Draft>) -> Bool {
+  (every next_row<LadderRow> returned found {
+    if found is some(row) {
+      drafts.get(row.column) is some(draft)
+        and draft.phase == row.phase
+        and draft.polarity == row.polarity
+        and any alkane in draft.alkanes { row.gives(alkane) }
+    }
+  })
+    and every name, draft in drafts {
+      every alkane in draft.alkanes { has_row(name, alkane) }
+    }
+}
+
+fn read_drafts(text: Str) -> Map<Text, Draft> {
+  claim if succeeds { holds_the_rows(result) }
+  claim if succeeds { last next_row<LadderRow> returned none }
+  claim if succeeds {
+    every _, a in result {
+      every _, b in result {
+        if a.phase == b.phase { a.polarity == b.polarity }
+      }
+    }
+  }
+
   var drafts = Map<Text, Draft>(), polarities = Map<Text, Polarity>()
-  each_row<LadderRow>(text, (row, line) => {
+  var reader = reader_for<LadderRow>(text)
+  while next_row<LadderRow>(edit reader) is some(row) {
+    invariant holds_the_rows(drafts)
+    invariant every _, draft in drafts { polarities.get(draft.phase) == draft.polarity }
+
+    line = reader.line
     if polarities.get_or_insert(row.phase, row.polarity) != row.polarity {
       fail BadInput.two_polarities(line, row.phase)
     }
@@ -75,7 +116,24 @@ pub fn read_columns(text: Str) -> Map<Text, Column> {
       drafts.get_or_insert(row.column, Draft { phase: row.phase, polarity: row.polarity })
     if draft.phase != row.phase { fail BadInput.two_phases(line, row.column) }
     draft.alkanes.push(Alkane { carbons: row.carbons, time: time_of(row.time, line) })
-  })
+  }
+
+  drafts
+}
+
+fn columns_of(drafts: Map<Text, Draft>) -> Map<Text, Column> {
+  claim if succeeds {
+    every name, _ in drafts { result.has(name) }
+  }
+
+  claim if succeeds {
+    every name, column in result {
+      drafts.get(name) is some(draft)
+        and column.phase == draft.phase
+        and column.polarity == draft.polarity
+        and is_permutation(column.ladder.alkanes, draft.alkanes)
+    }
+  }
 
   var columns = Map<Text, Column>()
   for name, draft in drafts {
@@ -86,13 +144,66 @@ pub fn read_columns(text: Str) -> Map<Text, Column> {
   columns
 }
 
+// Returns the columns by name.
+pub fn read_columns(text: Str) -> Map<Text, Column> {
+  // Each row's phase, polarity and alkane go to the column that it names.
+  claim if succeeds {
+    every next_row<LadderRow> returned found {
+      if found is some(row) {
+        result.get(row.column) is some(column)
+          and column.phase == row.phase
+          and column.polarity == row.polarity
+          and any alkane in column.ladder.alkanes { row.gives(alkane) }
+      }
+    }
+  }
+
+  // A column has no alkane but those of its own rows.
+  claim if succeeds {
+    every name, column in result {
+      every alkane in column.ladder.alkanes { has_row(name, alkane) }
+    }
+  }
+
+  // The file is read to its end.
+  claim if succeeds { last next_row<LadderRow> returned none }
+
+  // A phase has one window, whichever column it's on.
+  claim if succeeds {
+    every _, a in result {
+      every _, b in result {
+        if a.phase == b.phase { a.polarity == b.polarity }
+      }
+    }
+  }
+
+  columns_of(read_drafts(text))
+}
+
 // Returns a run's peaks in the file's order. Each one is on one of `columns`.
 pub fn read_peaks(text: Str, columns: Map<Text, Column>) -> List<Peak> {
-  var peaks = List<Peak>()
-  each_row<PeakRow>(text, (row, line) => {
+  claim if succeeds {
+    every peak in result { columns.has(peak.column) }
+  }
+
+  // Each row becomes one peak.
+  claim if succeeds { last next_row<PeakRow> returned none }
+  claim if succeeds {
+    rows = next_row<PeakRow>.calls
+    rows.size == result.size + 1 and every i, peak in result {
+      rows[i].result is some(some(row))
+        and peak.name == row.peak
+        and peak.column == row.column
+        and retention.nearest_time(row.time) == peak.time
+    }
+  }
+
+  var peaks = List<Peak>(), reader = reader_for<PeakRow>(text)
+  while next_row<PeakRow>(edit reader) is some(row) {
+    line = reader.line
     if not columns.has(row.column) { fail BadInput.no_ladder(line, row.column) }
     peaks.push(Peak { name: row.peak, column: row.column, time: time_of(row.time, line) })
-  })
+  }
 
   peaks
 }
