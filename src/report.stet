@@ -15,7 +15,35 @@ pub fn Report.new() -> Report {
   Report { writer }
 }
 
+// Whether `cells` are those from "index" to "distance" for a finding's row, counting from 0.
+spec fn shows(cells: [Text], finding: Finding, row: Int) -> Bool {
+  match finding {
+    :outside_ladder => cells == ["", "outside ladder", "", "", "", ""]
+    :indexed(index, []) => cells == ["{index}", "no candidates", "", "", "", ""]
+    :indexed(index, candidates) => candidates.get(row) is some(candidate)
+      and cells.size == 6
+      and cells[0] == "{index}"
+      and cells[1] == "candidate"
+      and cells[2] == signed_decimal(row + 1)
+      and cells[3] == printable(candidate.name)
+      and cells[4] == "{candidate.index}"
+      and cells[5] == "{candidate.distance_from(index)}"
+  }
+}
+
 pub fn Report.add(edit self, run: Str, peak: Peak, phase: Str, finding: Finding) {
+  // Each candidate gets one row, in the order of its rank, and no peak goes without.
+  claim Report.add_row.calls.size
+    == if finding is :indexed(_, candidates) { max(candidates.size, 1) } else { 1 }
+  claim before Report.add_row(_, about_peak, rest) {
+    about_peak == [
+      printable(run),
+      printable(peak.name),
+      printable(phase),
+      peak.time.text().without_trailing_zeros(),
+    ] and shows(rest, finding, Report.add_row.calls.size)
+  }
+
   time = peak.time.text().without_trailing_zeros()
   about: List<Text> = [printable(run), printable(peak.name), printable(phase), time]
   match finding {
@@ -35,6 +63,17 @@ pub fn Report.add(edit self, run: Str, peak: Peak, phase: Str, finding: Finding)
 }
 
 fn Report.add_row(edit self, about_peak: [Text], rest: [Text]) {
+  // Each cell is written once and in order, and then the row is ended.
+  claim before csv.Writer.write_cell(_, cell) {
+    (about_peak + rest).get(csv.Writer.write_cell.calls.size) == cell
+  }
+
+  claim before csv.Writer.end_row(_) {
+    csv.Writer.write_cell.calls.size == about_peak.size + rest.size
+  }
+
+  claim csv.Writer.end_row.calls.size == 1
+
   for cell in about_peak { @writer.write_cell(cell) }
   for cell in rest { @writer.write_cell(cell) }
   @writer.end_row()
