@@ -47,18 +47,52 @@ fn read_file<T: Owned, E: Shown>(file: cli.File, parse: fn(Str) -> T fails E) ->
   parse(text) catch e { fail Failure.bad_input("{file}: {e}") }
 }
 
-fn look_up(runs: [Run], columns: Map<Text, Column>, take server: Server) -> Text {
-  var replies = Cache.new(server), findings = Report.new()
-  for run in runs {
-    for peak in run.peaks {
-      column = columns.get(peak.column) else panic("read_peaks refuses a column with no ladder")
-      finding = lookup.identify(column, peak.time, edit replies) catch e {
-        fail Failure.lookup_failed("can't look up {peak.name} of {run.name} on {column.phase}: {e}")
-      }
+spec fn was_read_from(file: cli.File, text: Str) -> Bool {
+  any io.read_text(path, _) returned contents { path == file.path() and contents == text }
+}
 
-      findings.add(run.name, peak, column.phase, finding)
-    }
+fn report_run(run: Run, columns: Map<Text, Column>, edit replies: Cache, edit findings: Report) {
+  // Each peak is reported once, in the file's order.
+  claim if succeeds { Report.add.calls.size == run.peaks.size }
+  claim before Report.add(_, name, peak, _, _) {
+    name == run.name and run.peaks.get(Report.add.calls.size) == peak
   }
+
+  // What's reported is what was found at the peak's own time, on its own column.
+  claim before Report.add(_, _, peak, phase, finding) {
+    columns.get(peak.column) is some(column)
+      and phase == column.phase
+      and last lookup.identify(on, time, _) returned found
+      and on == column
+      and time == peak.time
+      and found == finding
+  }
+
+  for peak in run.peaks {
+    column = columns.get(peak.column) else panic("read_peaks refuses a column with no ladder")
+    finding = lookup.identify(column, peak.time, edit replies) catch e {
+      fail Failure.lookup_failed("can't look up {peak.name} of {run.name} on {column.phase}: {e}")
+    }
+
+    findings.add(run.name, peak, column.phase, finding)
+  }
+}
+
+fn look_up(runs: [Run], columns: Map<Text, Column>, take server: Server) -> Text {
+  // Each run is reported once, in the order given.
+  claim if succeeds { report_run.calls.size == runs.size }
+  claim before report_run(run, given, _, _) {
+    runs.get(report_run.calls.size) == run and identical(given, columns)
+  }
+
+  // They all go into one report, which is returned whole.
+  claim Report.new.calls.size <= 1 and Report.take_text.calls.size <= 1
+  claim before Report.take_text(_) { report_run.calls.size == runs.size }
+  claim if succeeds { Report.take_text returned result }
+  claim never uses Report.add except [report_run]
+
+  var replies = Cache.new(server), findings = Report.new()
+  for run in runs { report_run(run, columns, edit replies, edit findings) }
 
   findings.take_text()
 }
@@ -66,6 +100,27 @@ fn look_up(runs: [Run], columns: Map<Text, Column>, take server: Server) -> Text
 // Every file is checked before the first request, and nothing is printed until the last reply, so
 // a report is never partial.
 fn run_lookup(options: Options) {
+  // The columns are those of the ladders file, and each run has the peaks of its own file.
+  claim before look_up(_, columns, _) {
+    any inputs.read_columns(text) returned parsed {
+      was_read_from(options.ladders, text) and identical(parsed, columns)
+    }
+  }
+
+  claim before look_up(runs, _, _) {
+    runs.size == options.runs.size and every i, run in runs {
+      run.name == options.runs[i].text() and any inputs.read_peaks(text, _) returned peaks {
+        was_read_from(options.runs[i], text) and peaks == run.peaks
+      }
+    }
+  }
+
+  // The report is printed once, and only if the server answered every query.
+  claim Console.print.calls.size == if succeeds { 1 } else { 0 }
+  claim before Console.print(line) {
+    Server.ask never failed and last look_up returned text and line == text.trim_suffix("\n")
+  }
+
   server = connect(options.rate)
   columns = read_file(options.ladders, text => inputs.read_columns(text))
   runs = options.runs.map(file => Run {
@@ -77,6 +132,9 @@ fn run_lookup(options: Options) {
 }
 
 fn main() -> u8 {
+  // A failure never exits with 0.
+  claim if result == 0 { run_lookup never failed }
+
   options = cli.read<Options>("peak-lookup") catch e { return cli.report(e) }
 
   // A failed call is reported below, so the client needn't log it as well.
