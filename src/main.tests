@@ -100,6 +100,22 @@ test "it reports each peak of each run, with a request for each phase and band" 
   })
 }
 
+test "two columns of one phase share a request, but each has its own ladder" {
+  with_tool(() => {
+    write_file("ladders.csv", ladders + "\nC,DB-5,nonpolar,10,5\nC,DB-5,nonpolar,11,7\n")
+    write_file("a.csv", "column,peak,time\nA,u1,7\nC,u2,6.98\nA,u3,5.3\nC,u4,5.3\nC,u5,7.3\n")
+    expect run_command("--ladders ladders.csv a.csv").stdout == header + """
+      a.csv,u1,DB-5,7,1050.00,no candidates,,,,
+      a.csv,u2,DB-5,6.98,1099.00,candidate,1,Linalool,1099.00,0.00
+      a.csv,u3,DB-5,5.3,,outside ladder,,,,
+      a.csv,u4,DB-5,5.3,1015.00,candidate,1,p-Cymene,1025.00,10.00
+      a.csv,u5,DB-5,7.3,,outside ladder,,,,
+
+      """
+    expect Peers.asked_at.size == 1
+  })
+}
+
 test "a compound that's rounded into the window is listed, even at the edge of a band" {
   with_tool(() => {
     Peers.replace_entries([
@@ -178,32 +194,46 @@ test "whatever fails, the report is whole or isn't printed" {
 }
 
 // ## A model of the spec
-// On each column, C10 elutes at 100 and C13 at 400, so a peak's index is 900 more than its time.
-// Times and indices are multiples of five, so they often tie, and meet a window's or a band's edge.
+// Each column has its own times for C10, C11 and C13, and the first two share a phase. Times and
+// indices are multiples of five, so they often tie, and meet a window's or a band's edge.
 
-table Setup | phase: Str | polarity: Str | window: Int {
-  first     | "DB-5"     | "nonpolar"    | 10
-  twin      | "DB-5"     | "nonpolar"    | 10
-  other     | "DB-1"     | "midpolar"    | 20
-  wax       | "WAX"      | "polar"       | 30
+table Setup | phase: Str | polarity: Str | window: Int | c10: Int | c11: Int | c13: Int {
+  first     | "DB-5"     | "nonpolar"    | 10          | 100      | 200      | 400
+  twin      | "DB-5"     | "nonpolar"    | 10          | 125      | 175      | 375
+  other     | "DB-1"     | "midpolar"    | 20          | 90       | 190      | 290
+  wax       | "WAX"      | "polar"       | 30          | 150      | 200      | 400
+}
+
+// How far the server's index is from the whole number that it's rounded to.
+table Offset | thousandths: Int {
+  exact      | 0
+  below      | -5
+  above      | 4
 }
 
 type Step = Int where 0 <= it <= 70
 type Letter = a | b | c
 
+fn model_index(setup: Setup, time: Int) -> Int? {
+  if time < setup.c10 or time > setup.c13 { return none }
+  if time < setup.c11 {
+    return 1000 + 100 * (time - setup.c10) / (setup.c11 - setup.c10)
+  }
+
+  1100 + 200 * (time - setup.c11) / (setup.c13 - setup.c11)
+}
+
 // The rows for one peak, found by trying each distance in turn, and each name at that distance.
 fn model_rows(setup: Setup, time: Int, entries: [Entry]) -> Text {
   start = "run.csv,u,{setup.phase},{time}"
-  if time < 100 or time > 400 { return "{start},,outside ladder,,,,\n" }
-
-  index = 900 + time
+  index = model_index(setup, time) else return "{start},,outside ladder,,,,\n"
   var rows = List<Text>()
   for distance in 0..=setup.window {
     for letter in Letter.all {
       for target in Set.of([index - distance, index + distance]) {
         for entry in entries {
-          if entry
-              == (Entry { phase: setup.phase, name: letter.name, thousandths: target * 1000 }) {
+          rounded = (entry.thousandths + 5) / 10
+          if entry.phase == setup.phase and entry.name == letter.name and rounded == target * 100 {
             rows.push(
               "{start},{index}.00,candidate,{rows.size + 1},{entry.name},{target}.00,{distance}.00\n"
             )
@@ -216,17 +246,20 @@ fn model_rows(setup: Setup, time: Int, entries: [Entry]) -> Text {
   if rows.is_empty() { "{start},{index}.00,no candidates,,,,\n" } else { rows.join("") }
 }
 
-test "matches a simple model" (peaks: List<(Setup, Step)>, known: List<(Setup, Letter, Step)>) {
-  entries = known.map(((setup, letter, step)) => Entry {
+test "matches a simple model" (
+  peaks: List<(Setup, Step)>,
+  known: List<(Setup, Letter, Step, Offset)>,
+) {
+  entries = known.map(((setup, letter, step, offset)) => Entry {
     phase: setup.phase,
     name: letter.name,
-    thousandths: (975 + 5 * step) * 1000,
+    thousandths: (975 + 5 * step) * 1000 + offset.thousandths,
   })
 
   var ladder_file = "column,phase,polarity,carbons,time\n"
   for setup in Setup.all {
     column = "{setup.name},{setup.phase},{setup.polarity}"
-    ladder_file.add("{column},13,400\n{column},10,100\n{column},11,200\n")
+    ladder_file.add("{column},13,{setup.c13}\n{column},10,{setup.c10}\n{column},11,{setup.c11}\n")
   }
 
   var run_file = "column,peak,time\n", expected = copy header
