@@ -161,6 +161,18 @@ test "a lookup that fails prints no report, even of the earlier peaks" {
   })
 }
 
+test "it sends five requests a second by default" {
+  with_tool(() => {
+    write_file("ladders.csv", ladders + "\nA,DB-5,nonpolar,30,29\n")
+    peaks = List.filled_by(12, i => "A,u,{11 + i}\n")
+    write_file("a.csv", "column,peak,time\n" + peaks.join(""))
+    expect run_command("--ladders ladders.csv a.csv").exit_code == 0
+    times = Peers.asked_at
+    expect times.size == 12 and times[4] - times[0] < 1s
+    for i in 5..12 { expect times[i] - times[i - 5] >= 1s }
+  })
+}
+
 test "--rate spaces the requests" {
   with_tool(() => {
     expect run_command("{both_runs} --rate 1").exit_code == 0

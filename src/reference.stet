@@ -45,13 +45,14 @@ pub LookupFailure is Shown {
   }
 }
 
-// The client counts each retry against the rate too, and pauses when the server asks it to.
+// The client counts each retry against the rate too, and pauses when the server asks it to. So
+// it needs no budget of retries, which would end a long command at a request's first failure.
 pub fn Server.new(url: Url, rate: RequestsPerSecond) -> Server {
   Server {
     api: web.Client {
       site: web.site(url),
       timeout: 10s,
-      retry: web.Retry { max_attempts: 3, first_delay: 500ms, time_limit: 2m },
+      retry: web.Retry { max_attempts: 3, first_delay: 500ms, time_limit: 2m, budget: false },
       max_rate: rate_limit.WindowLimit { n: rate, per: 1s },
     },
   }

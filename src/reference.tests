@@ -12,6 +12,22 @@ fn outcome(server: Server, query: Query = wax) -> Text {
   answer.compounds.map(compound => "{compound.name} {compound.index}").join(", ")
 }
 
+const empty_body = `{"phase":"WAX","compounds":[]}`
+const silence: List<test_peers.Step> = []
+const hang_up: List<test_peers.Step> = [test_peers.Step { action: :close }]
+
+fn reply_after(ms: Int) -> List<test_peers.Step> { test_peers.response_steps(ms, 200, empty_body) }
+
+// A reply after which the server leaves the connection open.
+fn kept_alive() -> List<test_peers.Step> {
+  [test_peers.send(10, "HTTP/1.1 200 OK\r\ncontent-length: {empty_body.size}\r\n\r\n{empty_body}")]
+}
+
+fn pause(seconds: Int) -> List<test_peers.Step> {
+  head = "HTTP/1.1 429 Too Many Requests\r\nretry-after: {seconds}\r\ncontent-length: 0\r\n\r\n"
+  [test_peers.send(10, head)]
+}
+
 test "a reply's indices are rounded to hundredths, and its other fields are ignored" {
   compounds = `{"name":"Camphene","index":1071,"cas":"79-92-5"},{"name":"Hexanal","index":1083.456}`
   requests = with_server([reply("WAX", compounds)], server => {
@@ -61,6 +77,63 @@ test "a busy or broken server is tried three times" {
   _ = with_server([respond(503), reset, reply("WAX")], server => { expect outcome(server) == "" })
 }
 
+test "each passing failure is tried again" {
+  first = each(respond(429), respond(502), respond(503), respond(504), hang_up, silence)
+  _ = with_server([first, reply("WAX")], server => { expect outcome(server) == "" })
+}
+
+test "any other status is final, even with a good reply as its body" {
+  response = respond(each(301, 400, 401, 403, 500), empty_body)
+  _ = with_server([response], server => { expect server.ask(wax) fails :call_failed(_) })
+}
+
+test "a try gets 10 s" {
+  _ = with_server([reply_after(9900)], server => { expect outcome(server) == "" })
+
+  requests =
+    with_server([reply_after(10_100), reply("WAX")], server => { expect outcome(server) == "" })
+  expect 10_000 <= requests[1].at_ms - requests[0].at_ms <= 10_600
+}
+
+test "a server that never answers is tried three times" {
+  _ = with_server([silence, silence, silence], server => {
+    expect server.ask(wax) fails :call_failed(_)
+  })
+}
+
+test "a request gets 2 minutes in all" {
+  _ = with_server([pause(115), reply_after(4800)], server => { expect outcome(server) == "" })
+
+  // The time runs out in the middle of the second try.
+  _ = with_server([pause(115), reply_after(5200)], server => {
+    start = Clock.monotonic()
+    expect server.ask(wax) fails :call_failed(_)
+    expect Clock.monotonic() - start <= 120_100ms
+  })
+}
+
+test "a pause that's past the 2 minutes isn't waited for, or cut short" {
+  _ = with_server([pause(each(121, 86_400))], server => {
+    start = Clock.monotonic()
+    expect server.ask(wax) fails :call_failed(_)
+    expect Clock.monotonic() - start < 1s
+  })
+}
+
+test "each request has its retries, however many needed one before it" {
+  script = List.filled_by(200, i => if i % 2 == 0 { respond(502) } else { reply("WAX") })
+  _ = with_server(script, server => for _ in 0..100 { expect outcome(server) == "" })
+}
+
+test "a request that's lost on a kept connection counts as a try, and against the rate" {
+  requests = with_server([kept_alive(), hang_up, hang_up, hang_up], 1, server => {
+    expect outcome(server) == ""
+    expect server.ask(wax) fails :call_failed(_)
+  })
+
+  for i in 1..requests.size { expect requests[i].at_ms - requests[i - 1].at_ms >= 1000 }
+}
+
 test "the third failure is final" {
   _ = with_server([respond(503), respond(503), respond(503)], server => {
     expect server.ask(wax) fails :call_failed(_)
@@ -68,13 +141,7 @@ test "the third failure is final" {
 }
 
 test "a server that asks for a pause gets it" {
-  slow_down: List<test_peers.Step> = [
-    test_peers.send(
-      10,
-      "HTTP/1.1 429 Too Many Requests\r\nretry-after: 7\r\ncontent-length: 0\r\n\r\n",
-    ),
-  ]
-  requests = with_server([slow_down, reply("WAX")], server => { expect outcome(server) == "" })
+  requests = with_server([pause(7), reply("WAX")], server => { expect outcome(server) == "" })
   expect requests[1].at_ms - requests[0].at_ms >= 7000
 }
 
