@@ -132,6 +132,15 @@ fn run_lookup(options: Options) {
 }
 
 fn main() -> u8 {
+  // There's one client, which is given the rate on the command line, and no other way to the
+  // server.
+  claim Server.new.calls.size <= 1
+  claim before Server.new(_, rate) {
+    any cli.read<Options>(_, _, _, _, _) returned options { rate == options.rate }
+  }
+
+  claim never uses network except [Server.ask]
+
   // A failure never exits with 0.
   claim if result == 0 { run_lookup never failed }
 

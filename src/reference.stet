@@ -48,6 +48,10 @@ pub LookupFailure is Shown {
 // The client counts each retry against the rate too, and pauses when the server asks it to. So
 // it needs no budget of retries, which would end a long command at a request's first failure.
 pub fn Server.new(url: Url, rate: RequestsPerSecond) -> Server {
+  claim if succeeds {
+    result.api.max_rate is some(limit) and limit.n == rate and limit.per == 1s
+  }
+
   Server {
     api: web.Client {
       site: web.site(url),
@@ -82,6 +86,10 @@ pub fn Server.ask(self, query: Query) -> Reply {
         and is_read_from(result.compounds, sent.compounds)
     }
   }
+
+  // Every request is made by the client that counts them.
+  claim before web.Client.get_json<ReplyJson>(api, _) { api.max_rate == @api.max_rate }
+  claim never uses network except [web.Client.get_json]
 
   body = @api.get_json<ReplyJson>(query.path()) catch e {
     if e.cause is :missing { fail LookupFailure.unknown_phase }
