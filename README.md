@@ -28,7 +28,7 @@ It prints CSV, with a row for each candidate, or one row for a peak that has non
 
 The index is the linear one, for temperature-programmed runs.
 
-It exits with 1 for a bad file, 2 for a bad option or REFERENCE_URL, and 3 if a lookup fails. In those cases it prints no report. It exits with 101 if the report can't be written.
+It exits with 1 for a bad file, 2 for a bad option or REFERENCE_URL, and 3 if a lookup fails. In those cases it prints no report. It exits with 101 if the report can't be written, but a closed pipe, as after `| head`, ends it quietly by SIGPIPE.
 
 ## The server's API
 
