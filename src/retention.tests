@@ -2,6 +2,21 @@ fn ladder_of(rungs: [(Carbons, Time)]) -> Ladder {
   Ladder.new(rungs.map(((carbons, time)) => Alkane { carbons, time }))
 }
 
+// As a float, 1.005 is a little under the half.
+test "a number is rounded as it's written, and a half goes up" {
+  expect nearest_index(1.005) == 1.01 and nearest_index(1030.125) == 1030.13
+  expect nearest_index(1030.1249) == 1030.12
+  expect nearest_time(1.000_000_5) == 1.000_001 and nearest_time(8.000_002_5) == 8.000_003
+  expect nearest_time(1.000_000_49) == 1
+}
+
+test "a range includes its ends, and nothing past them" {
+  expect nearest_index(0.0) == 0 and nearest_index(100_000.0) == 100_000
+  expect nearest_index(each(-0.01, 100_000.01)) is none
+  expect nearest_time(0.0) == 0 and nearest_time(1e9) == 1_000_000_000
+  expect nearest_time(each(-0.000_001, 1_000_000_000.000_001)) is none
+}
+
 test "an index is interpolated between the bracketing alkanes" {
   ladder = ladder_of([(9, 4), (10, 6), (11, 9)])
   expect ladder.index_at(5) == 950
