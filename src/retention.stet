@@ -49,13 +49,15 @@ pub BadLadder is Shown {
   }
 }
 
-// Two alkanes or more, in any order. Of any two, one is both lighter and earlier than the other.
+// One of the two is both lighter and earlier than the other.
+spec fn elute_in_order(a: Alkane, b: Alkane) -> Bool {
+  (a.carbons < b.carbons and a.time < b.time) or (b.carbons < a.carbons and b.time < a.time)
+}
+
+// Whether these alkanes, which may be listed in any order, make a ladder.
 pub spec fn is_ladder(alkanes: [Alkane]) -> Bool {
   alkanes.size >= 2 and every i in 0..alkanes.size {
-    every j in i + 1..alkanes.size {
-      (a, b) = (alkanes[i], alkanes[j])
-      (a.carbons < b.carbons and a.time < b.time) or (b.carbons < a.carbons and b.time < a.time)
-    }
+    every j in i + 1..alkanes.size { elute_in_order(alkanes[i], alkanes[j]) }
   }
 }
 
@@ -67,6 +69,10 @@ pub fn Ladder.new(unsorted: [Alkane]) -> Ladder {
   if unsorted.size < 2 { fail BadLadder.too_short }
 
   alkanes = unsorted.sorted_by(alkane => alkane.carbons)
+
+  // Sorting doesn't change whether they make a ladder.
+  proof permutation_all_pairs(alkanes, unsorted, (a, b) => elute_in_order(a, b))
+
   for i in 1..alkanes.size {
     (lighter, heavier) = (alkanes[i - 1], alkanes[i])
     if lighter.carbons == heavier.carbons { fail BadLadder.repeated(lighter.carbons) }
