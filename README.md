@@ -39,12 +39,23 @@ It exits with 1 for a bad file, 2 for a bad option or REFERENCE_URL, and 3 if a 
 ## What's proved, and what's tested
 
 Proved, for every input:
-- A peak's index lies between the indices of the alkanes that bracket its time.
-- A peak gets an index exactly when it's inside the ladder, and one outside gets no candidates.
-- Every candidate is within the window for its column's polarity. A peak's query covers that whole window, and no compound of the reply that's inside it is left out.
-- A peak's candidates come from a reply that's labelled with its own phase, whether or not that was cached. So a failed request never becomes "no candidates".
-- Candidates are ordered by distance, then by name.
+- **Columns.** Each column has the phase, polarity and alkanes that its rows in the ladders file give it, and no others. A phase has one polarity. A ladder is accepted exactly when it has two alkanes or more, and each heavier one elutes later, with no carbon number twice.
+- **Peaks.** Each row of each run is looked up at its own time, on its own column. It's reported once, in the order of the files and their rows.
+- **The index.** A peak gets one exactly when it's inside the ladder, and one outside gets no candidates. It's the linear index, to the nearest hundredth, and lies between the indices of the alkanes that bracket its time. On one column, a later peak never gets a lower index.
+- **The cache.** A peak's candidates come from what the server sent for that peak's own phase and range, whether or not that was cached. The range covers the whole window, including the indices that are rounded into it.
+- **Candidates.** They're just the reply's compounds that are within the window for the column's polarity, each as many times as the server listed it. So if the server keeps to its API, none that it knows of in the window is left out.
+- **Their order.** It's by distance, then name, then index, whatever order the server sent them in.
+- **Rows.** Each candidate gets one row, whose cells show its peak, rank, name, index and distance. A peak with none gets one row that says why.
+- **Failures.** If a lookup fails, no report is printed and the exit code isn't 0. So a failure never becomes "no candidates".
+- **The rate.** Every request goes through one client, whose limit is the `--rate` that was given.
 
-Checked at run time: that the server labels each reply with the phase that was asked for, and that each ladder's alkanes elute in order. The server is trusted to send all that it has in a range.
+Where the proofs stop:
+- They start at the rows that are parsed from CSV and the replies that are parsed from JSON, and end at the cells that are given to the CSV writer. Parsing, quoting and the report's header are only tested.
+- They take as given the windows' widths, how a number that's read is rounded, how a query is spelled as a URL and how a name is made safe to print. Those are only tested.
+- Apart from a ladder's own rule, they don't say that a good file or reply is accepted. That's only tested.
+- That the client keeps to its limit is only tested. It counts a request as it starts, so one that's slow to connect can arrive closer to the next.
+- They assume the claims of Stet's own libraries. The server is trusted to send all that it has in a range.
 
-Only tested: the index's exact value, the windows' widths, reading the files and the replies, that the cache saves requests and keeps one phase's ranges apart, the request rate, retries, and printing the report. The whole command is compared with a simple model on generated inputs, and run against a failing server.
+Checked at run time: that the server labels each reply with the phase that was asked for, and that the files and replies are well formed, with their numbers in range.
+
+Also only tested: the command line and its default rate, which failures are retried, the limits of 10 s, 2 minutes and 16 MiB, each failure's exit code, and that the cache saves requests. The whole command is compared with a simple model on generated inputs, in which two columns share a phase but not a ladder, and it's run against a failing server.
