@@ -181,6 +181,16 @@ test "--rate spaces the requests" {
   })
 }
 
+test "commands that run one after another keep to the rate between them" {
+  with_tool(() => {
+    for _ in 0..2 {
+      expect run_command("--ladders ladders.csv b.csv --rate 1").exit_code == 0
+    }
+
+    expect Peers.asked_at[1] - Peers.asked_at[0] >= 1s
+  })
+}
+
 test "a name from the server can't run in a spreadsheet or a terminal" {
   with_tool(() => {
     Peers.replace_entries([Entry { phase: "WAX", name: "=1+1\u{1b}[2J\n", thousandths: 1_050_000 }])

@@ -151,3 +151,11 @@ test "no second holds more requests than the rate, counting retries" {
   requests = with_server(script, rate, server => for _ in 0..9 { expect outcome(server) == "" })
   for i in rate..requests.size { expect requests[i].at_ms - requests[i - rate].at_ms >= 1000 }
 }
+
+test "a request that's slow to connect doesn't crowd the next" {
+  requests = with_server([reply("WAX"), reply("WAX")], 1, [900, 0], server => {
+    for _ in 0..2 { expect outcome(server) == "" }
+  })
+
+  expect requests[1].at_ms - requests[0].at_ms >= 1000
+}

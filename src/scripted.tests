@@ -1,4 +1,5 @@
 // A reference server on simulated sockets, whose replies a test scripts.
+import fake_net
 import test_peers { Step, with_peers }
 import ./reference { RequestsPerSecond, Server }
 
@@ -14,17 +15,24 @@ pub fn reply(phase: Str, compounds: Str = "") -> List<Step> {
 }
 
 // Runs `program` against a server that answers each request with the next of `script`, and returns
-// the requests. The program has to use up the script, and ask for nothing more.
+// the requests. The program has to use up the script, and ask for nothing more. Its connections
+// take the times in `connect_ms` to make, and the last of those is repeated.
 pub fn with_server(
   script: [List<Step>],
   rate: RequestsPerSecond = 100,
+  connect_ms: [Int] = [],
   program: concurrent fn(Server),
 ) -> List<Request> {
   server = Server.new("http://reference:80", rate)
   var requests = List<Request>()
   outcome = with_peers(
     10m,
-    [test_peers.Server { port: 80 }],
+    [
+      test_peers.Server {
+        port: 80,
+        dials: connect_ms.map(ms => fake_net.ConnectOutcome.delay(ms)),
+      },
+    ],
     [],
     (event, received) => {
       message = test_peers.read_http_message(edit received) else return []
