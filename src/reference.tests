@@ -159,3 +159,32 @@ test "a request that's slow to connect doesn't crowd the next" {
 
   expect requests[1].at_ms - requests[0].at_ms >= 1000
 }
+
+type SmallRate = Int where 1 <= it <= 7
+type Lag = Int where 0 <= it <= 2000
+type FirstTry = answered | busy | refused | dropped | ignored
+
+test "whatever is slow or fails, no second at the server holds more than the rate" (
+  rate: SmallRate,
+  lookups: [(FirstTry, Lag, Lag); 9],
+) {
+  var script = List<List<test_peers.Step>>(), connect_ms = List<Int>()
+  for (first, connecting, answering) in lookups {
+    match first {
+      :answered => {}
+      :busy => script.push(respond(503))
+      :refused => script.push(respond(429))
+      :dropped => script.push(hang_up)
+      :ignored => script.push(silence)
+    }
+
+    script.push(reply_after(answering))
+    connect_ms.push(connecting)
+  }
+
+  requests = with_server(script, rate, connect_ms + [0], server => {
+    for _ in lookups { expect outcome(server) == "" }
+  })
+
+  for i in rate..requests.size { expect requests[i].at_ms - requests[i - rate].at_ms >= 1000 }
+}
