@@ -12,7 +12,7 @@
 4. A cached reply for one phase is never used for another.
 5. Candidates are ordered by absolute difference, then by name, so equal inputs give the same order.
 6. A lookup that failed never looks like a peak with no candidates.
-7. The server is never asked faster than `--rate` allows.
+7. The server is never asked faster than `--rate` allows, by one command or by several in a row.
 
 ## Other rules
 - A peak at the very time of the first or last alkane is inside the ladder. A compound at the very edge of the window is listed.
@@ -23,7 +23,8 @@
 - Headings may be in any order or case. Other headings, and spaces around a cell, are ignored.
 - Peaks are reported in the order of the files and their rows. A peak's name may be repeated.
 - Names are ordered by code point, so capitals come first. A compound that the server lists twice is a candidate twice, and at equal distances its lower index is first.
-- Peaks on one phase whose indices are in the same hundred share a request. The cache and the count of requests last for one command, so commands that run at once don't share them.
+- Peaks on one phase whose indices are in the same hundred share a request. The cache lasts for one command.
+- Commands that run at once each have the whole rate. A request that timed out counts as ended, though the network may still deliver it later.
 - A request is tried up to three times, for 10 s each and 2 minutes in all, after a lost connection, a timeout, a 429, a 502, a 503 or a 504. Retry-After is obeyed, and one that's past the 2 minutes fails the lookup at once. A reply may be up to 16 MiB, once it's decompressed.
 - All the files are checked before the first request. The report is held in memory until the last reply.
 - In the report, a control character in a name is replaced by U+FFFD, and a name that a spreadsheet would run as a formula gets a ' before it.

@@ -24,7 +24,7 @@ It prints CSV, with a row for each candidate, or one row for a peak that has non
 - **The ladders file** is CSV with the header `column,phase,polarity,carbons,time`, and a row for each alkane on each of your columns. `column` is any label, and `phase` is the server's name for the stationary phase.
 - **Each run file** is CSV with the header `column,peak,time`. You can name several. A column's times can be in any unit, as long as it's the same in every file.
 - **`polarity`** sets the window: ±10 index units for `nonpolar`, ±20 for `midpolar` and ±30 for `polar`.
-- **`--rate N`** is the most requests to send in a second, 5 by default.
+- **`--rate N`** is the most requests to send in a second, 5 by default. Each request waits 1/N of a second after the last one has ended.
 
 The index is the linear one, for temperature-programmed runs.
 
@@ -47,13 +47,13 @@ Proved, for every input:
 - **Their order.** It's by distance, then name, then index, whatever order the server sent them in.
 - **Rows.** Each candidate gets one row, whose cells show its peak, rank, name, index and distance. A peak with none gets one row that says why.
 - **Failures.** If a lookup fails, no report is printed and the exit code isn't 0. So a failure never becomes "no candidates".
-- **The rate.** Every request goes through one client, whose limit is the `--rate` that was given.
+- **The rate.** Every request goes through one client, which has the `--rate` that was given. The code that paces its tries waits at least 1/N of a second before it sends one.
 
 Where the proofs stop:
 - They start at the rows that are parsed from CSV and the replies that are parsed from JSON, and end at the cells that are given to the CSV writer. Parsing, quoting and the report's header are only tested.
 - They take as given the windows' widths, how a number that's read is rounded, how a query is spelled as a URL and how a name is made safe to print. Those are only tested.
 - Apart from a ladder's own rule, they don't say that a good file or reply is accepted. That's only tested.
-- That the client keeps to its limit is only tested. It counts a request as it starts, so one that's slow to connect can arrive closer to the next.
+- That every try is paced, one at a time, so that the server never sees more than N in a second, is only tested.
 - They assume the claims of Stet's own libraries. The server is trusted to send all that it has in a range.
 
 Checked at run time: that the server labels each reply with the phase that was asked for, and that the files and replies are well formed, with their numbers in range.

@@ -9,8 +9,9 @@ import settings
 import ./cache { Cache }
 import ./inputs { Column, Peak }
 import ./lookup
-import ./reference { RequestsPerSecond, Server }
+import ./reference { Server }
 import ./report { Report }
+import ./tries { RequestsPerSecond }
 
 // Lists candidate compounds for each peak of each RUN, a CSV file with the header column,peak,time.
 // Set REFERENCE_URL to the address of the reference index server.

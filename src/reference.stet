@@ -5,10 +5,9 @@ import rate_limit
 import web
 import ./ranking { Compound }
 import ./retention { Index }
+import ./tries { RequestsPerSecond, Tries }
 
-pub type Server { api: web.Client }
-
-pub type RequestsPerSecond = Int where 1 <= it <= 1_000_000
+pub type Server { api: web.Client, tries: Tries }
 
 // Asks for a phase's compounds whose indices are from `min` to `max`, inclusive.
 pub data Query { phase: Text, min: Int, max: Int }
@@ -45,12 +44,15 @@ pub LookupFailure is Shown {
   }
 }
 
-// The client counts each retry against the rate too, and pauses when the server asks it to. So
-// it needs no budget of retries, which would end a long command at a request's first failure.
+// `Tries` keeps to the rate, retries included, and `max_rate` adds a second's pause after a 429. So
+// the client needs no budget of retries, which would end a long command at a request's first
+// failure.
 pub fn Server.new(url: Url, rate: RequestsPerSecond) -> Server {
   claim if succeeds {
     result.api.max_rate is some(limit) and limit.n == rate and limit.per == 1s
   }
+
+  claim if succeeds { result.tries.rate == rate }
 
   Server {
     api: web.Client {
@@ -59,6 +61,7 @@ pub fn Server.new(url: Url, rate: RequestsPerSecond) -> Server {
       retry: web.Retry { max_attempts: 3, first_delay: 500ms, time_limit: 2m, budget: false },
       max_rate: rate_limit.WindowLimit { n: rate, per: 1s },
     },
+    tries: Tries { rate },
   }
 }
 
@@ -91,9 +94,14 @@ pub fn Server.ask(self, query: Query) -> Reply {
   claim before web.Client.get_json<ReplyJson>(api, _) { api.max_rate == @api.max_rate }
   claim never uses network except [web.Client.get_json]
 
-  body = @api.get_json<ReplyJson>(query.path()) catch e {
-    if e.cause is :missing { fail LookupFailure.unknown_phase }
-    fail LookupFailure.call_failed(e)
+  // The pause before a try is for this server's rate.
+  claim before Tries.send_after_pause(used, _, _, _) { used.rate == @tries.rate }
+
+  body = with web.Http = @tries {
+    @api.get_json<ReplyJson>(query.path()) catch e {
+      if e.cause is :missing { fail LookupFailure.unknown_phase }
+      fail LookupFailure.call_failed(e)
+    }
   }
 
   // A proxy that ignores the query, or a server that falls back to a default phase, would

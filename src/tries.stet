@@ -1,0 +1,33 @@
+// Stands between the web client and the network, where it sees each try of a request.
+import web { Http }
+
+pub type RequestsPerSecond = Int where 1 <= it <= 1_000_000
+
+pub data Tries { rate: RequestsPerSecond }
+
+pub Tries is Http {
+  fn send(self, url: Url, via: web.Route, request: web.Request) -> Http.send {
+    @send_after_pause(url, via, request)
+  }
+
+  forward send_listed, send_public, count_try, new_call, read, write, finish, close
+  forward socket_headers, accept_socket, run_socket, receive, send_message, unsent_bytes
+  forward wait_until_sent, close_socket, wait_to_retry
+}
+
+// Nothing says when a request reaches the server, except that it's before the reply. So each try
+// waits its share of a second after the last one ended. The first waits too, since another command
+// may have just ended.
+fn Tries.send_after_pause(self, url: Url, via: web.Route, request: web.Request) -> Http.send {
+  claim Http.send.calls.size <= 1
+  claim before Http.send(_, _, _) {
+    last Timer.sleep(pause) returned :woke and pause.micros() * @rate >= 1_000_000
+  }
+
+  match Timer.sleep(1_000_000.ceil_div(@rate) * 1us) {
+    :woke => Http.send(url, via, request)
+    :timed_out => :timed_out
+    :canceled => :canceled
+    :malformed => :malformed
+  }
+}
