@@ -188,3 +188,14 @@ test "whatever is slow or fails, no second at the server holds more than the rat
 
   for i in rate..requests.size { expect requests[i].at_ms - requests[i - rate].at_ms >= 1000 }
 }
+
+// A reply with no length, whose end is marked only by the server closing the connection.
+fn until_closed(body: Str) -> List<test_peers.Step> {
+  [test_peers.send(10, "HTTP/1.0 200 OK\r\n\r\n{body}")] + hang_up
+}
+
+test "a connection that's lost in a reply with no length is tried again" {
+  _ = with_server([until_closed(`{"phase":"WAX","comp`), until_closed(empty_body)], server => {
+    expect outcome(server) == ""
+  })
+}
