@@ -199,3 +199,19 @@ test "a connection that's lost in a reply with no length is tried again" {
     expect outcome(server) == ""
   })
 }
+
+type Framing = by_length | chunked | by_closing
+
+test "a reply that's cut off at any byte is asked for again, however its end is marked" {
+  body = `{"phase":"WAX","compounds":[{"name":"α-Pinene","index":1025}]}`
+  sent = "HTTP/1.1 200 OK\r\n" + match each(Framing.all) {
+    :by_length => "content-length: {body.size}\r\n\r\n{body}"
+    :chunked => "transfer-encoding: chunked\r\n\r\n{body.size.hex(1)}\r\n{body}\r\n0"
+    :by_closing => "\r\n{body}"
+  }
+
+  start = test_peers.Step { action: :send(copy sent.bytes[..each(1..sent.size)]) }
+  _ = with_server([[start] + hang_up, until_closed(body)], server => {
+    expect outcome(server) == "α-Pinene 1025.00"
+  })
+}
