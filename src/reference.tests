@@ -215,3 +215,15 @@ test "a reply that's cut off at any byte is asked for again, however its end is 
     expect outcome(server) == "α-Pinene 1025.00"
   })
 }
+
+test "a reply with no length that's whole but wrong isn't asked for again" {
+  _ = with_server([until_closed(each(`{"phase":"WAX"}`, "<html>"))], server => {
+    expect server.ask(wax) fails :call_failed(_)
+  })
+}
+
+test "a reply that's cut off three times fails" {
+  _ = with_server(List.filled(3, until_closed(`{"phase":"WAX","compounds":[]`)), server => {
+    expect server.ask(wax) fails :call_failed(_)
+  })
+}

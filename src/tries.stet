@@ -1,4 +1,5 @@
 // Stands between the web client and the network, where it sees each try of a request.
+import json { Json }
 import web { Http }
 
 pub type RequestsPerSecond = Int where 1 <= it <= 1_000_000
@@ -7,7 +8,12 @@ pub data Tries { rate: RequestsPerSecond }
 
 pub Tries is Http {
   fn send(self, url: Url, via: web.Route, request: web.Request) -> Http.send {
-    @send_after_pause(url, via, request)
+    answer = @send_after_pause(url, via, request)
+    if answer is :ok(:response(response)) and is_cut_off(response) {
+      return :ok(:truncated(response.status, :ended_early))  // The client tries this again.
+    }
+
+    answer
   }
 
   forward send_listed, send_public, count_try, new_call, read, write, finish, close
@@ -30,4 +36,15 @@ fn Tries.send_after_pause(self, url: Url, via: web.Route, request: web.Request) 
     :canceled => :canceled
     :malformed => :malformed
   }
+}
+
+data AnyObject is Json {}
+
+// If a reply has no length, only its unfinished JSON shows that the connection was lost.
+fn is_cut_off(response: web.Response) -> Bool {
+  if not (response.ok() and response.maybe_truncated) { return false }
+  if response.body.trim_start().first() is some(byte) and byte != '{' { return false }
+
+  _ = response.parse_json<AnyObject>() catch _ { return true }
+  false
 }
