@@ -227,3 +227,7 @@ test "a reply that's cut off three times fails" {
     expect server.ask(wax) fails :call_failed(_)
   })
 }
+
+test "a 410 isn't reported as a 404" {
+  _ = with_server([respond(410)], server => { expect not outcome(server).contains("404") })
+}
