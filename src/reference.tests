@@ -231,3 +231,11 @@ test "a reply that's cut off three times fails" {
 test "a 410 isn't reported as a 404" {
   _ = with_server([respond(410)], server => { expect not outcome(server).contains("404") })
 }
+
+test "a refusal's message gives the status that the server sent" {
+  status = each(400..600)
+  tries = if [429, 502, 503, 504].has(status) { 3 } else { 1 }
+  _ = with_server(List.filled(tries, respond(status)), server => {
+    expect outcome(server).contains("{status}")
+  })
+}
