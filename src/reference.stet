@@ -99,7 +99,7 @@ pub fn Server.ask(self, query: Query) -> Reply {
 
   body = with web.Http = @tries {
     @api.get_json<ReplyJson>(query.path()) catch e {
-      if e.cause is :missing { fail LookupFailure.unknown_phase }
+      if e.code == "404" { fail LookupFailure.unknown_phase }
       fail LookupFailure.call_failed(e)
     }
   }
