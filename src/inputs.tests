@@ -72,3 +72,7 @@ test "a damaged file is read or refused, and never panics" (position: u16, new_b
   _ = ladder_problem(bytes.utf8_lossy())
   _ = peak_problem(bytes.utf8_lossy().replace("phase", "peak"))
 }
+
+test "a heading that isn't used may be repeated" {
+  expect peak_problem("column,peak,time,Area,{each("Area", "area")}\nA,u1,5,81,7\n") == "accepted"
+}
