@@ -76,3 +76,33 @@ test "a damaged file is read or refused, and never panics" (position: u16, new_b
 test "a heading that isn't used may be repeated" {
   expect peak_problem("column,peak,time,Area,{each("Area", "area")}\nA,u1,5,81,7\n") == "accepted"
 }
+
+// Headings that the tool doesn't use, as they're written in a file.
+table Other | heading: Str {
+  area      | "Area"
+  lower     | "area"
+  empty     | ""
+  space     | " "
+  two_lines | "\"Area\n%\""
+  similar   | "time 2"
+}
+
+test "other headings change nothing, wherever they are" (others: List<(u8, Other)>) {
+  var headings: List<Text> = ["Column", "Peak", "Time"], cells: List<Text> = ["A", "u1", "5"]
+  for (position, other) in others {
+    at = Int(position) % (headings.size + 1)
+    headings.insert(at, other.heading)
+    cells.insert(at, "7")
+  }
+
+  row = cells.join(",") + "\n"
+  text = each("", "\u{feff}", "\n") + headings.join(",") + "\n" + row
+  expect read_peaks(text, read_columns(ladder_a)) == [Peak { name: "u1", column: "A", time: 5 }]
+  expect peak_problem(text + row.replace("A", "B"))
+    == "line {text.count("\n") + 1}: column B has no ladder"
+}
+
+test "a heading that's used can't be repeated" {
+  expect peak_problem("column,peak,time,{each("time", " Time")}\nA,u1,5,6\n")
+    == "two columns have the same name, on line 1"
+}
