@@ -20,7 +20,7 @@
 - A time is 0 to 1,000,000,000, a carbon number is 1 to 1,000, and a reference index is 0 to 100,000.
 - A ladder needs two alkanes or more, with no carbon number twice, and a heavier one has to elute later. Its rows may be in any order, and may skip carbon numbers.
 - A column has one phase, and a phase has one polarity. Their names are compared exactly, so DB-5 and db-5 are two phases.
-- Headings may be in any order or case. Other headings, and spaces around a cell, are ignored.
+- Headings may be in any order or case. Other headings, even repeated ones, and spaces around a cell are ignored. A heading that's used can't be repeated.
 - Peaks are reported in the order of the files and their rows. A peak's name may be repeated.
 - Names are ordered by code point, so capitals come first. A compound that the server lists twice is a candidate twice, and at equal distances its lower index is first.
 - Peaks on one phase whose indices are in the same hundred share a request. The cache lasts for one command.

@@ -46,11 +46,30 @@ fn time_of(number: F64, line: Int) -> Time {
   retention.nearest_time(number) else fail BadInput.bad_time(line)
 }
 
+fn name_of(heading: Str) -> Text { heading.trim().lower_ascii() }
+
+// Rewrites a file so that the strict reader takes it, with each row on the line that it was on. The
+// reader refuses any repeated heading, so those that `Row` doesn't use are numbered.
+fn tidy<Row: csv.Csv + Owned>(text: Str) -> Text {
+  var header = csv.reader(text, ','), changes = List<csv.Change>()
+  if not header.next() { return text }
+
+  for position, heading in header.row {
+    if not csv.column_names<Row>().has(name_of(heading)) {
+      changes.push(:set(header.row_number, position, "{position} {heading}"))
+    }
+  }
+
+  csv.with_changes(text, csv.Writer.for_programs(','), changes) catch csv.MissingRow(_) {
+    panic("the header has just been read")
+  }
+}
+
 // The header is checked even if there are no rows, so that an empty or a wrong file isn't taken for
 // a run with no peaks.
 fn reader_for<Row: csv.Csv + Owned>(text: Str) -> csv.Reader {
   var reader = csv.named_reader(text, ',')
-  reader.rename_columns(name => name.trim().lower_ascii())
+  reader.rename_columns(name_of)
   for name in csv.column_names<Row>() {
     if not reader.names.has(name) { fail BadInput.missing_header(name) }
   }
@@ -102,7 +121,8 @@ fn read_drafts(text: Str) -> Map<Text, Draft> {
   }
 
   var drafts = Map<Text, Draft>(), polarities = Map<Text, Polarity>()
-  var reader = reader_for<LadderRow>(text)
+  tidied = tidy<LadderRow>(text)
+  var reader = reader_for<LadderRow>(tidied)
   while next_row<LadderRow>(edit reader) is some(row) {
     invariant holds_the_rows(drafts)
     invariant every _, draft in drafts { polarities.get(draft.phase) == draft.polarity }
@@ -198,7 +218,8 @@ pub fn read_peaks(text: Str, columns: Map<Text, Column>) -> List<Peak> {
     }
   }
 
-  var peaks = List<Peak>(), reader = reader_for<PeakRow>(text)
+  tidied = tidy<PeakRow>(text)
+  var peaks = List<Peak>(), reader = reader_for<PeakRow>(tidied)
   while next_row<PeakRow>(edit reader) is some(row) {
     line = reader.line
     if not columns.has(row.column) { fail BadInput.no_ladder(line, row.column) }
