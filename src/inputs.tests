@@ -106,3 +106,7 @@ test "a heading that's used can't be repeated" {
   expect peak_problem("column,peak,time,{each("time", " Time")}\nA,u1,5,6\n")
     == "two columns have the same name, on line 1"
 }
+
+test "spaces around a quoted cell are ignored" {
+  expect peak_problem("column, peak, time\nA, \"1,8-cineole?\", 5\n") == "accepted"
+}
