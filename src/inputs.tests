@@ -110,3 +110,48 @@ test "a heading that's used can't be repeated" {
 test "spaces around a quoted cell are ignored" {
   expect peak_problem("column, peak, time\nA, \"1,8-cineole?\", 5\n") == "accepted"
 }
+
+table Padding | spaces: Str {
+  tight       | ""
+  spaced      | " "
+  wide        | " \t "
+}
+
+// How a cell is written.
+data Style { before: Padding, is_quoted: Bool, after: Padding }
+
+fn written(rows: [[Str; 3]], styles: [Style]) -> Text {
+  var text = ""
+  for i, row in rows {
+    for j, cell in row {
+      style = styles[(3 * i + j) % styles.size]
+      needs_quotes = cell.has(',') or cell.has('"')
+      inner = if style.is_quoted or needs_quotes {
+        "\"{cell.replace("\"", "\"\"")}\""
+      } else {
+        cell
+      }
+
+      text.add("{style.before.spaces}{inner}{style.after.spaces}{if j < 2 { "," } else { "\n" }}")
+    }
+  }
+
+  text
+}
+
+test "any cell may have spaces around it, with or without quotes" (styles: [Style; 9]) {
+  start = each("", "\u{feff}")
+  run = written([["column", "peak", "time"], ["A", `u, "1" ,x`, "5"], ["A", "u 2", "6"]], styles)
+  expect read_peaks(start + run, read_columns(ladder_a)) == [
+    Peak { name: `u, "1" ,x`, column: "A", time: 5 },
+    Peak { name: "u 2", column: "A", time: 6 },
+  ]
+}
+
+test "a stray quote is refused" {
+  peak = each(`u"1`, ` "u"1`, ` "u1`, `"u" "1"`)
+  expect read_peaks(
+    "column,peak,time\nA,{peak},5\nA,u2,6\n",
+    read_columns(ladder_a),
+  ) fails csv.ParseError { line: 2, .. }
+}
