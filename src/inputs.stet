@@ -49,8 +49,10 @@ fn time_of(number: F64, line: Int) -> Time {
 fn name_of(heading: Str) -> Text { heading.trim().lower_ascii() }
 
 // Rewrites a file so that the strict reader takes it, with each row on the line that it was on. The
-// reader refuses any repeated heading, so those that `Row` doesn't use are numbered.
-fn tidy<Row: csv.Csv + Owned>(text: Str) -> Text {
+// reader refuses spaces around quotes, so they're dropped, and any repeated heading, so those that
+// `Row` doesn't use are numbered.
+fn tidy<Row: csv.Csv + Owned>(file: Str) -> Text {
+  text = csv.repair(file, ',', csv.Leniency { trim_around_quotes: true })
   var header = csv.reader(text, ','), changes = List<csv.Change>()
   if not header.next() { return text }
 
