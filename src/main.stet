@@ -122,6 +122,8 @@ fn run_lookup(options: Options) {
     Server.ask never failed and last look_up returned text and line == text.trim_suffix("\n")
   }
 
+  claim never uses Stdout except [Console.print]
+
   server = connect(options.rate)
   columns = read_file(options.ladders, text => inputs.read_columns(text))
   runs = options.runs.map(file => Run {
@@ -144,6 +146,15 @@ fn main() -> u8 {
 
   // A failure never exits with 0.
   claim if result == 0 { run_lookup never failed }
+
+  // A command line that's accepted is carried out once, as it was given.
+  claim run_lookup.calls.size == if cli.read<Options> returned _ { 1 } else { 0 }
+  claim before run_lookup(given) {
+    any cli.read<Options>(_, _, _, _, _) returned options { options == given }
+  }
+
+  // Nothing is printed but the report, or the help.
+  claim never uses Stdout except [run_lookup, cli.read, cli.report]
 
   options = cli.read<Options>("peak-lookup") catch e { return cli.report(e) }
 
