@@ -17,6 +17,8 @@ pub type Cache { server: Server, replies: lru.Lru<Query, Frozen<Reply>> }
   claim every entry in @replies.entries { entry.value.query == entry.key }
 
 pub fn Cache.new(take server: Server, capacity: Int = max_replies) -> Cache {
+  claim result.replies.entries.size == 0
+
   Cache { server, replies: lru.Lru.new(max_entries: capacity, max_weight: max_bytes) }
 }
 
@@ -34,10 +36,19 @@ pub fn query_for(phase: Str, polarity: Polarity, index: Index) -> Query {
   Query { phase, min: max(start - margin - 1, 0), max: start + band_width + margin }
 }
 
+spec fn has_source(reply: Frozen<Reply>, kept: lru.Lru<Query, Frozen<Reply>>) -> Bool {
+  (any entry in kept.entries { entry.value == reply })
+    or (any Server.ask returned sent { Frozen.of(sent) == reply })
+}
+
 // Returns the server's reply to `query`, and only asks if it has none. A failure isn't kept.
 pub fn Cache.reply_to(edit self, query: Query) -> Frozen<Reply> {
   claim if succeeds { result.query == query }
   claim fails == (Server.ask failed _)
+
+  // No reply is returned or kept unless it was kept already, or the server has just sent it.
+  claim if succeeds { has_source(result, old @replies) }
+  claim every entry in @replies.entries { has_source(entry.value, old @replies) }
 
   if @replies.get(query) is some(kept) { return kept }
 
