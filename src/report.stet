@@ -44,6 +44,10 @@ pub fn Report.add(edit self, run: Str, peak: Peak, phase: Str, finding: Finding)
     ] and shows(rest, finding, Report.add_row.calls.size)
   }
 
+  // No other row is written, and none is taken out.
+  claim csv.Writer.write_row never called and csv.Writer.take_text never called
+  claim never uses csv.Writer.write_cell except [Report.add_row]
+
   time = peak.time.text().without_trailing_zeros()
   about: List<Text> = [printable(run), printable(peak.name), printable(phase), time]
   match finding {
@@ -79,7 +83,11 @@ fn Report.add_row(edit self, about_peak: [Text], rest: [Text]) {
   @writer.end_row()
 }
 
-pub fn Report.take_text(edit self) -> Text { @writer.take_text() }
+pub fn Report.take_text(edit self) -> Text {
+  claim result.bytes == (old @writer).pending_text()
+
+  @writer.take_text()
+}
 
 // The report may be shown on a terminal, which would obey an escape in a name.
 fn printable(name: Str) -> Text { printf.replace_control_chars(name) }
