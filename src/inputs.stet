@@ -70,6 +70,9 @@ fn tidy<Row: csv.Csv + Owned>(file: Str) -> Text {
 // The header is checked even if there are no rows, so that an empty or a wrong file isn't taken for
 // a run with no peaks.
 fn reader_for<Row: csv.Csv + Owned>(text: Str) -> csv.Reader {
+  // Only the header is read.
+  claim never uses csv.Reader.next except [csv.named_reader]
+
   var reader = csv.named_reader(text, ',')
   reader.rename_columns(name_of)
   for name in csv.column_names<Row>() {
@@ -81,6 +84,10 @@ fn reader_for<Row: csv.Csv + Owned>(text: Str) -> csv.Reader {
 
 // Returns none at the end of the file. The claims below are about the rows that this returns.
 fn next_row<Row: csv.Csv + Owned>(edit reader: csv.Reader) -> Row? {
+  // It passes over no row, and doesn't stop early.
+  claim csv.Reader.next.calls.size == 1
+  claim if succeeds and result is none { csv.Reader.next returned false }
+
   if reader.next() { reader.decode<Row>(csv.RecordOptions { trim_cells: true }) } else { none }
 }
 
