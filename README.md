@@ -50,8 +50,9 @@ Proved, for every input:
 - **The rate.** Every request goes through one client, which has the `--rate` that was given. The code that paces its tries waits at least 1/N of a second before it sends one.
 
 Where the proofs stop:
-- They start at the rows that are parsed from CSV and the replies that are parsed from JSON, and end at the cells that are given to the CSV writer. Parsing, quoting and the report's header are only tested.
+- They start at the rows that are parsed from CSV and the replies that are parsed from JSON, and end at the cells that are given to the CSV writer. Parsing, which includes ignoring spaces and other headings, is only tested. So are quoting, the report's header, and that the writer still has every row at the end.
 - They take as given the windows' widths, how a number that's read is rounded, how a query is spelled as a URL and how a name is made safe to print. Those are only tested.
+- They cover the code that puts a reply in the cache and takes one out. That no other code fills the cache is only tested.
 - Apart from a ladder's own rule, they don't say that a good file or reply is accepted. That's only tested.
 - That every try is paced, one at a time, so that the server never sees more than N in a second, is only tested.
 - They assume the claims of Stet's own libraries. The server is trusted to send all that it has in a range.
