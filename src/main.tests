@@ -58,6 +58,9 @@ const ladders = """
   B,WAX,polar,11,3
   """
 
+const january = "column,phase,polarity,carbons,time\nA,DB-5,nonpolar,10,6\nA,DB-5,nonpolar,11,8\n"
+const one_peak = "column,peak,time\nA,u1,6.6\n"
+
 const header = "run,peak,phase,time,index,result,rank,candidate,reference,distance\n"
 const both_runs = "--ladders ladders.csv a.csv b.csv"
 
@@ -148,6 +151,35 @@ test "a bad command line or setting exits with 2" {
       == 2
     expect run_command("REFERENCE_URL= {both_runs}") == failure(2, "REFERENCE_URL isn't set")
     expect run_command("REFERENCE_URL=ftp://x {both_runs}").exit_code == 2
+  })
+}
+
+test "an option that's given twice is refused, before any file or setting is read" {
+  (arguments, option) = each(
+    ("--ladders jan.csv --ladders feb.csv r.csv", "--ladders"),
+    ("--ladders=jan.csv r.csv --ladders jan.csv", "--ladders"),
+    ("--ladders missing.csv --ladders jan.csv r.csv", "--ladders"),
+    ("--ladders jan.csv --ladders missing.csv missing.csv", "--ladders"),
+    ("--rate 1 --ladders jan.csv --rate 100 r.csv", "--rate"),
+    ("--rate=5 --rate=5 --ladders jan.csv r.csv", "--rate"),
+  )
+  with_tool(() => {
+    write_file("jan.csv", january)
+    write_file("feb.csv", january.replace(",6\n", ",5.4\n").replace(",8\n", ",7.4\n"))
+    write_file("r.csv", one_peak)
+    run = run_command(each("", "REFERENCE_URL= ") + arguments)
+    expect run.exit_code == 2 and run.stdout == ""
+    expect run.stderr.contains("{option} was given twice")
+    expect Peers.asked_at.is_empty()
+  })
+}
+
+test "a run that's named twice is reported twice" {
+  with_tool(() => {
+    rows = run_command("--ladders ladders.csv b.csv").stdout.trim_prefix(header)
+    expect rows.lines().size == 2
+    expect run_command("--ladders ladders.csv b.csv b.csv")
+      == CommandResult { stdout: header + rows + rows }
   })
 }
 
