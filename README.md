@@ -25,6 +25,7 @@ It prints CSV, with a row for each candidate, or one row for a peak that has non
 - **Each run file** is CSV with the header `column,peak,time`. You can name several. A column's times can be in any unit, as long as it's the same in every file.
 - **`polarity`** sets the window: ±10 index units for `nonpolar`, ±20 for `midpolar` and ±30 for `polar`.
 - **`--rate N`** is the most requests to send in a second, 5 by default. Each request waits 1/N of a second after the last one has ended.
+- **An option can't be given twice,** even with the same value. That's refused before any file or REFERENCE_URL is looked at.
 
 The index is the linear one, for temperature-programmed runs.
 

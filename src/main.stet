@@ -156,7 +156,7 @@ fn main() -> u8 {
   // Nothing is printed but the report, or the help.
   claim never uses Stdout except [run_lookup, cli.read, cli.report]
 
-  options = cli.read<Options>("peak-lookup") catch e { return cli.report(e) }
+  options = cli.read<Options>("peak-lookup", reject_repeats: true) catch e { return cli.report(e) }
 
   // A failed call is reported below, so the client needn't log it as well.
   with Http = client.new_pool(quiet: true) {
