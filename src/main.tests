@@ -21,12 +21,18 @@ fn usual_entries() -> List<Entry> {
   ]
 }
 
-shared type Library { entries: List<Entry> = usual_entries(), asked_at: List<Moment> = [] }
+shared type Library {
+  entries: List<Entry> = usual_entries(),
+  fixed_response: FakeResponse? = none,
+  asked_at: List<Moment> = [],
+}
 
 Library is Peers {
   fn respond(edit self, request: PeerRequest) -> FakeResponse {
     expect request.route == ["GET", "compounds"]
     @asked_at.push(request.at)
+    if @fixed_response is some(response) { return response }
+
     phase = request.query["phase"]
     if not ["DB-5", "DB-1", "WAX"].has(phase) { return FakeResponse { status: 404 } }
 
@@ -42,6 +48,10 @@ Library is Peers {
 }
 
 fn Library.replace_entries(edit self, take entries: List<Entry>) { @entries = entries }
+
+fn Library.always_answer(edit self, status: Int, body: Str) {
+  @fixed_response = FakeResponse { status, body }
+}
 
 with Peers = Library {}
 
@@ -88,6 +98,13 @@ fn with_tool(scene: fn()) {
     ],
     scene,
   )
+}
+
+// By default, this looks up one peak at limonene's index.
+fn run_one_peak(ladder_file: Str = january, run_file: Str = one_peak) -> CommandResult {
+  write_file("l.csv", ladder_file)
+  write_file("r.csv", run_file)
+  run_command("--ladders l.csv r.csv")
 }
 
 fn failure(exit_code: u8, message: Str) -> CommandResult {
@@ -190,6 +207,17 @@ test "a lookup that fails prints no report, even of the earlier peaks" {
       3,
       "can't look up u1 of b.csv on WAXX: the server doesn't know that phase, or its URL is wrong (404)",
     )
+  })
+}
+
+test "a partial or unfinished reply fails the lookup at once" {
+  status = each(206, 202, 203)
+  compounds = each("", `{"name":"Limonene","index":1030}`)
+  with_tool(() => {
+    Peers.always_answer(status, `{"phase":"DB-5","compounds":[` + compounds + "]\}")
+    run = run_one_peak()
+    expect run.exit_code == 3 and run.stdout == "" and run.stderr.contains("{status}")
+    expect Peers.asked_at.size == 1
   })
 }
 
