@@ -202,6 +202,18 @@ test "a connection that's lost in a reply with no length is tried again" {
 
 type Framing = by_length | chunked | by_closing
 
+fn framed(status: Int, body: Str, framing: Framing) -> Text {
+  "HTTP/1.1 {status} Any\r\n" + match framing {
+    :by_length => "content-length: {body.size}\r\n\r\n{body}"
+    :chunked => "transfer-encoding: chunked\r\n\r\n{body.size.hex(1)}\r\n{body}\r\n0\r\n\r\n"
+    :by_closing => "\r\n{body}"
+  }
+}
+
+fn send_and_close(bytes: [u8]) -> List<test_peers.Step> {
+  [test_peers.Step { action: :send(copy bytes) }] + hang_up
+}
+
 test "a reply that's cut off at any byte is asked for again, however its end is marked" {
   body = `{"phase":"WAX","compounds":[{"name":"α-Pinene","index":1025}]}`
   sent = "HTTP/1.1 200 OK\r\n" + match each(Framing.all) {
@@ -236,6 +248,28 @@ test "a refusal's message gives the status that the server sent" {
   status = each(400..600)
   tries = if [429, 502, 503, 504].has(status) { 3 } else { 1 }
   _ = with_server(List.filled(tries, respond(status)), server => {
+    expect outcome(server).contains("{status}")
+  })
+}
+
+test "only a 200 is an answer, however good the body is" {
+  status = each(200..600)
+  tries = if [429, 502, 503, 504].has(status) { 3 } else { 1 }
+  _ = with_server(List.filled(tries, respond(status, empty_body)), server => {
+    expect (outcome(server) == "") == (status == 200)
+  })
+}
+
+type OtherSuccess = Int where 201 <= it <= 299
+
+test "any other 2xx fails at once with its status, even if its body is cut off" (
+  status: OtherSuccess,
+  framing: Framing,
+  is_cut_off: Bool,
+) {
+  sent = framed(status, empty_body, framing)
+  end = if is_cut_off { sent.size - 10 } else { sent.size }
+  _ = with_server([send_and_close(sent.bytes[..end])], server => {
     expect outcome(server).contains("{status}")
   })
 }
