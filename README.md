@@ -37,6 +37,8 @@ It exits with 1 for a bad file, 2 for a bad option or REFERENCE_URL, and 3 if a 
 
     {"phase": "DB-5", "compounds": [{"name": "Limonene", "index": 1030}]}
 
+Only a 200 is an answer. Any other 2xx, such as 206 (Partial Content), fails the lookup at once.
+
 ## What's proved, and what's tested
 
 Proved, for every input:

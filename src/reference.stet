@@ -29,6 +29,7 @@ pub spec fn Reply.is_true_to(self, library: [Compound]) -> Bool {
 
 pub type LookupFailure =
   | unknown_phase
+  | not_an_answer(status: u16)
   | other_phase(Text)
   | bad_compound(name: Text)
   | call_failed(error.Error)
@@ -37,6 +38,7 @@ pub LookupFailure is Shown {
   fn text(self) -> LogLine {
     match self {
       :unknown_phase => "the server doesn't know that phase, or its URL is wrong (404)"
+      :not_an_answer(status) => "the server responded with {status}, and only 200 is a whole answer"
       :other_phase(phase) => "the server answered for {phase} instead"
       :bad_compound(name) => "the server gave {name} an index that isn't 0 to 100000"
       :call_failed(e) => "{e}"
@@ -77,32 +79,48 @@ spec fn is_read_from(compounds: [Compound], sent: [CompoundJson]) -> Bool {
   }
 }
 
+// A reply needn't have a length, since JSON shows where it ends.
+const get_json = web.Request {
+  headers: [("accept", "application/json")],
+  decompress: true,
+  allow_close_delimited: true,
+}
+
+fn Server.fetch(self, query: Query) -> web.Response {
+  sent = with web.Http = @tries { @api.send(query.path(), get_json) }
+  match sent.status() {
+    some(404) => fail LookupFailure.unknown_phase
+    some(status) if 201 <= status <= 299 => fail LookupFailure.not_an_answer(status)
+    else => sent.require_success(get_json) catch e { fail LookupFailure.call_failed(e) }
+  }
+}
+
 pub fn Server.ask(self, query: Query) -> Reply {
   claim if succeeds { result.query == query }
 
-  // The reply is what the server sent for this query and labelled with this phase, with nothing
-  // added or left out.
+  // The reply is what the server sent for this query, with a 200 and labelled with this phase, with
+  // nothing added or left out.
   claim if succeeds {
-    any web.Client.get_json<ReplyJson>(_, path) returned sent {
+    any web.Client.send(_, path, _) returned :response(response) {
       path == query.path()
-        and sent.phase == query.phase
-        and is_read_from(result.compounds, sent.compounds)
+        and response.status == 200
+        and any web.Response.parse_json<ReplyJson>(parsed) returned sent {
+          parsed.body == response.body
+            and sent.phase == query.phase
+            and is_read_from(result.compounds, sent.compounds)
+        }
     }
   }
 
   // Every request is made by the client that counts them.
-  claim before web.Client.get_json<ReplyJson>(api, _) { api.max_rate == @api.max_rate }
-  claim never uses network except [web.Client.get_json]
+  claim before web.Client.send(api, _, _) { api.max_rate == @api.max_rate }
+  claim never uses network except [web.Client.send]
 
   // The pause before a try is for this server's rate.
   claim before Tries.send_after_pause(used, _, _, _) { used.rate == @tries.rate }
 
-  body = with web.Http = @tries {
-    @api.get_json<ReplyJson>(query.path()) catch e {
-      if e.code == "404" { fail LookupFailure.unknown_phase }
-      fail LookupFailure.call_failed(e)
-    }
-  }
+  response = @fetch(query)
+  body = response.parse_json<ReplyJson>() catch e { fail LookupFailure.call_failed(e) }
 
   // A proxy that ignores the query, or a server that falls back to a default phase, would
   // otherwise give believable but wrong candidates.

@@ -8,12 +8,18 @@ pub data Tries { rate: RequestsPerSecond }
 
 pub Tries is Http {
   fn send(self, url: Url, via: web.Route, request: web.Request) -> Http.send {
-    answer = @send_after_pause(url, via, request)
-    if answer is :ok(:response(response)) and is_cut_off(response) {
-      return :ok(:truncated(response.status, :ended_early))  // The client tries this again.
+    // The status is the server's own.
+    claim if result is :ok(passed_on) {
+      any Http.send(_, _, _) returned :ok(sent) { sent.status() == passed_on.status() }
     }
 
-    answer
+    answer = @send_after_pause(url, via, request)
+    match answer {
+      // The client tries a truncated 2xx again, which is only worth it for a 200.
+      :ok(:response(response)) if is_cut_off(response) => :ok(:truncated(200, :ended_early))
+      :ok(:truncated(status, _)) if 201 <= status <= 299 => :ok(:response(web.Response { status }))
+      else => answer
+    }
   }
 
   forward send_listed, send_public, count_try, new_call, read, write, finish, close
@@ -42,7 +48,7 @@ data AnyObject is Json {}
 
 // If a reply has no length, only its unfinished JSON shows that the connection was lost.
 fn is_cut_off(response: web.Response) -> Bool {
-  if not (response.ok() and response.maybe_truncated) { return false }
+  if not (response.status == 200 and response.maybe_truncated) { return false }
   if response.body.trim_start().first() is some(byte) and byte != '{' { return false }
 
   _ = response.parse_json<AnyObject>() catch _ { return true }
