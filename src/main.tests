@@ -72,6 +72,7 @@ const january = "column,phase,polarity,carbons,time\nA,DB-5,nonpolar,10,6\nA,DB-
 const one_peak = "column,peak,time\nA,u1,6.6\n"
 
 const header = "run,peak,phase,time,index,result,rank,candidate,reference,distance\n"
+const limonene_row = "r.csv,u1,DB-5,6.6,1030.00,candidate,1,Limonene,1030.00,0.00\n"
 const both_runs = "--ladders ladders.csv a.csv b.csv"
 
 const both_reports = """
@@ -159,6 +160,19 @@ test "a bad file stops it before any request" {
     expect run_command("{both_runs} d.csv") == failure(1, "\"d.csv\": no such file or folder")
     expect run_command("--ladders a.csv b.csv") == failure(1, "a.csv: the header has no phase")
     expect Peers.asked_at.is_empty()
+  })
+}
+
+test "empty rows are skipped in both kinds of file, but still count as lines" {
+  ladder_file = january.replace(",6\n", ",6\n,,,,\n")
+  run_file = "column,peak,time\n,,\nA,u1,6.6\n  \n\"\", ,,,\n"
+  with_tool(() => {
+    Peers.replace_entries([Entry { phase: "DB-5", name: "Limonene", thousandths: 1_030_000 }])
+    expect run_one_peak(ladder_file, run_file) == CommandResult { stdout: header + limonene_row }
+    expect run_one_peak(ladder_file, run_file + "A,,\n")
+      == failure(1, `r.csv: "peak: can't be blank, on line 6"`)
+    expect run_one_peak(ladder_file, "column,peak,time,area\n,,,100\n")
+      == failure(1, `r.csv: "column: can't be blank, on line 2"`)
   })
 }
 
