@@ -155,3 +155,48 @@ test "a stray quote is refused" {
     read_columns(ladder_a),
   ) fails csv.ParseError { line: 2, .. }
 }
+
+// The ways to write a cell that has nothing in it.
+table EmptyCell | written: Str {
+  bare          | ""
+  spaces        | "  "
+  tab           | "\t"
+  quoted        | `""`
+  quoted_space  | ` " " `
+}
+
+// A file of the rows `filled`, with the rows `empty` put in anywhere after the header.
+fn with_empty_rows(filled: [Str], empty: [(u8, List<EmptyCell>)], ending: Str) -> Text {
+  var rows = filled.map(row => "{row}")
+  for (position, cells) in empty {
+    rows.insert(1 + Int(position) % rows.size, cells.map(cell => cell.written).join(","))
+  }
+
+  rows.join(ending)
+}
+
+test "empty rows of any width change nothing but the line numbers" (
+  empty: List<(u8, List<EmptyCell>)>,
+) {
+  start = each("", "\u{feff}\n")
+  ending = each("\n", "\r\n")
+  columns = read_columns(start + with_empty_rows(ladder_a.lines(), empty, ending))
+  expect columns.keys() == ["A"]
+  expect columns["A"].ladder.alkanes == read_columns(ladder_a)["A"].ladder.alkanes
+
+  filled = ["column,peak,time,note", "A,u1,5,\"two\nlines\"", "A,u2,6,"]
+  run = start + with_empty_rows(filled, empty, ending)
+  expect read_peaks(run, columns)
+    == [Peak { name: "u1", column: "A", time: 5 }, Peak { name: "u2", column: "A", time: 6 }]
+  expect peak_problem(run + ending + "B,u3,7,")
+    == "line {run.count("\n") + 2}: column B has no ladder"
+}
+
+test "a row with anything in any one cell isn't skipped, however wide it is" {
+  width = each(1..=6)
+  var cells: List<Text> = List.filled(width, "")
+  cells[each(0..width)] = each("A", "0", `","`, `""""`, "\"\n\"", "\u{a0}")
+  row = cells.join(",")
+  expect peak_problem("column,peak,time,area\n,,,\n{row}\nA,u1,5,7\n").contains("on line 3")
+  expect ladder_problem("{ladder_a},\n{row}\n").contains("on line 5")
+}
