@@ -4,7 +4,7 @@
 - **Which server?** The spec names none, so its API is made up here, and README.md gives it. A real server will need src/reference.stet changed to match, and may allow another rate than the default of 5 a second. If it pages or caps its replies, candidates will be left out without a warning, since only one page is read.
 - **How wide are the windows?** The spec gives no numbers. They are ±10 index units on a nonpolar phase, ±20 on a midpolar one and ±30 on a polar one. The chemist says which polarity a phase has.
 - **Are any runs isothermal?** The index is the linear one (van den Dool and Kratz), which suits temperature-programmed runs. An isothermal run needs Kováts's logarithmic index and a hold-up time, and isn't supported.
-- **Do the files come from Excel, or go to it?** A file that isn't UTF-8, is separated by semicolons or has a row of only commas is refused, and could be accepted instead. The report has no byte-order mark, which suits other programs, but Excel needs one to show a name such as α-Pinene.
+- **Do the files come from Excel, or go to it?** A file that isn't UTF-8 or is separated by semicolons is refused, and could be accepted instead. The report has no byte-order mark, which suits other programs, but Excel needs one to show a name such as α-Pinene.
 
 ## Rules that must always hold
 1. A peak's retention index lies between the indices of the two alkanes that bracket its time.
@@ -14,7 +14,7 @@
 5. Candidates are ordered by absolute difference, then by name, so equal inputs give the same order.
 6. A lookup that failed never looks like a peak with no candidates.
 7. The server is never asked faster than `--rate` allows, by one command or by several in a row.
-8. No file that's named is silently left out.
+8. No file that's named, and no row that has something in it, is silently left out.
 9. A reply whose status isn't 200 never gives candidates or "no candidates".
 
 ## Other rules
@@ -24,6 +24,7 @@
 - A ladder needs two alkanes or more, with no carbon number twice, and a heavier one has to elute later. Its rows may be in any order, and may skip carbon numbers.
 - A column has one phase, and a phase has one polarity. Their names are compared exactly, so DB-5 and db-5 are two phases.
 - Headings may be in any order or case. Other headings, even repeated ones, and spaces around a cell are ignored. A heading that's used can't be repeated.
+- The spaces that are ignored, around a cell or in an empty row, are plain spaces and tabs. A no-break space, or a line break in quotes, counts as something. A row of commas before the header is taken for the header.
 - Peaks are reported in the order of the files and their rows. A peak's name may be repeated, and a run that's named twice is reported twice.
 - Names are ordered by code point, so capitals come first. A compound that the server lists twice is a candidate twice, and at equal distances its lower index is first.
 - Peaks on one phase whose indices are in the same hundred share a request. The cache lasts for one command.

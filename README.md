@@ -23,6 +23,7 @@ It prints CSV, with a row for each candidate, or one row for a peak that has non
 
 - **The ladders file** is CSV with the header `column,phase,polarity,carbons,time`, and a row for each alkane on each of your columns. `column` is any label, and `phase` is the server's name for the stationary phase.
 - **Each run file** is CSV with the header `column,peak,time`. You can name several. A column's times can be in any unit, as long as it's the same in every file.
+- **Empty rows** after the header are skipped in both kinds of file, however many cells they have, if those are all empty or only spaces. They still count in a message's line number.
 - **`polarity`** sets the window: ±10 index units for `nonpolar`, ±20 for `midpolar` and ±30 for `polar`.
 - **`--rate N`** is the most requests to send in a second, 5 by default. Each request waits 1/N of a second after the last one has ended.
 - **An option can't be given twice,** even with the same value. That's refused before any file or REFERENCE_URL is looked at.
@@ -43,6 +44,7 @@ Only a 200 is an answer. Any other 2xx, such as 206 (Partial Content), fails the
 
 Proved, for every input:
 - **Columns.** Each column has the phase, polarity and alkanes that its rows in the ladders file give it, and no others. A phase has one polarity. A ladder is accepted exactly when it has two alkanes or more, and each heavier one elutes later, with no carbon number twice.
+- **Rows that are skipped.** After the header, only a row whose cells are all empty, or only spaces and tabs, is picked to be taken out. Every row that's left is read, or the file is refused.
 - **Peaks.** Each row of each run is looked up at its own time, on its own column. It's reported once, in the order of the files and their rows.
 - **The index.** A peak gets one exactly when it's inside the ladder, and one outside gets no candidates. It's the linear index, to the nearest hundredth, and lies between the indices of the alkanes that bracket its time. On one column, a later peak never gets a lower index.
 - **The cache.** A peak's candidates come from what the server sent for that peak's own phase and range, whether or not that was cached. The range covers the whole window, including the indices that are rounded into it.
@@ -54,6 +56,7 @@ Proved, for every input:
 
 Where the proofs stop:
 - They start at the rows that are parsed from CSV and the replies that are parsed from JSON, and end at the cells that are given to the CSV writer. Parsing, which includes ignoring spaces and other headings, is only tested. So are quoting, the report's header, and that the writer still has every row at the end.
+- The CSV library takes out the rows that were picked. That it leaves the others as they were, and that every empty row is picked, is only tested.
 - They take as given the windows' widths, how a number that's read is rounded, how a query is spelled as a URL and how a name is made safe to print. Those are only tested.
 - They cover the code that puts a reply in the cache and takes one out. That no other code fills the cache is only tested.
 - Apart from a ladder's own rule, they don't say that a good file or reply is accepted. That's only tested.

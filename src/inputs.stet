@@ -48,22 +48,82 @@ fn time_of(number: F64, line: Int) -> Time {
 
 fn name_of(heading: Str) -> Text { heading.trim().lower_ascii() }
 
-// Rewrites a file so that the strict reader takes it, with each row on the line that it was on. The
-// reader refuses spaces around quotes, so they're dropped, and any repeated heading, so those that
-// `Row` doesn't use are numbered.
-fn tidy<Row: csv.Csv + Owned>(file: Str) -> Text {
-  text = csv.repair(file, ',', csv.Leniency { trim_around_quotes: true })
-  var header = csv.reader(text, ','), changes = List<csv.Change>()
-  if not header.next() { return text }
+// Reads the header, and numbers the headings that `Row` doesn't use, since they may be repeated.
+fn header_changes<Row: csv.Csv + Owned>(edit reader: csv.Reader) -> List<csv.Change> {
+  claim csv.Reader.next.calls.size == 1
+  claim if succeeds {
+    every change in result { change is :set(row, _, _) and row == reader.row_number }
+  }
 
-  for position, heading in header.row {
+  var changes = List<csv.Change>()
+  if not reader.next() { return changes }
+
+  for position, heading in reader.row {
     if not csv.column_names<Row>().has(name_of(heading)) {
-      changes.push(:set(header.row_number, position, "{position} {heading}"))
+      changes.push(:set(reader.row_number, position, "{position} {heading}"))
     }
   }
 
+  changes
+}
+
+// Whether the row with this number has been read, and has nothing in any cell but spaces and tabs.
+spec fn was_empty(row_number: Int) -> Bool {
+  any csv.Reader.next(reader) returned true {
+    reader.row_number == row_number and every cell in reader.row {
+      every byte in cell.bytes { byte == ' ' or byte == '\t' }
+    }
+  }
+}
+
+// Reads the remaining rows, and puts a blank line in the place of each empty one.
+fn empty_row_changes(edit reader: csv.Reader) -> List<csv.Change> {
+  claim if succeeds {
+    every change in result {
+      (change is :remove(row) and was_empty(row)) or change is :insert(_, [])
+    }
+  }
+
+  var changes = List<csv.Change>()
+  while reader.next() {
+    if reader.row.all(cell => cell.bytes.all(byte => byte is ' ' | '\t')) {
+      changes.push(:remove(reader.row_number))
+      changes.push(:insert(reader.row_number, []))
+    }
+  }
+
+  changes
+}
+
+// Rewrites a file so that the strict reader takes it, with each row on the line that it was on.
+// That reader skips a blank line, but refuses spaces around quotes, a repeated heading, and even an
+// empty row if it isn't as wide as the header.
+fn tidy<Row: csv.Csv + Owned>(file: Str) -> Text {
+  // Nothing is changed but the spaces around quotes, the first row and the empty rows.
+  claim before header_changes(_) { csv.Reader.next never called }
+  claim csv.reader.calls.size <= 1
+  claim before csv.with_changes(source, _, changes) {
+    (any csv.reader(scanned, _) returned _ { scanned == source })
+      and any header_changes returned first {
+        any empty_row_changes returned rest { changes == first + rest }
+      }
+  }
+
+  claim before csv.reader(scanned, _) {
+    any csv.repair(given, _, _) returned repaired { given == file and scanned == repaired }
+  }
+
+  claim if succeeds {
+    csv.with_changes returned result or csv.repair returned result
+  }
+
+  text = csv.repair(file, ',', csv.Leniency { trim_around_quotes: true })
+  var reader = csv.reader(text, ',')
+  changes = header_changes<Row>(edit reader) + empty_row_changes(edit reader)
+  if changes.is_empty() { return text }
+
   csv.with_changes(text, csv.Writer.for_programs(','), changes) catch csv.MissingRow(_) {
-    panic("the header has just been read")
+    panic("each row that's changed has just been read")
   }
 }
 
