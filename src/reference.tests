@@ -273,3 +273,20 @@ test "any other 2xx fails at once with its status, even if its body is cut off" 
     expect outcome(server).contains("{status}")
   })
 }
+
+const limonene = `{"phase":"DB-5","compounds":[{"name":"Limonene","index":1030}]}`
+const db5 = Query { phase: "DB-5", min: 989, max: 1110 }
+
+test "a reply with a byte-order mark and no length is read" {
+  _ = with_server([until_closed("\u{feff}{limonene}")], server => {
+    expect outcome(server, db5) == "Limonene 1030.00"
+  })
+}
+
+test "a reply with a byte-order mark that stops ten bytes short is asked for again" {
+  whole = "\u{feff}{limonene}"
+  _ = with_server(
+    [until_closed(whole.first_bytes(whole.size - 10)), until_closed(whole)],
+    server => { expect outcome(server, db5) == "Limonene 1030.00" },
+  )
+}
