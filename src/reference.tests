@@ -215,7 +215,8 @@ fn send_and_close(bytes: [u8]) -> List<test_peers.Step> {
 }
 
 test "a reply that's cut off at any byte is asked for again, however its end is marked" {
-  body = `{"phase":"WAX","compounds":[{"name":"α-Pinene","index":1025}]}`
+  body = each("", "\u{feff}", "\u{feff}\r\n ")
+    + `{"phase":"WAX","compounds":[{"name":"α-Pinene","index":1025}]}`
   sent = "HTTP/1.1 200 OK\r\n" + match each(Framing.all) {
     :by_length => "content-length: {body.size}\r\n\r\n{body}"
     :chunked => "transfer-encoding: chunked\r\n\r\n{body.size.hex(1)}\r\n{body}\r\n0"
@@ -228,10 +229,16 @@ test "a reply that's cut off at any byte is asked for again, however its end is 
   })
 }
 
-test "a reply with no length that's whole but wrong isn't asked for again" {
-  _ = with_server([until_closed(each(`{"phase":"WAX"}`, "<html>"))], server => {
-    expect server.ask(wax) fails :call_failed(_)
+test "a whole reply is read at once, whatever is around its JSON and however its end is marked" {
+  body = each("", "\u{feff}") + each("", " \r\n\t") + limonene + each("", "\n")
+  _ = with_server([send_and_close(framed(200, body, each(Framing.all)))], server => {
+    expect outcome(server, db5) == "Limonene 1030.00"
   })
+}
+
+test "a reply with no length that's whole but wrong isn't asked for again" {
+  body = each("", "\u{feff}") + each(`{"phase":"WAX"}`, "<html>")
+  _ = with_server([until_closed(body)], server => { expect server.ask(wax) fails :call_failed(_) })
 }
 
 test "a reply that's cut off three times fails" {
