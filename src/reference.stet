@@ -30,6 +30,7 @@ pub spec fn Reply.is_true_to(self, library: [Compound]) -> Bool {
 pub type LookupFailure =
   | unknown_phase
   | not_an_answer(status: u16)
+  | wrong_form(json.Error)
   | other_phase(Text)
   | bad_compound(name: Text)
   | call_failed(error.Error)
@@ -39,6 +40,7 @@ pub LookupFailure is Shown {
     match self {
       :unknown_phase => "the server doesn't know that phase, or its URL is wrong (404)"
       :not_an_answer(status) => "the server responded with {status}, and only 200 is a whole answer"
+      :wrong_form(e) => "the response isn't the expected JSON: {e}"
       :other_phase(phase) => "the server answered for {phase} instead"
       :bad_compound(name) => "the server gave {name} an index that isn't 0 to 100000"
       :call_failed(e) => "{e}"
@@ -86,13 +88,14 @@ const get_json = web.Request {
   allow_close_delimited: true,
 }
 
-fn Server.fetch(self, query: Query) -> web.Response {
+// Returns the body of the server's answer.
+fn Server.fetch(self, query: Query) -> List<u8> {
   sent = with web.Http = @tries { @api.send(query.path(), get_json) }
-  match sent.status() {
-    some(404) => fail LookupFailure.unknown_phase
-    some(status) if 201 <= status <= 299 => fail LookupFailure.not_an_answer(status)
-    else => sent.require_success(get_json) catch e { fail LookupFailure.call_failed(e) }
-  }
+  if sent.status() == 404 { fail LookupFailure.unknown_phase }
+
+  response = sent.require_success(get_json) catch e { fail LookupFailure.call_failed(e) }
+  if response.status != 200 { fail LookupFailure.not_an_answer(response.status) }
+  response.full_body() catch e { fail LookupFailure.call_failed(e) }
 }
 
 pub fn Server.ask(self, query: Query) -> Reply {
@@ -104,8 +107,8 @@ pub fn Server.ask(self, query: Query) -> Reply {
     any web.Client.send(_, path, _) returned :response(response) {
       path == query.path()
         and response.status == 200
-        and any web.Response.parse_json<ReplyJson>(parsed) returned sent {
-          parsed.body == response.body
+        and any json.decode<ReplyJson>(source, _) returned sent {
+          source == response.body
             and sent.phase == query.phase
             and is_read_from(result.compounds, sent.compounds)
         }
@@ -119,8 +122,9 @@ pub fn Server.ask(self, query: Query) -> Reply {
   // The pause before a try is for this server's rate.
   claim before Tries.send_after_pause(used, _, _, _) { used.rate == @tries.rate }
 
-  response = @fetch(query)
-  body = response.parse_json<ReplyJson>() catch e { fail LookupFailure.call_failed(e) }
+  // `Response.parse_json` would refuse a byte-order mark in a reply that has no length.
+  bytes = @fetch(query)
+  body = json.decode<ReplyJson>(bytes) catch e { fail LookupFailure.wrong_form(e) }
 
   // A proxy that ignores the query, or a server that falls back to a default phase, would
   // otherwise give believable but wrong candidates.

@@ -62,7 +62,7 @@ test "a reply that can't be read is refused" {
     reply("WAX", `{"name":"Hexanal","index":null}`),
     reply("WAX", `{"name":" ","index":1083}`),
   )
-  _ = with_server([response], server => { expect server.ask(wax) fails :call_failed(_) })
+  _ = with_server([response], server => { expect server.ask(wax) fails :wrong_form(_) })
 }
 
 test "an impossible index is refused" {
@@ -238,7 +238,7 @@ test "a whole reply is read at once, whatever is around its JSON and however its
 
 test "a reply with no length that's whole but wrong isn't asked for again" {
   body = each("", "\u{feff}") + each(`{"phase":"WAX"}`, "<html>")
-  _ = with_server([until_closed(body)], server => { expect server.ask(wax) fails :call_failed(_) })
+  _ = with_server([until_closed(body)], server => { expect server.ask(wax) fails :wrong_form(_) })
 }
 
 test "a reply that's cut off three times fails" {

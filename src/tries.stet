@@ -13,11 +13,12 @@ pub Tries is Http {
       any Http.send(_, _, _) returned :ok(sent) { sent.status() == passed_on.status() }
     }
 
+    // The client tries any truncated 2xx again, but only a 200's body matters.
     answer = @send_after_pause(url, via, request)
     match answer {
-      // The client tries a truncated 2xx again, which is only worth it for a 200.
       :ok(:response(response)) if is_cut_off(response) => :ok(:truncated(200, :ended_early))
-      :ok(:truncated(status, _)) if 201 <= status <= 299 => :ok(:response(web.Response { status }))
+      :ok(:truncated(status, _) | :too_large(status, _)) if 201 <= status <= 299 =>
+        :ok(:response(web.Response { status }))
       else => answer
     }
   }
@@ -46,11 +47,16 @@ fn Tries.send_after_pause(self, url: Url, via: web.Route, request: web.Request) 
 
 data AnyObject is Json {}
 
+const byte_order_mark = "\u{feff}"
+
 // If a reply has no length, only its unfinished JSON shows that the connection was lost.
 fn is_cut_off(response: web.Response) -> Bool {
   if not (response.status == 200 and response.maybe_truncated) { return false }
-  if response.body.trim_start().first() is some(byte) and byte != '{' { return false }
+  if byte_order_mark.bytes.starts_with(response.body) { return true }
 
-  _ = response.parse_json<AnyObject>() catch _ { return true }
+  unmarked = response.body.strip_prefix(byte_order_mark) else response.body
+  if unmarked.trim_start().first() is some(byte) and byte != '{' { return false }
+
+  _ = json.decode<AnyObject>(response.body) catch _ { return true }
   false
 }

@@ -1,5 +1,6 @@
 #!/usr/bin/env python3
 # Runs the built tool, $PROGRAM, on the largest reply, and with output that can't be written.
+import codecs
 import gzip
 import http.server
 import json
@@ -20,8 +21,8 @@ replies = []
 
 class Handler(http.server.BaseHTTPRequestHandler):
     def do_GET(self):
-        headers, body = replies.pop()
-        self.send_response(200)
+        status, (headers, body) = replies.pop()
+        self.send_response(status)
         for name, value in headers.items():
             self.send_header(name, value)
         self.end_headers()
@@ -46,13 +47,17 @@ def until_closed(body):
     return {}, body
 
 
+def marked_until_closed(body):
+    return {}, codecs.BOM_UTF8 + body[: -len(codecs.BOM_UTF8)]  # It's as long as it was.
+
+
 def compressed(body):
     packed = gzip.compress(body, 1)
     return {"Content-Length": str(len(packed)), "Content-Encoding": "gzip"}, packed
 
 
-def run(reply, stdout=subprocess.PIPE):
-    replies.append(reply)
+def run(reply, stdout=subprocess.PIPE, status=200):
+    replies.append((status, reply))
     return subprocess.run(
         [os.environ["PROGRAM"], "--ladders", "ladders.csv", "run.csv"],
         env={**os.environ, "REFERENCE_URL": os.environ["URL"]},
@@ -72,7 +77,7 @@ def body_of(compounds):
 # would still parse.
 largest = body_of([(f"compound {i}", 1100) for i in range(380_000)] + [("last", 1001)])
 assert len(largest) <= MAX_REPLY, len(largest)
-for framed in [with_length, until_closed, compressed]:
+for framed in [with_length, until_closed, marked_until_closed, compressed]:
     done = run(framed(largest.ljust(MAX_REPLY)))
     assert (done.returncode, done.stderr) == (0, ""), (framed, done)
     assert done.stdout.splitlines()[1:] == ["run.csv,u,WAX,1000,1000.00,candidate,1,last,1001.00,1.00"]
@@ -80,6 +85,10 @@ for framed in [with_length, until_closed, compressed]:
     done = run(framed(largest.ljust(MAX_REPLY + 1)))
     assert (done.returncode, done.stdout) == (3, ""), (framed, done)
     assert "the response was too large" in done.stderr, (framed, done)
+
+# A reply that's no answer is reported by its status, however large it is.
+done = run(with_length(largest.ljust(MAX_REPLY + 1)), status=206)
+assert (done.returncode, done.stdout) == (3, "") and "206" in done.stderr, done
 
 # A short report is written as the tool ends, and a long one before that.
 for count in [1, 20_000]:
