@@ -176,6 +176,13 @@ test "empty rows are skipped in both kinds of file, but still count as lines" {
   })
 }
 
+test "a file that's separated by semicolons is told to use commas" {
+  with_tool(() => {
+    run = run_one_peak(run_file: "column;peak;time\nA;u1;6,6\n")
+    expect run.exit_code == 1 and run.stdout == "" and run.stderr.contains("commas")
+  })
+}
+
 test "a bad command line or setting exits with 2" {
   with_tool(() => {
     expect run_command(each("a.csv", "--ladders ladders.csv", "{both_runs} --rate 0")).exit_code
