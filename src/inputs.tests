@@ -200,3 +200,20 @@ test "a row with anything in any one cell isn't skipped, however wide it is" {
   expect peak_problem("column,peak,time,area\n,,,\n{row}\nA,u1,5,7\n").contains("on line 3")
   expect ladder_problem("{ladder_a},\n{row}\n").contains("on line 5")
 }
+
+test "a file with another separator is told to use commas, whichever cells are quoted" {
+  separator = each(";", "\t")
+  first = each("column", `"column"`)
+  last = each("time", `"time"`)
+  name = each("u1", `"1,8-cineole"`)
+  run = [first, "peak", last].join(separator) + "\n" + ["A", name, "6,6"].join(separator)
+  expect peak_problem(run).contains("separated by commas")
+
+  ladders = [first, "phase", "polarity", "carbons", last].join(separator)
+  expect ladder_problem(ladders).contains("separated by commas")
+}
+
+test "whichever heading is missing, it's named as a heading" {
+  name = each("column", "phase", "polarity", "carbons", "time")
+  expect ladder_problem(ladder_a.replace(name, "other")).contains("heading \"{name}\"")
+}
