@@ -11,7 +11,8 @@ pub data Column { phase: Name, polarity: Polarity, ladder: Ladder }
 pub data Peak { name: Name, column: Name, time: Time }
 
 pub type BadInput =
-  | missing_header(Text)
+  | missing_heading(Text)
+  | bad_header(csv.ParseError)
   | bad_time(line: Int)
   | two_phases(line: Int, column: Text)
   | two_polarities(line: Int, phase: Text)
@@ -21,7 +22,8 @@ pub type BadInput =
 pub BadInput is Shown {
   fn text(self) -> LogLine {
     match self {
-      :missing_header(name) => "the header has no {name}"
+      :missing_heading(name) => "a heading is missing: {name} (cells must be separated by commas)"
+      :bad_header(e) => "the header can't be read (cells must be separated by commas): {e}"
       :bad_time(line) => "line {line}: the time must be 0 to 1000000000"
       :two_phases(line, column) => "line {line}: column {column} already has another phase"
       :two_polarities(line, phase) => "line {line}: phase {phase} already has another polarity"
@@ -49,15 +51,27 @@ fn time_of(number: F64, line: Int) -> Time {
 fn name_of(heading: Str) -> Text { heading.trim().lower_ascii() }
 
 // Reads the header, and numbers the headings that `Row` doesn't use, since they may be repeated.
+// It's checked first, so that an empty file isn't taken for a run with no peaks, and a file with
+// another separator isn't refused for its rows.
 fn header_changes<Row: csv.Csv + Owned>(edit reader: csv.Reader) -> List<csv.Change> {
   claim csv.Reader.next.calls.size == 1
   claim if succeeds {
     every change in result { change is :set(row, _, _) and row == reader.row_number }
   }
 
-  var changes = List<csv.Change>()
-  if not reader.next() { return changes }
+  // Another separator beside a quoted heading looks like a stray quote.
+  _ = reader.next() catch e {
+    if e.kind is :bare_quote | :text_after_quote { fail BadInput.bad_header(e) }
+    fail e
+  }
 
+  for name in csv.column_names<Row>() {
+    if not reader.row.any(heading => name_of(heading) == name) {
+      fail BadInput.missing_heading(name)
+    }
+  }
+
+  var changes = List<csv.Change>()
   for position, heading in reader.row {
     if not csv.column_names<Row>().has(name_of(heading)) {
       changes.push(:set(reader.row_number, position, "{position} {heading}"))
@@ -127,18 +141,12 @@ fn tidy<Row: csv.Csv + Owned>(file: Str) -> Text {
   }
 }
 
-// The header is checked even if there are no rows, so that an empty or a wrong file isn't taken for
-// a run with no peaks.
-fn reader_for<Row: csv.Csv + Owned>(text: Str) -> csv.Reader {
+fn reader_for(text: Str) -> csv.Reader {
   // Only the header is read.
   claim never uses csv.Reader.next except [csv.named_reader]
 
   var reader = csv.named_reader(text, ',')
   reader.rename_columns(name_of)
-  for name in csv.column_names<Row>() {
-    if not reader.names.has(name) { fail BadInput.missing_header(name) }
-  }
-
   reader
 }
 
@@ -191,7 +199,7 @@ fn read_drafts(text: Str) -> Map<Text, Draft> {
 
   var drafts = Map<Text, Draft>(), polarities = Map<Text, Polarity>()
   tidied = tidy<LadderRow>(text)
-  var reader = reader_for<LadderRow>(tidied)
+  var reader = reader_for(tidied)
   while next_row<LadderRow>(edit reader) is some(row) {
     invariant holds_the_rows(drafts)
     invariant every _, draft in drafts { polarities.get(draft.phase) == draft.polarity }
@@ -288,7 +296,7 @@ pub fn read_peaks(text: Str, columns: Map<Text, Column>) -> List<Peak> {
   }
 
   tidied = tidy<PeakRow>(text)
-  var peaks = List<Peak>(), reader = reader_for<PeakRow>(tidied)
+  var peaks = List<Peak>(), reader = reader_for(tidied)
   while next_row<PeakRow>(edit reader) is some(row) {
     line = reader.line
     if not columns.has(row.column) { fail BadInput.no_ladder(line, row.column) }

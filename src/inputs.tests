@@ -33,8 +33,9 @@ test "an instrument's export is read as it is" {
 
 test "a run may have no peaks, but needs its header" {
   expect peak_problem("column,peak,time\n") == "accepted"
-  expect peak_problem("") == "the header has no column"
-  expect peak_problem("column,peak,rt\n") == "the header has no time"
+  expect peak_problem("") == "a heading is missing: column (cells must be separated by commas)"
+  expect peak_problem("column,peak,rt\n")
+    == "a heading is missing: time (cells must be separated by commas)"
 }
 
 test "a mistake in the ladders is explained" {
@@ -215,5 +216,5 @@ test "a file with another separator is told to use commas, whichever cells are q
 
 test "whichever heading is missing, it's named as a heading" {
   name = each("column", "phase", "polarity", "carbons", "time")
-  expect ladder_problem(ladder_a.replace(name, "other")).contains("heading \"{name}\"")
+  expect ladder_problem(ladder_a.replace(name, "other")).contains("heading is missing: {name}")
 }

@@ -158,7 +158,8 @@ test "a bad file stops it before any request" {
     write_file("c.csv", "column,peak,time\nC,u1,2.5\n")
     expect run_command("{both_runs} c.csv") == failure(1, "c.csv: line 2: column C has no ladder")
     expect run_command("{both_runs} d.csv") == failure(1, "\"d.csv\": no such file or folder")
-    expect run_command("--ladders a.csv b.csv") == failure(1, "a.csv: the header has no phase")
+    expect run_command("--ladders a.csv b.csv")
+      == failure(1, "a.csv: a heading is missing: phase (cells must be separated by commas)")
     expect Peers.asked_at.is_empty()
   })
 }
