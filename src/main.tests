@@ -243,6 +243,25 @@ test "a partial or unfinished reply fails the lookup at once" {
   })
 }
 
+test "a redirect says to check REFERENCE_URL" {
+  with_tool(() => {
+    Peers.always_answer(301, "")
+    run = run_one_peak()
+    expect run.exit_code == 3 and run.stdout == "" and Peers.asked_at.size == 1
+    expect run.stderr.contains("301") and run.stderr.contains("REFERENCE_URL")
+    expect not run.stderr.contains("max_redirects")
+  })
+}
+
+test "a null list of compounds is said not to be in README.md's form" {
+  with_tool(() => {
+    Peers.always_answer(200, `{"phase":"DB-5","compounds":null}`)
+    run = run_one_peak()
+    expect run.exit_code == 3 and run.stdout == ""
+    expect run.stderr.contains("README.md") and not run.stderr.contains("default")
+  })
+}
+
 test "it sends five requests a second by default" {
   with_tool(() => {
     write_file("ladders.csv", ladders + "\nA,DB-5,nonpolar,30,29\n")
