@@ -297,3 +297,42 @@ test "a reply with a byte-order mark that stops ten bytes short is asked for aga
     server => { expect outcome(server, db5) == "Limonene 1030.00" },
   )
 }
+
+test "every redirect gives its status and says what to check, and isn't followed" {
+  status = each(300..400)
+  sent = "HTTP/1.1 {status} Moved\r\nlocation: /elsewhere\r\ncontent-length: 0\r\n\r\n"
+  _ = with_server([send_and_close(sent)], server => {
+    expect outcome(server)
+      == "the server responded with {status}, but redirects aren't followed, so check REFERENCE_URL"
+  })
+}
+
+test "a redirect that's cut off each time is still reported as a redirect" {
+  sent = framed(302, "It has moved.", :by_length)
+  _ = with_server(List.filled(3, send_and_close(sent.trim_suffix("."))), server => {
+    expect outcome(server).contains("302, but redirects aren't followed")
+  })
+}
+
+const wrong_form = "the server's reply isn't in the form that README.md gives"
+
+test "a value of the wrong kind is reported by its place, wherever it is" {
+  (body, place) = each(
+    (`{"phase":?,"compounds":[]}`, "phase"),
+    (`{"phase":"WAX","compounds":?}`, "compounds"),
+    (`{"phase":"WAX","compounds":[?]}`, `"compounds[0]"`),
+    (`{"phase":"WAX","compounds":[{"name":?,"index":1083}]}`, `"compounds[0].name"`),
+    (`{"phase":"WAX","compounds":[{"name":"Hexanal","index":?}]}`, `"compounds[0].index"`),
+  )
+  sent = framed(200, body.replace("?", each("null", "true")), each(Framing.all))
+  _ = with_server([send_and_close(sent)], server => {
+    expect outcome(server) == "{wrong_form}, at {place}"
+  })
+}
+
+test "a reply that isn't the right object at all isn't in README.md's form either" {
+  sent = framed(200, each("null", "[]", "\{\}", "<html>"), each(Framing.all))
+  _ = with_server([send_and_close(sent)], server => {
+    expect outcome(server).starts_with(wrong_form)
+  })
+}
