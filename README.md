@@ -38,7 +38,7 @@ It exits with 1 for a bad file, 2 for a bad option or REFERENCE_URL, and 3 if a 
 
     {"phase": "DB-5", "compounds": [{"name": "Limonene", "index": 1030}]}
 
-The JSON may begin with a byte-order mark, and the reply needn't have a Content-Length. Only a 200 is an answer. Any other 2xx, such as 206 (Partial Content), fails the lookup at once.
+The JSON may begin with a byte-order mark, and the reply needn't have a Content-Length. Only a 200 is an answer. Any other 2xx, such as 206 (Partial Content), fails the lookup at once. So does a redirect, which isn't followed, so REFERENCE_URL has to be the server's own address.
 
 ## What's proved, and what's tested
 

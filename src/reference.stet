@@ -30,6 +30,7 @@ pub spec fn Reply.is_true_to(self, library: [Compound]) -> Bool {
 pub type LookupFailure =
   | unknown_phase
   | not_an_answer(status: u16)
+  | redirected(status: u16)
   | wrong_form(json.Error)
   | other_phase(Text)
   | bad_compound(name: Text)
@@ -40,12 +41,19 @@ pub LookupFailure is Shown {
     match self {
       :unknown_phase => "the server doesn't know that phase, or its URL is wrong (404)"
       :not_an_answer(status) => "the server responded with {status}, and only 200 is a whole answer"
-      :wrong_form(e) => "the response isn't the expected JSON: {e}"
+      :redirected(status) =>
+        "the server responded with {status}, but redirects aren't followed, so check REFERENCE_URL"
+      :wrong_form(e) => "the server's reply isn't in the form that README.md gives{detail_of(e)}"
       :other_phase(phase) => "the server answered for {phase} instead"
       :bad_compound(name) => "the server gave {name} an index that isn't 0 to 100000"
       :call_failed(e) => "{e}"
     }
   }
+}
+
+// The library's reason for refusing a field may be advice for a programmer, so it's left out.
+fn detail_of(e: json.Error) -> LogLine {
+  if e.path.is_empty() { ": it {e.reason}" } else { ", at {e.path}" }
 }
 
 // `Tries` keeps to the rate, retries included, and `max_rate` adds a second's pause after a 429. So
@@ -92,6 +100,9 @@ const get_json = web.Request {
 fn Server.fetch(self, query: Query) -> List<u8> {
   sent = with web.Http = @tries { @api.send(query.path(), get_json) }
   if sent.status() == 404 { fail LookupFailure.unknown_phase }
+  if sent.status() is some(status) and 300 <= status <= 399 {
+    fail LookupFailure.redirected(status)
+  }
 
   response = sent.require_success(get_json) catch e { fail LookupFailure.call_failed(e) }
   if response.status != 200 { fail LookupFailure.not_an_answer(response.status) }

@@ -83,8 +83,11 @@ test "each passing failure is tried again" {
 }
 
 test "any other status is final, even with a good reply as its body" {
-  response = respond(each(301, 400, 401, 403, 500), empty_body)
+  response = respond(each(400, 401, 403, 500), empty_body)
   _ = with_server([response], server => { expect server.ask(wax) fails :call_failed(_) })
+  _ = with_server([respond(301, empty_body)], server => {
+    expect server.ask(wax) fails :redirected(301)
+  })
 }
 
 test "a try gets 10 s" {
