@@ -67,3 +67,10 @@ for t in tenths:
 
 rows = csv.DictReader(io.StringIO(done.stdout))
 assert [(row["peak"], row["candidate"], row["distance"]) for row in rows] == expected
+
+# A whole sheet of cleared rows, with a mistake in its last one.
+sheet = "column,peak,time,area\n" + ",,,\n" * ((1 << 20) - 2)
+pathlib.Path("run.csv").write_text(sheet + "B,u,1000,\n")
+done = run("--ladders", "ladders.csv", "run.csv")
+assert (done.returncode, done.stdout) == (1, ""), done
+assert done.stderr == "peak-lookup: run.csv: line 1048576: column B has no ladder\n", done.stderr
