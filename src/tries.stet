@@ -8,9 +8,13 @@ pub data Tries { rate: RequestsPerSecond }
 
 pub Tries is Http {
   fn send(self, url: Url, via: web.Route, request: web.Request) -> Http.send {
-    // The status is the server's own.
+    // The status is the server's own, and so is the body of an answer.
     claim if result is :ok(passed_on) {
       any Http.send(_, _, _) returned :ok(sent) { sent.status() == passed_on.status() }
+    }
+
+    claim if result is :ok(:response(passed_on)) and passed_on.status == 200 {
+      any Http.send(_, _, _) returned :ok(:response(sent)) { sent.body == passed_on.body }
     }
 
     // The client tries any truncated 2xx again, but only a 200's body matters.
