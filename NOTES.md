@@ -1,11 +1,5 @@
 # Notes
 
-## Open questions
-- **Which server?** The spec names none, so its API is made up here, and README.md gives it. A real server will need src/reference.stet changed to match, and may allow another rate than the default of 5 a second. If it pages or caps its replies, candidates will be left out without a warning, since only one page is read.
-- **How wide are the windows?** The spec gives no numbers. They are ±10 index units on a nonpolar phase, ±20 on a midpolar one and ±30 on a polar one. The chemist says which polarity a phase has.
-- **Are any runs isothermal?** The index is the linear one (van den Dool and Kratz), which suits temperature-programmed runs. An isothermal run needs Kováts's logarithmic index and a hold-up time, and isn't supported.
-- **Do the files come from Excel, or go to it?** A file that isn't UTF-8 or is separated by semicolons is refused, and could be accepted instead. The report has no byte-order mark, which suits other programs, but Excel needs one to show a name such as α-Pinene.
-
 ## Rules that must always hold
 1. A peak's retention index lies between the indices of the two alkanes that bracket its time.
 2. A peak outside the ladder gets no index and no candidates.
@@ -28,7 +22,7 @@
 - Peaks are reported in the order of the files and their rows. A peak's name may be repeated, and a run that's named twice is reported twice.
 - Names are ordered by code point, so capitals come first. A compound that the server lists twice is a candidate twice, and at equal distances its lower index is first.
 - Peaks on one phase whose indices are in the same hundred share a request. The cache lasts for one command.
-- Commands that run at once each have the whole rate. A request that timed out counts as ended, though the network may still deliver it later.
+- A request that timed out counts as ended, though the network may still deliver it later.
 - A request is tried up to three times, for 10 s each and 2 minutes in all, after a lost connection (even in the middle of a reply), a timeout, a 429, a 502, a 503 or a 504. A status from 201 to 299 isn't tried again, even if its body was cut off. Retry-After is obeyed, and one that's past the 2 minutes fails the lookup at once. A reply may be up to 16 MiB, once it's decompressed.
 - All the files are checked before the first request. The report is held in memory until the last reply.
 - In the report, a control character in a name is replaced by U+FFFD, and a name that a spreadsheet would run as a formula gets a ' before it.

@@ -25,10 +25,12 @@ It prints CSV, with a row for each candidate, or one row for a peak that has non
 - **Each run file** is CSV with the header `column,peak,time`. You can name several. A column's times can be in any unit, as long as it's the same in every file.
 - **Empty rows** after the header are skipped in both kinds of file, however many cells they have, if those are all empty or only spaces. They still count in a message's line number.
 - **`polarity`** sets the window: ±10 index units for `nonpolar`, ±20 for `midpolar` and ±30 for `polar`.
-- **`--rate N`** is the most requests to send in a second, 5 by default. Each request waits 1/N of a second after the last one has ended.
+- **`--rate N`** is the most requests to send in a second, 5 by default. Each request waits 1/N of a second after the last one has ended. Commands that run at once each have the whole rate.
 - **An option can't be given twice,** even with the same value. That's refused before any file or REFERENCE_URL is looked at.
 
-The index is the linear one, for temperature-programmed runs.
+Files have to be UTF-8, with cells separated by commas. In Excel, save them as "CSV UTF-8". The report is UTF-8 with no byte-order mark, so import it into Excel as UTF-8, or a name such as α-Pinene will be garbled.
+
+The index is the linear one (van den Dool and Kratz), for temperature-programmed runs. Isothermal runs aren't supported.
 
 It exits with 1 for a bad file, 2 for a bad option or REFERENCE_URL, and 3 if a lookup fails. In those cases it prints no report. It exits with 101 if the report can't be written, but a closed pipe, as after `| head`, ends it quietly by SIGPIPE.
 
@@ -37,6 +39,8 @@ It exits with 1 for a bad file, 2 for a bad option or REFERENCE_URL, and 3 if a 
 `GET /compounds?phase=DB-5&min=989&max=1110` has to return all of that phase's compounds whose indices are from `min` to `max`, inclusive, or 404 for a phase that it doesn't know:
 
     {"phase": "DB-5", "compounds": [{"name": "Limonene", "index": 1030}]}
+
+The whole range has to come in one reply. A server that pages or caps its replies isn't supported, and candidates would be left out without a warning.
 
 The JSON may begin with a byte-order mark, and the reply needn't have a Content-Length. Only a 200 is an answer. Any other 2xx, such as 206 (Partial Content), fails the lookup at once. So does a redirect, which isn't followed, so REFERENCE_URL has to be the server's own address.
 
@@ -51,12 +55,12 @@ Proved, for every input:
 - **Candidates.** They're just the reply's compounds that are within the window for the column's polarity, each as many times as the server listed it. So if the server keeps to its API, none that it knows of in the window is left out.
 - **Their order.** It's by distance, then name, then index, whatever order the server sent them in.
 - **Rows.** Each candidate gets one row, whose cells show its peak, rank, name, index and distance. A peak with none gets one row that says why.
-- **Failures.** If a lookup fails, no report is printed and the exit code isn't 0. So a failure never becomes "no candidates".
+- **Failures.** If a lookup fails, no report is printed and the exit code isn't 0. So a failure never becomes "no candidates". Nor does a reply whose status isn't 200, which never gives candidates either.
 - **The rate.** Every request goes through one client, which has the `--rate` that was given. The code that paces its tries waits at least 1/N of a second before it sends one.
 
 Where the proofs stop:
 - They start at the rows that are parsed from CSV and the replies that are parsed from JSON, and end at the cells that are given to the CSV writer. Parsing, which includes ignoring spaces and other headings, is only tested. So are quoting, the report's header, and that the writer still has every row at the end.
-- The CSV library takes out the rows that were picked. That it leaves the others as they were, and that every empty row is picked, is only tested.
+- The CSV library takes out the rows that were picked. That the others reach the reader as they were, and that every empty row is picked, is only tested.
 - They take as given the windows' widths, how a number that's read is rounded, how a query is spelled as a URL and how a name is made safe to print. Those are only tested.
 - They cover the code that puts a reply in the cache and takes one out. That no other code fills the cache is only tested.
 - Apart from a ladder's own rule, they don't say that a good file or reply is accepted. That's only tested.
@@ -65,4 +69,4 @@ Where the proofs stop:
 
 Checked at run time: that the server labels each reply with the phase that was asked for, and that the files and replies are well formed, with their numbers in range.
 
-Also only tested: the command line and its default rate, which failures are retried, the limits of 10 s, 2 minutes and 16 MiB, each failure's exit code, and that the cache saves requests. The whole command is compared with a simple model on generated inputs, in which two columns share a phase but not a ladder, and it's run against a failing server.
+Also only tested: the command line, with its default rate and its refusal of a repeated option, the messages, which failures are retried, the limits of 10 s, 2 minutes and 16 MiB, each failure's exit code, and that the cache saves requests. The whole command is compared with a simple model on generated inputs, in which two columns share a phase but not a ladder, and it's run against a failing server.
