@@ -48,14 +48,15 @@ The JSON may begin with a byte-order mark, and the reply needn't have a Content-
 
 Proved, for every input:
 - **Columns.** Each column has the phase, polarity and alkanes that its rows in the ladders file give it, and no others. A phase has one polarity. A ladder is accepted exactly when it has two alkanes or more, and each heavier one elutes later, with no carbon number twice.
-- **Rows that are skipped.** After the header, only a row whose cells are all empty, or only spaces and tabs, is picked to be taken out. Every row that's left is read, or the file is refused.
+- **Rows that are skipped.** After the header, only a row whose cells are all empty, or only spaces and tabs, is picked to be taken out. No row that the CSV reader then gives is passed over.
 - **Peaks.** Each row of each run is looked up at its own time, on its own column. It's reported once, in the order of the files and their rows.
 - **The index.** A peak gets one exactly when it's inside the ladder, and one outside gets no candidates. It's the linear index, to the nearest hundredth, and lies between the indices of the alkanes that bracket its time. On one column, a later peak never gets a lower index.
 - **The cache.** A peak's candidates come from what the server sent for that peak's own phase and range, whether or not that was cached. The range covers the whole window, including the indices that are rounded into it.
 - **Candidates.** They're just the reply's compounds that are within the window for the column's polarity, each as many times as the server listed it. So if the server keeps to its API, none that it knows of in the window is left out.
 - **Their order.** It's by distance, then name, then index, whatever order the server sent them in.
 - **Rows.** Each candidate gets one row, whose cells show its peak, rank, name, index and distance. A peak with none gets one row that says why.
-- **Failures.** If a lookup fails, no report is printed and the exit code isn't 0. So a failure never becomes "no candidates". Nor does a reply whose status isn't 200, which never gives candidates either.
+- **Failures.** If a lookup fails, no report is printed and the exit code isn't 0. So a failure never becomes "no candidates".
+- **Statuses.** A reply whose status isn't 200 never gives candidates or "no candidates".
 - **The rate.** Every request goes through one client, which has the `--rate` that was given. The code that paces its tries waits at least 1/N of a second before it sends one.
 
 Where the proofs stop:
