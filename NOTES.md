@@ -5,11 +5,13 @@
 2. A peak outside the ladder gets no index and no candidates.
 3. A candidate is listed only when its reference index is within the window for the phase's polarity, and no compound within that window is left out.
 4. A cached reply for one phase is never used for another.
-5. Candidates are ordered by absolute difference, then by name, so equal inputs give the same order.
+5. Candidates are ordered by absolute difference, then by name, so equal inputs give the same order. `--confirm` moves rows, but each keeps that order as its `rank`.
 6. A lookup that failed never looks like a peak with no candidates.
 7. The server is never asked faster than `--rate` allows, by one command or by several in a row.
 8. No file that's named, and no row that has something in it, is silently left out.
 9. A reply whose status isn't 200 never gives candidates or "no candidates".
+10. A compound is confirmed exactly when the unknown has an index on two or more different phases, and the compound is within the window on every one of those.
+11. `--confirm` loses no row and invents none: each row of the report without it is there just once.
 
 ## Other rules
 - A peak at the very time of the first or last alkane is inside the ladder. A compound at the very edge of the window is listed.
@@ -19,10 +21,19 @@
 - A column has one phase, and a phase has one polarity. Their names are compared exactly, so DB-5 and db-5 are two phases.
 - Headings may be in any order or case. Other headings, even repeated ones, and spaces around a cell are ignored. A heading that's used can't be repeated.
 - The spaces that are ignored, around a cell or in an empty row, are plain spaces and tabs. A no-break space, or a line break in quotes, counts as something. A row of commas before the header is taken for the header.
-- Peaks are reported in the order of the files and their rows. A peak's name may be repeated, and a run that's named twice is reported twice.
+- Without `--confirm`, peaks are reported in the order of the files and their rows, `sample` is a heading that isn't used, a peak's name may be repeated, and a run that's named twice is reported twice.
 - Names are ordered by code point, so capitals come first. A compound that the server lists twice is a candidate twice, and at equal distances its lower index is first.
 - Peaks on one phase whose indices are in the same hundred share a request. The cache lasts for one command.
 - A request that timed out counts as ended, though the network may still deliver it later.
 - A request is tried up to three times, for 10 s each and 2 minutes in all, after a lost connection (even in the middle of a reply), a timeout, a 429, a 502, a 503 or a 504. A status from 201 to 299 isn't tried again, even if its body was cut off. Any 3xx counts as a redirect, and is only tried again if it was cut off. Retry-After is obeyed, and one that's past the 2 minutes fails the lookup at once. A reply may be up to 16 MiB, once it's decompressed.
 - All the files are checked before the first request. The report is held in memory until the last reply.
 - In the report, a control character in a name is replaced by U+FFFD, and a name that a spreadsheet would run as a formula gets a ' before it.
+
+## Other rules, with `--confirm`
+- `sample` is a heading that's used, but a run may lack it. Its sample is then the file's name as it was given, so a.csv and ./a.csv are two samples, and a `sample` cell that says a.csv is the first of them.
+- Samples, peaks and compounds are matched by their exact names, before those are made safe to print.
+- Two measurements of an unknown on one phase are a bad file, even on different columns or outside the ladder. The message is about the first row that repeats an earlier one, and a mistake of another kind in any file is reported before it.
+- The same requests are made in the same order as without it, so the same lookup is the first to fail.
+- A measurement outside its ladder takes no part in confirming. One that has an index but no candidates does, so nothing is confirmed.
+- A score uses the printed distances, and a compound's nearest listing on each phase. It's rounded once, and halves go up. Confirmed compounds are numbered by printed score, and then by name.
+- Unknowns are in the order of their first rows. Each has its confirmed compounds' rows first, by number, and then its other rows. Rows that tie stay in the order that they have without `--confirm`.
