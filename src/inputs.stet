@@ -8,7 +8,8 @@ pub type Name = Text where not it.is_empty(), "can't be blank"
 // A chromatography column. Several may have the same stationary phase.
 pub data Column { phase: Name, polarity: Polarity, ladder: Ladder }
 
-pub data Peak { name: Name, column: Name, time: Time }
+// `sample` is none if the run has no such heading, or it wasn't asked for.
+pub data Peak { name: Name, column: Name, time: Time, line: Int, sample: Name? = none }
 
 pub type BadInput =
   | missing_heading(Text)
@@ -44,16 +45,24 @@ data LadderRow is csv.Csv {
 
 data PeakRow is csv.Csv { column: Name, peak: Name, time: F64 }
 
+// This isn't an optional field of PeakRow, since a blank cell would then pass for no heading.
+data SampleCell is csv.Csv { sample: Name }
+
+const trimmed = csv.RecordOptions { trim_cells: true }
+
 fn time_of(number: F64, line: Int) -> Time {
   retention.nearest_time(number) else fail BadInput.bad_time(line)
 }
 
 fn name_of(heading: Str) -> Text { heading.trim().lower_ascii() }
 
-// Reads the header, and numbers the headings that `Row` doesn't use, since they may be repeated.
-// It's checked first, so that an empty file isn't taken for a run with no peaks, and a file with
-// another separator isn't refused for its rows.
-fn header_changes<Row: csv.Csv + Owned>(edit reader: csv.Reader) -> List<csv.Change> {
+// Reads the header, and numbers the headings that are neither `Row`'s nor `optional`, since they
+// may be repeated. It's checked first, so that an empty file isn't taken for a run with no peaks,
+// and a file with another separator isn't refused for its rows.
+fn header_changes<Row: csv.Csv + Owned>(
+  edit reader: csv.Reader,
+  optional: [Text],
+) -> List<csv.Change> {
   claim csv.Reader.next.calls.size == 1
   claim if succeeds {
     every change in result { change is :set(row, _, _) and row == reader.row_number }
@@ -71,9 +80,10 @@ fn header_changes<Row: csv.Csv + Owned>(edit reader: csv.Reader) -> List<csv.Cha
     }
   }
 
+  used = csv.column_names<Row>() + optional
   var changes = List<csv.Change>()
   for position, heading in reader.row {
-    if not csv.column_names<Row>().has(name_of(heading)) {
+    if not used.has(name_of(heading)) {
       changes.push(:set(reader.row_number, position, "{position} {heading}"))
     }
   }
@@ -112,9 +122,9 @@ fn empty_row_changes(edit reader: csv.Reader) -> List<csv.Change> {
 // Rewrites a file so that the strict reader takes it, with each row on the line that it was on.
 // That reader skips a blank line, but refuses spaces around quotes, a repeated heading, and even an
 // empty row if it isn't as wide as the header.
-fn tidy<Row: csv.Csv + Owned>(file: Str) -> Text {
+fn tidy<Row: csv.Csv + Owned>(file: Str, optional: [Text] = []) -> Text {
   // Nothing is changed but the spaces around quotes, the first row and the empty rows.
-  claim before header_changes(_) { csv.Reader.next never called }
+  claim before header_changes(_, _) { csv.Reader.next never called }
   claim csv.reader.calls.size <= 1
   claim before csv.with_changes(source, _, changes) {
     (any csv.reader(scanned, _) returned _ { scanned == source })
@@ -133,7 +143,7 @@ fn tidy<Row: csv.Csv + Owned>(file: Str) -> Text {
 
   text = csv.repair(file, ',', csv.Leniency { trim_around_quotes: true })
   var reader = csv.reader(text, ',')
-  changes = header_changes<Row>(edit reader) + empty_row_changes(edit reader)
+  changes = header_changes<Row>(edit reader, optional) + empty_row_changes(edit reader)
   if changes.is_empty() { return text }
 
   csv.with_changes(text, csv.Writer.for_programs(','), changes) catch csv.MissingRow(_) {
@@ -156,7 +166,7 @@ fn next_row<Row: csv.Csv + Owned>(edit reader: csv.Reader) -> Row? {
   claim csv.Reader.next.calls.size == 1
   claim if succeeds and result is none { csv.Reader.next returned false }
 
-  if reader.next() { reader.decode<Row>(csv.RecordOptions { trim_cells: true }) } else { none }
+  if reader.next() { reader.decode<Row>(trimmed) } else { none }
 }
 
 spec fn LadderRow.gives(self, alkane: Alkane) -> Bool {
@@ -278,7 +288,7 @@ pub fn read_columns(text: Str) -> Map<Text, Column> {
 }
 
 // Returns a run's peaks in the file's order. Each one is on one of `columns`.
-pub fn read_peaks(text: Str, columns: Map<Text, Column>) -> List<Peak> {
+pub fn read_peaks(text: Str, columns: Map<Text, Column>, with_samples: Bool = false) -> List<Peak> {
   claim if succeeds {
     every peak in result { columns.has(peak.column) }
   }
@@ -295,12 +305,15 @@ pub fn read_peaks(text: Str, columns: Map<Text, Column>) -> List<Peak> {
     }
   }
 
-  tidied = tidy<PeakRow>(text)
+  tidied = tidy<PeakRow>(text, if with_samples { csv.column_names<SampleCell>() } else { [] })
   var peaks = List<Peak>(), reader = reader_for(tidied)
+  has_samples = with_samples and reader.names.has("sample")
   while next_row<PeakRow>(edit reader) is some(row) {
     line = reader.line
     if not columns.has(row.column) { fail BadInput.no_ladder(line, row.column) }
-    peaks.push(Peak { name: row.peak, column: row.column, time: time_of(row.time, line) })
+    time = time_of(row.time, line)
+    sample: Name? = if has_samples { reader.decode<SampleCell>(trimmed).sample } else { none }
+    peaks.push(Peak { name: row.peak, column: row.column, time, line, sample })
   }
 
   peaks

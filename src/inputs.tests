@@ -6,8 +6,8 @@ fn ladder_problem(text: Str) -> Text {
   "accepted"
 }
 
-fn peak_problem(text: Str) -> Text {
-  _ = read_peaks(text, read_columns(ladder_a)) catch e { return "{e}" }
+fn peak_problem(text: Str, with_samples: Bool = false) -> Text {
+  _ = read_peaks(text, read_columns(ladder_a), with_samples) catch e { return "{e}" }
   "accepted"
 }
 
@@ -26,8 +26,8 @@ test "an instrument's export is read as it is" {
   text =
     "\u{feff}Time, Area, Peak, Column\r\n 4.3333333333333335 ,81,\"u,1\", A\r\n\r\n5e0,7,u2,A\r\n"
   expect read_peaks(text, read_columns(ladder_a)) == [
-    Peak { name: "u,1", column: "A", time: 4.333333 },
-    Peak { name: "u2", column: "A", time: 5 },
+    Peak { name: "u,1", column: "A", time: 4.333333, line: 2 },
+    Peak { name: "u2", column: "A", time: 5, line: 4 },
   ]
 }
 
@@ -98,7 +98,8 @@ test "other headings change nothing, wherever they are" (others: List<(u8, Other
 
   row = cells.join(",") + "\n"
   text = each("", "\u{feff}", "\n") + headings.join(",") + "\n" + row
-  expect read_peaks(text, read_columns(ladder_a)) == [Peak { name: "u1", column: "A", time: 5 }]
+  expect read_peaks(text, read_columns(ladder_a))
+    == [Peak { name: "u1", column: "A", time: 5, line: text.count("\n") }]
   expect peak_problem(text + row.replace("A", "B"))
     == "line {text.count("\n") + 1}: column B has no ladder"
 }
@@ -144,8 +145,8 @@ test "any cell may have spaces around it, with or without quotes" (styles: [Styl
   start = each("", "\u{feff}")
   run = written([["column", "peak", "time"], ["A", `u, "1" ,x`, "5"], ["A", "u 2", "6"]], styles)
   expect read_peaks(start + run, read_columns(ladder_a)) == [
-    Peak { name: `u, "1" ,x`, column: "A", time: 5 },
-    Peak { name: "u 2", column: "A", time: 6 },
+    Peak { name: `u, "1" ,x`, column: "A", time: 5, line: 2 },
+    Peak { name: "u 2", column: "A", time: 6, line: 3 },
   ]
 }
 
@@ -176,6 +177,8 @@ fn with_empty_rows(filled: [Str], empty: [(u8, List<EmptyCell>)], ending: Str) -
   rows.join(ending)
 }
 
+fn line_of(file: Str, row: Str) -> Int { file.cut_text(row).0.count("\n") + 1 }
+
 test "empty rows of any width change nothing but the line numbers" (
   empty: List<(u8, List<EmptyCell>)>,
 ) {
@@ -187,8 +190,10 @@ test "empty rows of any width change nothing but the line numbers" (
 
   filled = ["column,peak,time,note", "A,u1,5,\"two\nlines\"", "A,u2,6,"]
   run = start + with_empty_rows(filled, empty, ending)
-  expect read_peaks(run, columns)
-    == [Peak { name: "u1", column: "A", time: 5 }, Peak { name: "u2", column: "A", time: 6 }]
+  expect read_peaks(run, columns) == [
+    Peak { name: "u1", column: "A", time: 5, line: line_of(run, "A,u1") },
+    Peak { name: "u2", column: "A", time: 6, line: line_of(run, "A,u2") },
+  ]
   expect peak_problem(run + ending + "B,u3,7,")
     == "line {run.count("\n") + 2}: column B has no ladder"
 }
@@ -217,4 +222,28 @@ test "a file with another separator is told to use commas, whichever cells are q
 test "whichever heading is missing, it's named as a heading" {
   name = each("column", "phase", "polarity", "carbons", "time")
   expect ladder_problem(ladder_a.replace(name, "other")).contains("heading is missing: {name}")
+}
+
+fn samples_of(text: Str, with_samples: Bool = true) -> List<Name?> {
+  read_peaks(text, read_columns(ladder_a), with_samples).map(peak => peak.sample)
+}
+
+test "the sample's heading may be anywhere and in any case, or be left out" {
+  heading = each("sample", "SAMPLE", ` "Sample" `)
+  expect samples_of("{heading},column,peak,time\n oil ,A,u1,5\n,,,\n\"a,b\",A,u1,5\n")
+    == ["oil", "a,b"]
+  expect samples_of("column,area,{heading},area,peak,time\nA,1,Oil,2,u1,5\n") == ["Oil"]
+  expect samples_of("column,peak,time,samples\nA,u1,5,oil\n") == [none]
+}
+
+test "a blank sample is refused, but only if samples are asked for" {
+  run = "sample,column,peak,time\noil,A,u1,5\n{each("", " \t", `""`, ` " " `)},A,u2,5\n"
+  expect peak_problem(run, with_samples: true) == "sample: can't be blank, on line 3"
+  expect samples_of(run, with_samples: false) == [none, none]
+}
+
+test "the sample's heading can't be repeated, but only if samples are asked for" {
+  run = "sample,column,peak,time,{each("sample", " Sample")}\n{each("", "oil,A,u1,5,oil\n")}"
+  expect peak_problem(run, with_samples: true) == "two columns have the same name, on line 1"
+  expect peak_problem(run) == "accepted"
 }
