@@ -11,6 +11,10 @@ pub data Column { phase: Name, polarity: Polarity, ladder: Ladder }
 // `sample` is none if the run has no such heading, or it wasn't asked for.
 pub data Peak { name: Name, column: Name, time: Time, line: Int, sample: Name? = none }
 
+// `name` is the file's name for showing, which has lost any bytes of `exact_name` that aren't
+// UTF-8.
+pub data Run { name: Text, exact_name: List<u8>, peaks: List<Peak> }
+
 pub type BadInput =
   | missing_heading(Text)
   | bad_header(csv.ParseError)

@@ -7,7 +7,7 @@ import client
 import io
 import settings
 import ./cache { Cache }
-import ./inputs { Column, Peak }
+import ./inputs { Column, Run }
 import ./lookup
 import ./reference { Server }
 import ./report { Report }
@@ -33,8 +33,6 @@ table exit_code(failure: Failure) -> u8 {
   :bad_setting(_)   => 2
   :lookup_failed(_) => 3
 }
-
-data Run { name: Text, peaks: List<Peak> }
 
 fn connect(rate: RequestsPerSecond) -> Server {
   url = settings.url("REFERENCE_URL") catch e { fail Failure.bad_setting("{e}") }
@@ -128,6 +126,7 @@ fn run_lookup(options: Options) {
   columns = read_file(options.ladders, text => inputs.read_columns(text))
   runs = options.runs.map(file => Run {
     name: file.text(),
+    exact_name: file.setting().exact_bytes(),
     peaks: read_file(file, text => inputs.read_peaks(text, columns)),
   })
 
