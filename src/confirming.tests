@@ -1,0 +1,65 @@
+import ./inputs { Peak }
+import ./unknowns { Unknown }
+
+fn outcome_of(phase: Str, polarity: Polarity, finding: Finding) -> Outcome {
+  unknown = Unknown { sample: copy "oil".bytes, peak: "u1" }
+  peak = Peak { name: "u1", column: "A", time: 5, line: 2 }
+  Outcome { measurement: Measurement { unknown, run: "r.csv", peak, phase, polarity }, finding }
+}
+
+// A peak at 1000, on a phase that's named for its polarity and on which the server knows `entries`.
+fn at_1000(polarity: Polarity, entries: [(Str, Index)]) -> Outcome {
+  compounds = entries.map(((name, index)) => Compound { name, index })
+  outcome_of(polarity.name, polarity, :indexed(1000, ranking.rank(compounds, 1000, polarity)))
+}
+
+fn outside() -> Outcome { outcome_of("other", :midpolar, :outside_ladder) }
+
+fn scores(outcomes: [Outcome]) -> List<Text> {
+  confirm(outcomes).map(compound => "{compound.name} {compound.score}")
+}
+
+test "a compound has to be a candidate on every phase, under the same name" {
+  first = at_1000(:nonpolar, [("a", 1000), ("b", 1000), ("c", 1000), ("d\n", 1000), ("e", 1011)])
+  second = at_1000(:polar, [("a", 1000), ("b", 1000), ("C", 1000), ("d\t", 1000), ("e", 1011)])
+  expect scores([first, second]) == ["a 0.00", "b 0.00"]
+  expect scores([first, second, at_1000(:midpolar, [("b", 1000)])]) == ["b 0.00"]
+  expect scores([first, second, at_1000(:midpolar, [])]).is_empty()
+}
+
+test "it takes two indices, and a measurement outside its ladder takes no part" {
+  twice = at_1000(:nonpolar, [("a", 1001), ("a", 999)])
+  expect scores([]).is_empty() and scores([twice]).is_empty()
+  expect scores([outside(), twice]).is_empty()
+  expect scores([outside(), twice, at_1000(:polar, [("a", 1009)])]) == ["a 20.00"]
+}
+
+test "the edge of every window scores 100" {
+  expect scores(Polarity.all.map(polarity => at_1000(polarity, [("a", 1000 + polarity.window)])))
+    == ["a 100.00"]
+}
+
+test "a score is rounded once, and a half goes up" {
+  // 0.05% and 0% give 0.025.
+  expect scores([at_1000(:midpolar, [("a", 1000.01)]), at_1000(:polar, [("a", 1000)])])
+    == ["a 0.03"]
+
+  // 0% and 0.0667% give 0.0333, where rounding each of them first would give 0.04.
+  expect scores([at_1000(:midpolar, [("a", 1000)]), at_1000(:polar, [("a", 1000.02)])])
+    == ["a 0.03"]
+}
+
+test "a compound's nearest listing counts" {
+  expect scores([
+    at_1000(:nonpolar, [("a", 992), ("a", 1002)]),
+    at_1000(:polar, [("a", 997), ("a", 1030)]),
+  ]) == ["a 15.00"]
+}
+
+test "compounds are ordered by printed score, and then by name" {
+  // Before they're rounded, a's score is 0.0333, and b's and Z's are 0.025.
+  expect scores([
+    at_1000(:midpolar, [("a", 1000), ("b", 1000.01), ("Z", 999.99), ("z", 1000)]),
+    at_1000(:polar, [("a", 1000.02), ("b", 1000), ("Z", 1000), ("z", 1000)]),
+  ]) == ["z 0.00", "Z 0.03", "a 0.03", "b 0.03"]
+}
