@@ -60,3 +60,44 @@ pub fn confirm(outcomes: [Outcome]) -> List<Confirmed> {
   confirmed.sort_by(compound => (compound.score, compound.name[..]))
   confirmed
 }
+
+// What confirming says of a row. It's `untested` if the row has no candidate, or the unknown has
+// fewer than two indices.
+pub type Standing = confirmed(overall: Int, score: Hundredths) | unconfirmed | untested
+
+// Row number `position` of an unknown's outcome number `outcome`. Both count from 0.
+pub data Row { outcome: Int, position: Int, standing: Standing }
+
+// Confirmed compounds come first, by their numbers.
+fn Row.sort_key(self) -> (Bool, Int, Int, Int) {
+  match @standing {
+    :confirmed(overall, _) => (false, overall, @outcome, @position)
+    :unconfirmed | :untested => (true, 0, @outcome, @position)
+  }
+}
+
+fn standings_by_name(confirmed: [Confirmed]) -> Map<Text, Standing> {
+  var standings = Map<Text, Standing>()
+  for i, compound in confirmed { standings[compound.name] = :confirmed(i + 1, compound.score) }
+  standings
+}
+
+// Takes the outcomes of one unknown, and returns all their rows in the report's order.
+pub fn rows_of(outcomes: [Outcome]) -> List<Row> {
+  standings = standings_by_name(confirm(outcomes))
+  otherwise: Standing = if can_confirm(outcomes) { :unconfirmed } else { :untested }
+  var rows = List<Row>()
+  for i, outcome in outcomes {
+    for position in 0..outcome.finding.row_count() {
+      standing: Standing = match outcome.finding {
+        :outside_ladder | :indexed(_, []) => :untested
+        :indexed(_, candidates) => standings.get(candidates[position].name) else otherwise
+      }
+
+      rows.push(Row { outcome: i, position, standing })
+    }
+  }
+
+  rows.sort_by(row => row.sort_key())
+  rows
+}

@@ -63,3 +63,31 @@ test "compounds are ordered by printed score, and then by name" {
     at_1000(:polar, [("a", 1000.02), ("b", 1000), ("Z", 1000), ("z", 1000)]),
   ]) == ["z 0.00", "Z 0.03", "a 0.03", "b 0.03"]
 }
+
+fn described_rows(outcomes: [Outcome]) -> List<(Int, Int, Standing)> {
+  rows_of(outcomes).map(row => (row.outcome, row.position, row.standing))
+}
+
+test "each confirmed compound has all its rows together, and the rest keep their order" {
+  expect described_rows([
+    at_1000(:nonpolar, [("only here", 1000), ("b", 1001), ("a", 1002), ("b", 1003)]),
+    outside(),
+    at_1000(:polar, [("a", 1000), ("only there", 1001), ("b", 1015)]),
+  ])
+    == [
+      (0, 2, :confirmed(1, 10)),
+      (2, 0, :confirmed(1, 10)),
+      (0, 1, :confirmed(2, 30)),
+      (0, 3, :confirmed(2, 30)),
+      (2, 2, :confirmed(2, 30)),
+      (0, 0, :unconfirmed),
+      (1, 0, :untested),
+      (2, 1, :unconfirmed),
+    ]
+}
+
+test "a candidate is only unconfirmed if there's a second index, even one with no candidates" {
+  first = at_1000(:nonpolar, [("a", 1000)])
+  expect described_rows([first, outside()]) == [(0, 0, :untested), (1, 0, :untested)]
+  expect described_rows([first, at_1000(:polar, [])]) == [(0, 0, :unconfirmed), (1, 0, :untested)]
+}

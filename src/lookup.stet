@@ -7,6 +7,11 @@ import ./retention { Index, Time }
 // A peak outside the ladder has nowhere to keep an index or a candidate.
 pub type Finding = outside_ladder | indexed(index: Index, candidates: List<Compound>)
 
+// A report has a row for each candidate, or one for a peak that has none.
+pub fn Finding.row_count(self) -> Int {
+  if self is :indexed(_, candidates) { max(candidates.size, 1) } else { 1 }
+}
+
 pub fn identify(column: Column, time: Time, edit replies: Cache) -> Finding {
   claim if not column.ladder.covers(time) { succeeds and result is :outside_ladder }
   claim fails == (Cache.reply_to failed _)
