@@ -16,14 +16,14 @@ pub fn Report.new() -> Report {
 }
 
 // Whether `cells` are those from "index" to "distance" for a finding's row, counting from 0.
-spec fn shows(cells: [Text], finding: Finding, row: Int) -> Bool {
+spec fn shows(cells: [Text], finding: Finding, row: Int, verdict: Str) -> Bool {
   match finding {
     :outside_ladder => cells == ["", "outside ladder", "", "", "", ""]
     :indexed(index, []) => cells == ["{index}", "no candidates", "", "", "", ""]
     :indexed(index, candidates) => candidates.get(row) is some(candidate)
       and cells.size == 6
       and cells[0] == "{index}"
-      and cells[1] == "candidate"
+      and cells[1] == verdict
       and cells[2] == signed_decimal(row + 1)
       and cells[3] == printable(candidate.name)
       and cells[4] == "{candidate.index}"
@@ -41,27 +41,42 @@ pub fn Report.add(edit self, run: Str, peak: Peak, phase: Str, finding: Finding)
       printable(peak.name),
       printable(phase),
       peak.time.text().without_trailing_zeros(),
-    ] and shows(rest, finding, Report.add_row.calls.size)
+    ] and shows(rest, finding, Report.add_row.calls.size, "candidate")
   }
 
   // No other row is written, and none is taken out.
   claim csv.Writer.write_row never called and csv.Writer.take_text never called
   claim never uses csv.Writer.write_cell except [Report.add_row]
 
-  time = peak.time.text().without_trailing_zeros()
-  about: List<Text> = [printable(run), printable(peak.name), printable(phase), time]
+  about = peak_cells(run, peak, phase)
+  for row in 0..finding.row_count() { @add_row(about, finding_cells(finding, row, "candidate")) }
+}
+
+// The cells from "run" to "time".
+fn peak_cells(run: Str, peak: Peak, phase: Str) -> [Text; 4] {
+  [
+    printable(run),
+    printable(peak.name),
+    printable(phase),
+    peak.time.text().without_trailing_zeros(),
+  ]
+}
+
+// The cells from "index" to "distance". `verdict` is the result if the row has a candidate.
+fn finding_cells(finding: Finding, row: Int, verdict: Str) -> [Text; 6] {
   match finding {
-    :outside_ladder => @add_row(about, ["", "outside ladder", "", "", "", ""])
-    :indexed(index, []) => @add_row(about, ["{index}", "no candidates", "", "", "", ""])
-    :indexed(index, candidates) => for position, candidate in candidates {
-      @add_row(about, [
+    :outside_ladder => ["", "outside ladder", "", "", "", ""]
+    :indexed(index, []) => ["{index}", "no candidates", "", "", "", ""]
+    :indexed(index, candidates) => {
+      candidate = candidates[row]
+      [
         "{index}",
-        "candidate",
-        "{position + 1}",
+        verdict,
+        "{row + 1}",
         printable(candidate.name),
         "{candidate.index}",
         "{candidate.distance_from(index)}",
-      ])
+      ]
     }
   }
 }
