@@ -11,6 +11,10 @@ pub data Column { phase: Name, polarity: Polarity, ladder: Ladder }
 // `sample` is none if the run has no such heading, or it wasn't asked for.
 pub data Peak { name: Name, column: Name, time: Time, line: Int, sample: Name? = none }
 
+pub fn Peak.column_in(self, columns: Map<Text, Column>) -> read Column {
+  columns.get(@column) else panic("read_peaks refuses a column with no ladder")
+}
+
 // `name` is the file's name for showing, which has lost any bytes of `exact_name` that aren't
 // UTF-8.
 pub data Run { name: Text, exact_name: List<u8>, peaks: List<Peak> }

@@ -1,4 +1,4 @@
-// peak-lookup --ladders FILE [--rate N] RUN...
+// peak-lookup --ladders FILE [--rate N] [--confirm] RUN...
 //
 // Lists candidate compounds for the unknown peaks of gas chromatography runs. REFERENCE_URL says
 // where the reference index server is.
@@ -6,24 +6,38 @@ import cli
 import client
 import io
 import settings
+import system
 import ./cache { Cache }
-import ./inputs { Column, Run }
-import ./lookup
+import ./confirming { Outcome }
+import ./inputs { Column, Peak, Run }
+import ./lookup { Finding }
 import ./reference { Server }
 import ./report { Report }
 import ./tries { RequestsPerSecond }
+import ./unknowns { Measurement }
 
 // Lists candidate compounds for each peak of each RUN, a CSV file with the header column,peak,time.
+// With --confirm, rows with the same sample and peak are one unknown. A row's sample is under the
+// heading sample, or is its file's name if there's no such heading.
 // Set REFERENCE_URL to the address of the reference index server.
 data Options {
   runs: RunFiles,
   ladders: cli.File,  // the alkanes, as CSV with the header column,phase,polarity,carbons,time
   rate: RequestsPerSecond = 5,  // the most requests to send in a second
+  confirm: Bool,  // confirm and score the compounds that match an unknown on all its phases
 }
 
 Options is cli.Cli { runs as "RUN", ladders as "--ladders FILE" }
 
 type RunFiles = List<cli.File> where it.size > 0
+
+// `reject_repeats` lets a flag be given twice. In a command line that's accepted, "--confirm" can't
+// be an option's value, and is only a file's name after "--".
+fn repeats_confirm() -> Bool {
+  arguments = Env.args()
+  end = arguments.find_where(argument => argument == "--") else arguments.size
+  arguments[..end].count(argument => argument == "--confirm") > 1
+}
 
 // The ways that the command can fail. Each one holds the message for the user.
 type Failure = bad_input(LogLine) | bad_setting(LogLine) | lookup_failed(LogLine)
@@ -50,6 +64,12 @@ spec fn was_read_from(file: cli.File, text: Str) -> Bool {
   any io.read_text(path, _) returned contents { path == file.path() and contents == text }
 }
 
+fn look_up_peak(run: Text, peak: Peak, column: Column, edit replies: Cache) -> Finding {
+  lookup.identify(column, peak.time, edit replies) catch e {
+    fail Failure.lookup_failed("can't look up {peak.name} of {run} on {column.phase}: {e}")
+  }
+}
+
 fn report_run(run: Run, columns: Map<Text, Column>, edit replies: Cache, edit findings: Report) {
   // Each peak is reported once, in the file's order.
   claim if succeeds { Report.add.calls.size == run.peaks.size }
@@ -68,12 +88,8 @@ fn report_run(run: Run, columns: Map<Text, Column>, edit replies: Cache, edit fi
   }
 
   for peak in run.peaks {
-    column = columns.get(peak.column) else panic("read_peaks refuses a column with no ladder")
-    finding = lookup.identify(column, peak.time, edit replies) catch e {
-      fail Failure.lookup_failed("can't look up {peak.name} of {run.name} on {column.phase}: {e}")
-    }
-
-    findings.add(run.name, peak, column.phase, finding)
+    column = peak.column_in(columns)
+    findings.add(run.name, peak, column.phase, look_up_peak(run.name, peak, column, edit replies))
   }
 }
 
@@ -90,10 +106,49 @@ fn look_up(runs: [Run], columns: Map<Text, Column>, take server: Server) -> Text
   claim if succeeds { Report.take_text returned result }
   claim never uses Report.add except [report_run]
 
-  var replies = Cache.new(server), findings = Report.new()
+  var replies = Cache.new(server), findings = Report.new(report.peak_header)
   for run in runs { report_run(run, columns, edit replies, edit findings) }
 
   findings.take_text()
+}
+
+// This goes by the files' order and not by unknown, so that it makes just the requests that
+// `look_up` would, even if the cache is full.
+fn outcomes_of(
+  measurements: [Measurement],
+  columns: Map<Text, Column>,
+  take server: Server,
+) -> List<Outcome> {
+  var replies = Cache.new(server), outcomes = List<Outcome>()
+  for measurement in measurements {
+    column = measurement.peak.column_in(columns)
+    finding = look_up_peak(measurement.run, measurement.peak, column, edit replies)
+    outcomes.push(Outcome { measurement, finding })
+  }
+
+  outcomes
+}
+
+fn report_unknowns(outcomes: [Outcome]) -> Text {
+  var findings = Report.new(report.unknown_header)
+  for _, group in outcomes.group_by(outcome => outcome.measurement.unknown) {
+    findings.add_unknown(group)
+  }
+
+  findings.take_text()
+}
+
+fn look_up_and_confirm(runs: [Run], columns: Map<Text, Column>, take server: Server) -> Text {
+  measurements = unknowns.measurements_of(runs, columns)
+  if unknowns.first_repeat(measurements) is some(repeat) {
+    Measurement { run, peak, phase, .. } = repeat
+    file = system.unquoted_line(run)
+    fail Failure.bad_input(
+      "{file}: line {peak.line}: {peak.name} of {repeat.sample()} already has a row on {phase}"
+    )
+  }
+
+  report_unknowns(outcomes_of(measurements, columns, server))
 }
 
 // Every file is checked before the first request, and nothing is printed until the last reply, so
@@ -108,7 +163,7 @@ fn run_lookup(options: Options) {
 
   claim before look_up(runs, _, _) {
     runs.size == options.runs.size and every i, run in runs {
-      run.name == options.runs[i].text() and any inputs.read_peaks(text, _) returned peaks {
+      run.name == options.runs[i].text() and any inputs.read_peaks(text, _, _) returned peaks {
         was_read_from(options.runs[i], text) and peaks == run.peaks
       }
     }
@@ -117,7 +172,12 @@ fn run_lookup(options: Options) {
   // The report is printed once, and only if the server answered every query.
   claim Console.print.calls.size == if succeeds { 1 } else { 0 }
   claim before Console.print(line) {
-    Server.ask never failed and last look_up returned text and line == text.trim_suffix("\n")
+    Server.ask never failed
+      and if options.confirm {
+        last look_up_and_confirm returned text and line == text.trim_suffix("\n")
+      } else {
+        last look_up returned text and line == text.trim_suffix("\n")
+      }
   }
 
   claim never uses Stdout except [Console.print]
@@ -127,10 +187,16 @@ fn run_lookup(options: Options) {
   runs = options.runs.map(file => Run {
     name: file.text(),
     exact_name: file.setting().exact_bytes(),
-    peaks: read_file(file, text => inputs.read_peaks(text, columns)),
+    peaks: read_file(file, text => inputs.read_peaks(text, columns, options.confirm)),
   })
 
-  Console.print(look_up(runs, columns, server).trim_suffix("\n"))
+  text = if options.confirm {
+    look_up_and_confirm(runs, columns, server)
+  } else {
+    look_up(runs, columns, server)
+  }
+
+  Console.print(text.trim_suffix("\n"))
 }
 
 fn main() -> u8 {
@@ -147,7 +213,8 @@ fn main() -> u8 {
   claim if result == 0 { run_lookup never failed }
 
   // A command line that's accepted is carried out once, as it was given.
-  claim run_lookup.calls.size == if cli.read<Options> returned _ { 1 } else { 0 }
+  claim run_lookup.calls.size
+    == if cli.read<Options> returned _ and not (repeats_confirm returned true) { 1 } else { 0 }
   claim before run_lookup(given) {
     any cli.read<Options>(_, _, _, _, _) returned options { options == given }
   }
@@ -156,6 +223,9 @@ fn main() -> u8 {
   claim never uses Stdout except [run_lookup, cli.read, cli.report]
 
   options = cli.read<Options>("peak-lookup", reject_repeats: true) catch e { return cli.report(e) }
+  if repeats_confirm() {
+    return cli.report(cli.invalid("peak-lookup", "--confirm was given twice"))
+  }
 
   // A failed call is reported below, so the client needn't log it as well.
   with Http = client.new_pool(quiet: true) {

@@ -34,7 +34,7 @@ Library is Peers {
     if @fixed_response is some(response) { return response }
 
     phase = request.query["phase"]
-    if not ["DB-5", "DB-1", "WAX"].has(phase) { return FakeResponse { status: 404 } }
+    if not ["DB-5", "DB-1", "DB-17", "WAX"].has(phase) { return FakeResponse { status: 404 } }
 
     low = request.query["min"].to_int() else panic("min is a number")
     high = request.query["max"].to_int() else panic("max is a number")
@@ -201,6 +201,7 @@ test "an option that's given twice is refused, before any file or setting is rea
     ("--ladders jan.csv --ladders missing.csv missing.csv", "--ladders"),
     ("--rate 1 --ladders jan.csv --rate 100 r.csv", "--rate"),
     ("--rate=5 --rate=5 --ladders jan.csv r.csv", "--rate"),
+    ("--confirm --ladders jan.csv --confirm r.csv", "--confirm"),
   )
   with_tool(() => {
     write_file("jan.csv", january)
@@ -313,6 +314,199 @@ test "whatever fails, the report is whole or isn't printed" {
 
     set_peer("reference", :ok)
     expect run_command(both_runs) == CommandResult { stdout: header + both_reports }
+  })
+}
+
+// ## Confirming
+
+const four_ladders = """
+  column,phase,polarity,carbons,time
+  A,DB-5,nonpolar,10,6
+  A,DB-5,nonpolar,11,8
+  B,WAX,polar,10,2
+  B,WAX,polar,14,6
+  C,DB-17,midpolar,10,1
+  C,DB-17,midpolar,12,3
+  D,DB-5,nonpolar,10,5
+  D,DB-5,nonpolar,11,7
+  """
+
+const confirm = "--confirm --ladders l.csv"
+
+const confirm_header =
+  "sample,run,peak,phase,time,index,result,rank,candidate,reference,distance,overall,score\n"
+
+// Each entry is a phase, a compound and its index.
+fn serve(entries: [(Str, Str, Int)]) {
+  Peers.replace_entries(entries.map(((phase, name, index)) => Entry {
+    phase,
+    name,
+    thousandths: index * 1000,
+  }))
+}
+
+fn with_two_samples(scene: fn()) {
+  with_tool(() => {
+    serve([
+      ("DB-5", "Cymene", 1025),
+      ("DB-5", "Limonene", 1030),
+      ("DB-5", "Cineole", 1032),
+      ("WAX", "Myrcene", 1180),
+      ("WAX", "Limonene", 1198),
+      ("WAX", "Cineole", 1211),
+      ("WAX", "Cymene", 1270),
+      ("DB-17", "Cineole", 1120),
+    ])
+    write_file("l.csv", four_ladders)
+    write_file("a.csv", "sample,column,peak,time\noil,A,u1,6.6\noil,A,u2,7.3\n")
+    write_file("b.csv", "sample,column,peak,time\nmint,B,u1,4.7\noil,B,u1,4.06\n")
+    scene()
+  })
+}
+
+fn confirm_run(run_file: Str) -> CommandResult {
+  write_file("r.csv", run_file)
+  run_command("{confirm} r.csv")
+}
+
+fn confirm_report(rows: Str) -> CommandResult {
+  CommandResult { stdout: "{confirm_header}{rows}\n" }
+}
+
+test "--confirm pairs a sample's peaks across files, with no extra request" {
+  with_two_samples(() => {
+    expect run_command("{confirm} a.csv b.csv") == confirm_report("""
+      oil,a.csv,u1,DB-5,6.6,1030.00,confirmed,1,Limonene,1030.00,0.00,1,13.33
+      oil,b.csv,u1,WAX,4.06,1206.00,confirmed,2,Limonene,1198.00,8.00,1,13.33
+      oil,a.csv,u1,DB-5,6.6,1030.00,confirmed,2,Cineole,1032.00,2.00,2,18.33
+      oil,b.csv,u1,WAX,4.06,1206.00,confirmed,1,Cineole,1211.00,5.00,2,18.33
+      oil,a.csv,u1,DB-5,6.6,1030.00,unconfirmed,3,Cymene,1025.00,5.00,,
+      oil,b.csv,u1,WAX,4.06,1206.00,unconfirmed,3,Myrcene,1180.00,26.00,,
+      oil,a.csv,u2,DB-5,7.3,1065.00,no candidates,,,,,,
+      mint,b.csv,u1,WAX,4.7,1270.00,candidate,1,Cymene,1270.00,0.00,,
+      """)
+    expect Peers.asked_at.size == 2
+  })
+}
+
+test "a compound has to be on all three phases to be confirmed" {
+  with_two_samples(() => {
+    expect confirm_run("column,peak,time\nB,u1,4.06\nC,u1,2.1\nA,u1,6.6\n") == confirm_report("""
+      r.csv,r.csv,u1,WAX,4.06,1206.00,confirmed,1,Cineole,1211.00,5.00,1,28.89
+      r.csv,r.csv,u1,DB-17,2.1,1110.00,confirmed,1,Cineole,1120.00,10.00,1,28.89
+      r.csv,r.csv,u1,DB-5,6.6,1030.00,confirmed,2,Cineole,1032.00,2.00,1,28.89
+      r.csv,r.csv,u1,WAX,4.06,1206.00,unconfirmed,2,Limonene,1198.00,8.00,,
+      r.csv,r.csv,u1,WAX,4.06,1206.00,unconfirmed,3,Myrcene,1180.00,26.00,,
+      r.csv,r.csv,u1,DB-5,6.6,1030.00,unconfirmed,1,Limonene,1030.00,0.00,,
+      r.csv,r.csv,u1,DB-5,6.6,1030.00,unconfirmed,3,Cymene,1025.00,5.00,,
+      """)
+  })
+}
+
+test "a phase with no candidates leaves all the others unconfirmed" {
+  with_two_samples(() => {
+    expect confirm_run("column,peak,time\nB,u1,4.06\nC,u1,1.1\nA,u1,6.6\n") == confirm_report("""
+      r.csv,r.csv,u1,WAX,4.06,1206.00,unconfirmed,1,Cineole,1211.00,5.00,,
+      r.csv,r.csv,u1,WAX,4.06,1206.00,unconfirmed,2,Limonene,1198.00,8.00,,
+      r.csv,r.csv,u1,WAX,4.06,1206.00,unconfirmed,3,Myrcene,1180.00,26.00,,
+      r.csv,r.csv,u1,DB-17,1.1,1010.00,no candidates,,,,,,
+      r.csv,r.csv,u1,DB-5,6.6,1030.00,unconfirmed,1,Limonene,1030.00,0.00,,
+      r.csv,r.csv,u1,DB-5,6.6,1030.00,unconfirmed,2,Cineole,1032.00,2.00,,
+      r.csv,r.csv,u1,DB-5,6.6,1030.00,unconfirmed,3,Cymene,1025.00,5.00,,
+      """)
+  })
+}
+
+test "a measurement outside its ladder keeps its row, but takes no part in confirming" {
+  with_two_samples(() => {
+    expect confirm_run("column,peak,time\nB,u1,4.06\nC,u1,9\nA,u1,6.6\n") == confirm_report("""
+      r.csv,r.csv,u1,WAX,4.06,1206.00,confirmed,2,Limonene,1198.00,8.00,1,13.33
+      r.csv,r.csv,u1,DB-5,6.6,1030.00,confirmed,1,Limonene,1030.00,0.00,1,13.33
+      r.csv,r.csv,u1,WAX,4.06,1206.00,confirmed,1,Cineole,1211.00,5.00,2,18.33
+      r.csv,r.csv,u1,DB-5,6.6,1030.00,confirmed,2,Cineole,1032.00,2.00,2,18.33
+      r.csv,r.csv,u1,WAX,4.06,1206.00,unconfirmed,3,Myrcene,1180.00,26.00,,
+      r.csv,r.csv,u1,DB-17,9,,outside ladder,,,,,,
+      r.csv,r.csv,u1,DB-5,6.6,1030.00,unconfirmed,3,Cymene,1025.00,5.00,,
+      """)
+  })
+}
+
+test "a tie goes by name, a repeated listing is kept, and two spellings don't match" {
+  with_two_samples(() => {
+    serve([
+      ("DB-5", "Y", 1030),
+      ("DB-5", "z", 1030),
+      ("DB-5", "X", 1031),
+      ("DB-5", "X", 1026),
+      ("WAX", "Y", 1206),
+      ("WAX", "X", 1197),
+      ("WAX", "Z", 1200),
+    ])
+    expect confirm_run("column,peak,time\nA,u1,6.6\nB,u1,4\n") == confirm_report("""
+      r.csv,r.csv,u1,DB-5,6.6,1030.00,confirmed,3,X,1031.00,1.00,1,10.00
+      r.csv,r.csv,u1,DB-5,6.6,1030.00,confirmed,4,X,1026.00,4.00,1,10.00
+      r.csv,r.csv,u1,WAX,4,1200.00,confirmed,2,X,1197.00,3.00,1,10.00
+      r.csv,r.csv,u1,DB-5,6.6,1030.00,confirmed,1,Y,1030.00,0.00,2,10.00
+      r.csv,r.csv,u1,WAX,4,1200.00,confirmed,3,Y,1206.00,6.00,2,10.00
+      r.csv,r.csv,u1,DB-5,6.6,1030.00,unconfirmed,2,z,1030.00,0.00,,
+      r.csv,r.csv,u1,WAX,4,1200.00,unconfirmed,1,Z,1200.00,0.00,,
+      """)
+  })
+}
+
+test "--confirm refuses a repeated measurement or a bad sample, before any request" {
+  (files, run_file, message) = each(
+    (
+      "r.csv",
+      "column,peak,time\nA,u1,6.6\n,,\nD,u1,5.6\n",
+      "r.csv: line 4: u1 of r.csv already has a row on DB-5",
+    ),
+    ("a.csv a.csv", "", "a.csv: line 2: u1 of oil already has a row on DB-5"),
+    (
+      "r.csv",
+      "sample,column,peak,time\noil,A,u1,6.6\n,B,u1,4.06\n",
+      `r.csv: "sample: can't be blank, on line 3"`,
+    ),
+    (
+      "r.csv",
+      "sample,column,peak,time,Sample\noil,A,u1,6.6,oil\n",
+      `r.csv: "two columns have the same name, on line 1"`,
+    ),
+  )
+  with_two_samples(() => {
+    write_file("r.csv", run_file)
+    expect run_command("{confirm} {files}") == failure(1, message)
+    expect Peers.asked_at.is_empty()
+    expect run_command("--ladders l.csv {files}").exit_code == 0
+  })
+}
+
+test "--confirm still needs the rest of the command line" {
+  (arguments, named) = each(
+    ("--confirm a.csv", "--ladders"),
+    ("--confirm --ladders l.csv", "RUN"),
+    ("--ladders l.csv a.csv --confirm --rate 0", "--rate"),
+  )
+  with_two_samples(() => {
+    run = run_command(arguments)
+    expect run.exit_code == 2 and run.stdout == "" and run.stderr.contains(named)
+  })
+}
+
+test "a run may be named --confirm, after --" {
+  with_two_samples(() => {
+    write_file("--confirm", "column,peak,time\nA,u1,9\n")
+    expect run_command("{confirm} -- --confirm").exit_code == 0
+    expect run_command("--confirm {confirm} -- a.csv")
+      == failure(2, "--confirm was given twice (see --help)")
+  })
+}
+
+test "--help describes --confirm" {
+  with_tool(() => {
+    expect run_command("--help").stdout
+      .lines()
+      .any(line => line.contains("--confirm") and line.contains("score"))
   })
 }
 

@@ -1,17 +1,24 @@
 // Writes the findings as CSV, with a row for each candidate, or one for a peak that has none.
 import csv
 import printf
+import ./confirming { Outcome, Standing }
 import ./inputs { Peak }
 import ./lookup { Finding }
 
 pub type Report { writer: csv.Writer }
 
-pub fn Report.new() -> Report {
+// The header of a report that's filled by `add`.
+pub const peak_header: List<Text> = [
+  "run", "peak", "phase", "time", "index", "result", "rank", "candidate", "reference", "distance",
+]
+
+// The header of one that's filled by `add_unknown`.
+pub const unknown_header: List<Text> = ["sample"] + peak_header + ["overall", "score"]
+
+pub fn Report.new(header: [Text]) -> Report {
   // Names come from the server, so a spreadsheet mustn't run one as a formula.
   var writer = csv.Writer.for_people(',', line_ending: :lf)
-  writer.write_row([
-    "run", "peak", "phase", "time", "index", "result", "rank", "candidate", "reference", "distance",
-  ])
+  writer.write_row(header)
   Report { writer }
 }
 
@@ -50,6 +57,30 @@ pub fn Report.add(edit self, run: Str, peak: Peak, phase: Str, finding: Finding)
 
   about = peak_cells(run, peak, phase)
   for row in 0..finding.row_count() { @add_row(about, finding_cells(finding, row, "candidate")) }
+}
+
+// Adds the rows of all of one unknown's measurements.
+pub fn Report.add_unknown(edit self, outcomes: [Outcome]) {
+  for row in confirming.rows_of(outcomes) {
+    Outcome { measurement, finding } = outcomes[row.outcome]
+    about = peak_cells(measurement.run, measurement.peak, measurement.phase)
+    found = finding_cells(finding, row.position, verdict_of(row.standing))
+    @add_row(
+      [printable(measurement.sample())] + about[..],
+      found[..] + standing_cells(row.standing),
+    )
+  }
+}
+
+table verdict_of(standing: Standing) -> Str {
+  :confirmed(_, _) => "confirmed"
+  :unconfirmed     => "unconfirmed"
+  :untested        => "candidate"
+}
+
+// The cells "overall" and "score".
+fn standing_cells(standing: Standing) -> [Text; 2] {
+  if standing is :confirmed(overall, score) { ["{overall}", "{score}"] } else { ["", ""] }
 }
 
 // The cells from "run" to "time".

@@ -11,7 +11,7 @@ pub data Measurement { unknown: Unknown, run: Text, peak: Peak, phase: Text, pol
 pub fn Measurement.sample(self) -> Text { @unknown.sample.utf8_lossy() }
 
 fn measurement_of(run: Run, peak: Peak, columns: Map<Text, Column>) -> Measurement {
-  column = columns.get(peak.column) else panic("read_peaks refuses a column with no ladder")
+  column = peak.column_in(columns)
   sample = if peak.sample is some(name) { copy name.bytes } else { copy run.exact_name }
   Measurement {
     unknown: Unknown { sample, peak: peak.name },
