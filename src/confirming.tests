@@ -2,7 +2,7 @@ import ./inputs { Peak }
 import ./unknowns { Unknown }
 
 fn outcome_of(phase: Str, polarity: Polarity, finding: Finding) -> Outcome {
-  unknown = Unknown { sample: copy "oil".bytes, peak: "u1" }
+  unknown = Unknown { sample: "oil", peak: "u1" }
   peak = Peak { name: "u1", column: "A", time: 5, line: 2 }
   Outcome { measurement: Measurement { unknown, run: "r.csv", peak, phase, polarity }, finding }
 }

@@ -15,9 +15,7 @@ pub fn Peak.column_in(self, columns: Map<Text, Column>) -> read Column {
   columns.get(@column) else panic("read_peaks refuses a column with no ladder")
 }
 
-// `name` is the file's name for showing, which has lost any bytes of `exact_name` that aren't
-// UTF-8.
-pub data Run { name: Text, exact_name: List<u8>, peaks: List<Peak> }
+pub data Run { name: Text, peaks: List<Peak> }
 
 pub type BadInput =
   | missing_heading(Text)

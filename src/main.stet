@@ -141,10 +141,10 @@ fn report_unknowns(outcomes: [Outcome]) -> Text {
 fn look_up_and_confirm(runs: [Run], columns: Map<Text, Column>, take server: Server) -> Text {
   measurements = unknowns.measurements_of(runs, columns)
   if unknowns.first_repeat(measurements) is some(repeat) {
-    Measurement { run, peak, phase, .. } = repeat
+    Measurement { unknown, run, peak, phase, .. } = repeat
     file = system.unquoted_line(run)
     fail Failure.bad_input(
-      "{file}: line {peak.line}: {peak.name} of {repeat.sample()} already has a row on {phase}"
+      "{file}: line {peak.line}: {peak.name} of {unknown.sample} already has a row on {phase}"
     )
   }
 
@@ -186,7 +186,6 @@ fn run_lookup(options: Options) {
   columns = read_file(options.ladders, text => inputs.read_columns(text))
   runs = options.runs.map(file => Run {
     name: file.text(),
-    exact_name: file.setting().exact_bytes(),
     peaks: read_file(file, text => inputs.read_peaks(text, columns, options.confirm)),
   })
 

@@ -66,7 +66,7 @@ pub fn Report.add_unknown(edit self, outcomes: [Outcome]) {
     about = peak_cells(measurement.run, measurement.peak, measurement.phase)
     found = finding_cells(finding, row.position, verdict_of(row.standing))
     @add_row(
-      [printable(measurement.sample())] + about[..],
+      [printable(measurement.unknown.sample)] + about[..],
       found[..] + standing_cells(row.standing),
     )
   }

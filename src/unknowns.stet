@@ -2,19 +2,15 @@
 import ./inputs { Column, Peak, Run }
 import ./ranking { Polarity }
 
-// The sample is in bytes, since it may be a file's name, which needn't be UTF-8.
-pub data Unknown { sample: List<u8>, peak: Text }
+pub data Unknown { sample: Text, peak: Text }
 
 // One row of a run, with the phase and polarity of its column.
 pub data Measurement { unknown: Unknown, run: Text, peak: Peak, phase: Text, polarity: Polarity }
 
-pub fn Measurement.sample(self) -> Text { @unknown.sample.utf8_lossy() }
-
 fn measurement_of(run: Run, peak: Peak, columns: Map<Text, Column>) -> Measurement {
   column = peak.column_in(columns)
-  sample = if peak.sample is some(name) { copy name.bytes } else { copy run.exact_name }
   Measurement {
-    unknown: Unknown { sample, peak: peak.name },
+    unknown: Unknown { sample: peak.sample else run.name, peak: peak.name },
     run: run.name,
     peak,
     phase: column.phase,

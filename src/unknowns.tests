@@ -16,7 +16,6 @@ fn read(files: [(Str, Str)]) -> List<Measurement> {
   columns = inputs.read_columns(ladders)
   runs = files.map(((name, text)) => Run {
     name,
-    exact_name: copy name.bytes,
     peaks: inputs.read_peaks(text, columns, with_samples: true),
   })
 
@@ -29,7 +28,7 @@ fn place_of_repeat(files: [(Str, Str)]) -> Text? {
 
 test "a row's sample is its cell, or else its file's name" {
   found = read([("a.csv", sampled + "oil,A,u1,7\nb.csv,A,u1,7\n"), ("b.csv", plain + "B,u1,3\n")])
-  expect found.map(measurement => measurement.sample()) == ["oil", "b.csv", "b.csv"]
+  expect found.map(measurement => measurement.unknown.sample) == ["oil", "b.csv", "b.csv"]
   expect found.map(measurement => measurement.phase) == ["DB-5", "DB-5", "WAX"]
   expect found[0].unknown != found[1].unknown and found[1].unknown == found[2].unknown
 }

@@ -47,6 +47,14 @@ assert [query["phase"] for query in queries] == ["DB-5", "WAX"], queries
 done = run(*example, folder=project, url=f"http://127.0.0.1:{int(os.environ['PORT']) + 1}")
 assert (done.returncode, done.stdout) == (3, ""), done
 
+# Two files whose names aren't UTF-8 are two samples, though they're printed alike.
+latin_names = [b"\xe4l.csv", b"\xf6l.csv"]
+for name in latin_names:
+    pathlib.Path(os.fsdecode(name)).write_text("column,peak,time\nA,u1,20\n")
+done = run("--confirm", "--ladders", project / "example/ladders.csv", *latin_names)
+assert (done.returncode, done.stderr) == (0, ""), done
+assert done.stdout.splitlines()[1:] == ["\ufffdl.csv,\ufffdl.csv,u1,DB-5,20,,outside ladder,,,,,,"] * 2
+
 # 32,000 peaks, in a scattered order. Each alkane elutes at its index, so a peak's index is its time.
 tenths = [8000 + i * 7919 % 32_000 for i in range(32_000)]
 pathlib.Path("ladders.csv").write_text(
