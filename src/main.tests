@@ -24,7 +24,9 @@ fn usual_entries() -> List<Entry> {
 shared type Library {
   entries: List<Entry> = usual_entries(),
   fixed_response: FakeResponse? = none,
+  broken_phase: Text? = none,
   asked_at: List<Moment> = [],
+  asked_for: List<Text> = [],
 }
 
 Library is Peers {
@@ -34,6 +36,8 @@ Library is Peers {
     if @fixed_response is some(response) { return response }
 
     phase = request.query["phase"]
+    @asked_for.push("{phase} {request.query["min"]}")
+    if @broken_phase == phase { return FakeResponse { status: 500 } }
     if not ["DB-5", "DB-1", "DB-17", "WAX"].has(phase) { return FakeResponse { status: 404 } }
 
     low = request.query["min"].to_int() else panic("min is a number")
@@ -52,6 +56,8 @@ fn Library.replace_entries(edit self, take entries: List<Entry>) { @entries = en
 fn Library.always_answer(edit self, status: Int, body: Str) {
   @fixed_response = FakeResponse { status, body }
 }
+
+fn Library.break_phase(edit self, phase: Str) { @broken_phase = phase }
 
 with Peers = Library {}
 
@@ -481,6 +487,44 @@ test "--confirm refuses a repeated measurement or a bad sample, before any reque
   })
 }
 
+test "if one phase's lookup fails there's no report, even if the others agree" {
+  (files, phase) = each(("a.csv b.csv", "WAX"), ("r.csv", "DB-17"))
+  with_two_samples(() => {
+    write_file("r.csv", "column,peak,time\nA,u1,6.6\nB,u1,4.06\nC,u1,2.1\n")
+    Peers.break_phase(phase)
+    run = run_command("{confirm} {files}")
+    expect run.exit_code == 3 and run.stdout == ""
+    expect run == run_command("--ladders l.csv {files}")
+  })
+}
+
+test "whatever fails, the report of unknowns is whole or isn't printed" {
+  with_two_samples(() => {
+    whole = run_command("{confirm} a.csv b.csv").stdout
+    set_peer("reference", :flaky(30))
+    run = simulate(() => run_command("{confirm} a.csv b.csv"))
+    expect run.stdout == if run.exit_code == 0 { whole } else { "" }
+  })
+}
+
+test "names that are printed alike aren't matched, and a sample's name is made safe" {
+  with_two_samples(() => {
+    serve([("DB-5", "x\u{1}", 1030), ("WAX", "x\u{2}", 1200)])
+    expect confirm_run(
+      "sample,column,peak,time\no\u{1},A,u1,6.6\no\u{2},A,u1,9\no\u{1},B,u1,4\n=1,A,u1,9\n"
+    ).stdout
+        .replace("\u{fffd}", "?")
+        .replace("\"", "")
+      == confirm_header + """
+        o?,r.csv,u1,DB-5,6.6,1030.00,unconfirmed,1,x?,1030.00,0.00,,
+        o?,r.csv,u1,WAX,4,1200.00,unconfirmed,1,x?,1200.00,0.00,,
+        o?,r.csv,u1,DB-5,9,,outside ladder,,,,,,
+        '=1,r.csv,u1,DB-5,9,,outside ladder,,,,,,
+
+        """
+  })
+}
+
 test "--confirm still needs the rest of the command line" {
   (arguments, named) = each(
     ("--confirm a.csv", "--ladders"),
@@ -563,6 +607,16 @@ fn model_rows(setup: Setup, time: Int, entries: [Entry]) -> Text {
   if rows.is_empty() { "{start},{index}.00,no candidates,,,,\n" } else { rows.join("") }
 }
 
+fn model_ladders() -> Text {
+  var ladder_file = "column,phase,polarity,carbons,time\n"
+  for setup in Setup.all {
+    column = "{setup.name},{setup.phase},{setup.polarity}"
+    ladder_file.add("{column},13,{setup.c13}\n{column},10,{setup.c10}\n{column},11,{setup.c11}\n")
+  }
+
+  ladder_file
+}
+
 test "matches a simple model" (
   peaks: List<(Setup, Step)>,
   known: List<(Setup, Letter, Step, Offset)>,
@@ -573,12 +627,6 @@ test "matches a simple model" (
     thousandths: (975 + 5 * step) * 1000 + offset.thousandths,
   })
 
-  var ladder_file = "column,phase,polarity,carbons,time\n"
-  for setup in Setup.all {
-    column = "{setup.name},{setup.phase},{setup.polarity}"
-    ladder_file.add("{column},13,{setup.c13}\n{column},10,{setup.c10}\n{column},11,{setup.c11}\n")
-  }
-
   var run_file = "column,peak,time\n", expected = copy header
   for (setup, step) in peaks {
     time = 75 + 5 * step
@@ -588,8 +636,164 @@ test "matches a simple model" (
 
   with_tool(() => {
     Peers.replace_entries(entries)
-    write_file("ladders.csv", ladder_file)
+    write_file("ladders.csv", model_ladders())
     write_file("run.csv", run_file)
     expect run_command("--ladders ladders.csv run.csv") == CommandResult { stdout: expected }
+  })
+}
+
+// ## A model of confirming
+// It crosses the lists of the plain report, as the chemist did by hand. Peaks and compounds are all
+// near C11, so that they often match.
+
+// Where a row is written. `unnamed` is in b.csv, which has no sample heading, and the rest in
+// a.csv.
+table Source    | sample: Str {
+  oil           | "oil"
+  named_as_file | "b.csv"
+  unnamed       | "b.csv"
+}
+
+// A peak's time after its column's C11.
+table Delay | time: Int {
+  early     | -6
+  exact     | 0
+  late      | 7
+  outside   | 1000
+}
+
+type PeakName = u1 | u2
+type Nearby = Int where -12 <= it <= 12
+
+data Drawn { source: Source, peak: PeakName, setup: Setup, delay: Delay }
+
+fn Drawn.unknown(self) -> Text { "{@source.sample},{@peak.name}" }
+
+fn Drawn.file(self) -> Str {
+  if @source is :unnamed { "b.csv" } else { "a.csv" }
+}
+
+fn write_runs(rows: [Drawn]) {
+  var named = "sample,column,peak,time\n", unnamed = "column,peak,time\n"
+  for row in rows {
+    cells = "{row.setup.name},{row.peak.name},{row.setup.c11 + row.delay.time}\n"
+    if row.source is :unnamed {
+      unnamed.add(cells)
+    } else {
+      named.add("{row.source.sample},{cells}")
+    }
+  }
+
+  write_file("a.csv", named)
+  write_file("b.csv", unnamed)
+}
+
+// A row of the plain report, with the row of the run that it's about.
+data Listed { from: Drawn, cells: List<Text> }
+
+fn Listed.name(self) -> Str { @cells[7] }
+fn Listed.distance(self) -> Int { @cells[9].replace(".", "").to_int() else panic("it has one") }
+
+fn Listed.line(self, verdict: Str, ending: Str) -> Text {
+  var cells = copy @cells
+  if cells[5] == "candidate" { cells[5] = verdict }
+  "{@from.source.sample},{cells.join(",")},{ending}\n"
+}
+
+// Each peak's rows start with one that has no rank, or has rank 1.
+fn listed_in(report: Str, rows: [Drawn]) -> List<Listed> {
+  var listed = List<Listed>(), peaks = 0
+  for line in report.lines()[1..] {
+    cells: List<Text> = line.split(',').map(cell => "{cell}")
+    if cells[6] == "" or cells[6] == "1" { peaks += 1 }
+    listed.push(Listed { from: rows[peaks - 1], cells })
+  }
+
+  listed
+}
+
+// The score in hundredths, or none if a phase lacks the name. The sum is kept as a fraction.
+fn model_score(listed: [Listed], setups: [Setup], name: Str) -> Int? {
+  var top = 0, bottom = 1
+  for setup in setups {
+    here = listed.filter(row => row.from.setup == setup and row.name() == name)
+    distances = here.map(row => row.distance())
+    top = top * setup.window + 100 * (try distances.min()) * bottom
+    bottom *= setup.window
+  }
+
+  (2 * top + bottom * setups.size) / (2 * bottom * setups.size)
+}
+
+fn model_unknown(listed: [Listed]) -> Text {
+  setups =
+    Setup.all.filter(setup => listed.any(row => row.from.setup == setup and row.cells[4] != ""))
+  if setups.size < 2 {
+    return listed.map(row => row.line("candidate", ",")).join("")
+  }
+
+  confirmed = Letter.all
+    .filter_map(letter => (try model_score(listed, setups, letter.name), "{letter.name}"))
+    .sorted()
+  var text = ""
+  for i, (score, name) in confirmed {
+    ending = "{i + 1},{score / 100}.{(score % 100).zero_pad(2)}"
+    for row in listed {
+      if row.name() == name { text.add(row.line("confirmed", ending)) }
+    }
+  }
+
+  for row in listed {
+    if not confirmed.any(((_, name)) => row.name() == name) {
+      text.add(row.line("unconfirmed", ","))
+    }
+  }
+
+  text
+}
+
+fn repeats(row: Drawn, earlier: [Drawn]) -> Bool {
+  earlier.any(other => other.unknown() == row.unknown() and other.setup.phase == row.setup.phase)
+}
+
+test "--confirm matches the plain report, crossed by hand" (
+  drawn: [Drawn; 12],
+  known: [(Setup, Letter, Nearby); 12],
+) {
+  rows = drawn.sorted_by(row => row.source is :unnamed)
+  var kept = List<Drawn>()
+  for row in rows {
+    if not repeats(row, kept) { kept.push(row) }
+  }
+
+  with_tool(() => {
+    Peers.replace_entries(known.map(((setup, letter, step)) => Entry {
+      phase: setup.phase,
+      name: letter.name,
+      thousandths: 1_100_000 + 1_510 * step,
+    }))
+
+    write_file("l.csv", model_ladders())
+    if List.filled_by(rows.size, i => repeats(rows[i], rows[..i])).find(true) is some(at) {
+      write_runs(rows)
+      (row, refused) = (rows[at], run_command("{confirm} a.csv b.csv"))
+      line = 2 + rows[..at].count(other => other.file() == row.file())
+      expect refused == failure(
+        1,
+        "{row.file()}: line {line}: {row.peak.name} of {row.source.sample} already has a row on {row.setup.phase}",
+      )
+      expect Peers.asked_for.is_empty()
+    }
+
+    write_runs(kept)
+    listed = listed_in(run_command("--ladders l.csv a.csv b.csv").stdout, kept)
+    requests = copy Peers.asked_for
+    var expected = copy confirm_header
+    for unknown in Set.of(kept.map(row => row.unknown())) {
+      expected.add(model_unknown(listed.filter(row => row.from.unknown() == unknown)))
+    }
+
+    expect run_command("{confirm} a.csv b.csv") == CommandResult { stdout: expected }
+    expect Peers.asked_for == requests + requests
   })
 }
