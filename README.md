@@ -34,6 +34,30 @@ The index is the linear one (van den Dool and Kratz), for temperature-programmed
 
 It exits with 1 for a bad file, 2 for a bad option or REFERENCE_URL, and 3 if a lookup fails. In those cases it prints no report. It exits with 101 if the report can't be written, but a closed pipe, as after `| head`, ends it quietly by SIGPIPE.
 
+## Confirming on a second phase
+
+One index hardly identifies a peak. Run the sample again on another phase, and `--confirm` crosses the lists. With the stand-in server still running:
+
+    REFERENCE_URL=http://127.0.0.1:8431 tmp/main --confirm --ladders example/ladders.csv example/paired.csv
+
+It prints:
+
+    sample,run,peak,phase,time,index,result,rank,candidate,reference,distance,overall,score
+    oil,example/paired.csv,u1,DB-5,6.61,1030.50,confirmed,1,Limonene,1030.00,0.50,1,4.17
+    oil,example/paired.csv,u1,WAX,3.99,1199.00,confirmed,1,Limonene,1198.00,1.00,1,4.17
+    oil,example/paired.csv,u1,DB-5,6.61,1030.50,confirmed,2,"1,8-Cineole",1032.00,1.50,2,27.50
+    oil,example/paired.csv,u1,WAX,3.99,1199.00,confirmed,2,"1,8-Cineole",1211.00,12.00,2,27.50
+    oil,example/paired.csv,u1,DB-5,6.61,1030.50,unconfirmed,3,p-Cymene,1025.00,5.50,,
+    oil,example/paired.csv,u2,DB-5,7.96,1098.00,candidate,1,Linalool,1099.00,1.00,,
+
+- **You pair the peaks yourself, by naming them alike.** Rows with exactly the same sample and peak name are the *measurements* of one *unknown*, whichever files they're in. An unknown can't have two on one phase, even on different columns or outside the ladder.
+- **The sample** is under the heading `sample`, and can't be blank. In a run without that heading it's the file's name as you gave it, so you need the heading to pair peaks across files.
+- **A compound is `confirmed`** if the unknown has an index on two phases or more, and the compound is a candidate on every one of them. The unknown's other candidates are `unconfirmed`. With fewer than two indices, they stay `candidate`.
+- **`score`** is the mean of the compound's distances, each as a percentage of its phase's window. So 0.00 is a perfect match, and 100.00 is the edge of every window. If the server lists a compound twice, the nearest counts. `overall` numbers an unknown's confirmed compounds by score, and then by name.
+- **Every row of the usual report is kept,** with its `rank`. Each unknown's rows are together, with its confirmed compounds first.
+
+Several compounds may be confirmed by chance, so a confirmed compound isn't yet an identification. And one that the server lacks on a phase, or spells differently there, can't be confirmed, even if it's the true one. So look at the `unconfirmed` rows too.
+
 ## The server's API
 
 `GET /compounds?phase=DB-5&min=989&max=1110` has to return all of that phase's compounds whose indices are from `min` to `max`, inclusive, or 404 for a phase that it doesn't know:

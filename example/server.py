@@ -9,7 +9,14 @@ import urllib.parse
 
 LIBRARY = {
     "DB-5": [("p-Cymene", 1025), ("Limonene", 1030), ("1,8-Cineole", 1032), ("Linalool", 1099)],
-    "WAX": [("alpha-Pinene", 1025), ("Camphene", 1069), ("beta-Pinene", 1110)],
+    "WAX": [
+        ("alpha-Pinene", 1025),
+        ("Camphene", 1069),
+        ("beta-Pinene", 1110),
+        ("Limonene", 1198),
+        ("1,8-Cineole", 1211),
+        ("p-Cymene", 1270),
+    ],
 }
 
 

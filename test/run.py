@@ -43,6 +43,18 @@ example/oil.csv,u4,WAX,2.5,1050.00,candidate,2,alpha-Pinene,1025.00,25.00
 """, done.stdout
 assert [query["phase"] for query in queries] == ["DB-5", "WAX"], queries
 
+done = run("--confirm", "--ladders", "example/ladders.csv", "example/paired.csv", folder=project)
+assert (done.returncode, done.stderr) == (0, ""), done
+assert done.stdout == """\
+sample,run,peak,phase,time,index,result,rank,candidate,reference,distance,overall,score
+oil,example/paired.csv,u1,DB-5,6.61,1030.50,confirmed,1,Limonene,1030.00,0.50,1,4.17
+oil,example/paired.csv,u1,WAX,3.99,1199.00,confirmed,1,Limonene,1198.00,1.00,1,4.17
+oil,example/paired.csv,u1,DB-5,6.61,1030.50,confirmed,2,"1,8-Cineole",1032.00,1.50,2,27.50
+oil,example/paired.csv,u1,WAX,3.99,1199.00,confirmed,2,"1,8-Cineole",1211.00,12.00,2,27.50
+oil,example/paired.csv,u1,DB-5,6.61,1030.50,unconfirmed,3,p-Cymene,1025.00,5.50,,
+oil,example/paired.csv,u2,DB-5,7.96,1098.00,candidate,1,Linalool,1099.00,1.00,,
+""", done.stdout
+
 # Nothing listens on the next port.
 done = run(*example, folder=project, url=f"http://127.0.0.1:{int(os.environ['PORT']) + 1}")
 assert (done.returncode, done.stdout) == (3, ""), done
