@@ -7,6 +7,8 @@ import ./unknowns { Measurement }
 // A measurement that has been looked up.
 pub data Outcome { measurement: Measurement, finding: Finding }
 
+fn Outcome.has_index(self) -> Bool { @finding is :indexed(_, _) }
+
 // The score is a percentage: 0 for a perfect match, and 100 for the edge of every window.
 pub data Confirmed { name: Text, score: Hundredths }
 
@@ -14,51 +16,206 @@ pub data Confirmed { name: Text, score: Hundredths }
 // nothing is rounded until the score.
 const parts_per_window = 6000
 
-fn parts_of_window(distance: Index, polarity: Polarity) -> Int {
+fn parts_of_window(distance: Index, polarity: Polarity) -> Size {
+  claim result * polarity.window.units == distance.units * parts_per_window
+
   distance.units * (parts_per_window / polarity.window.units)
 }
 
-// Returns how far each name's nearest listing is from `index`, in parts of the window.
-fn nearest_by_name(candidates: [Compound], index: Index, polarity: Polarity) -> Map<Text, Int> {
-  var nearest = Map<Text, Int>()
-  for candidate in candidates {
-    parts = parts_of_window(candidate.distance_from(index), polarity)
+spec fn Outcome.lists(self, name: Str) -> Bool {
+  @finding is :indexed(_, candidates) and any candidate in candidates { candidate.name == name }
+}
+
+// How far the nearest listing of `name` is, in parts of the window. It's 0 if there isn't one.
+spec fn Outcome.nearest(self, name: Str) -> Int {
+  :indexed(index, candidates) = @finding else return 0
+  least_parts(candidates, name, index, @measurement.polarity) else 0
+}
+
+spec fn least_parts(candidates: [Compound], name: Str, index: Index, polarity: Polarity) -> Int? {
+  claim (result is not none) == any candidate in candidates { candidate.name == name }
+
+  last = try candidates.last()
+  earlier = least_parts(candidates[..candidates.size - 1], name, index, polarity)
+  if last.name != name { return earlier }
+  parts = parts_of_window(last.distance_from(index), polarity)
+  if earlier is some(least) and least < parts { least } else { parts }
+}
+
+// Returns how far each name's nearest listing is, in parts of the window.
+fn Outcome.nearest_by_name(self) -> Map<Text, Size> {
+  claim every name: Text { result.has(name) == @lists(name) }
+  claim every name, parts in result { parts == @nearest(name) }
+
+  var nearest = Map<Text, Size>()
+  :indexed(index, candidates) = @finding else return nearest
+  for at, candidate in candidates {
+    invariant every name: Text {
+      nearest.get(name) == least_parts(candidates[..at], name, index, @measurement.polarity)
+    }
+
+    parts = parts_of_window(candidate.distance_from(index), @measurement.polarity)
     nearest[candidate.name] = min(parts, nearest.get(candidate.name) else parts)
   }
 
   nearest
 }
 
-// The mean of distances on `count` phases that add up to `parts`, as a percentage of the window.
-fn score_of(parts: Int, count: Int) -> Hundredths {
-  Hundredths.from_ratio(100 * parts, count * parts_per_window, :half_up)
-    else panic("a score is the mean of some percentages")
+// Whether `score` is the mean of `count` distances that add up to `parts`, as a percentage of the
+// window and to the nearest hundredth. A half goes up.
+spec fn is_mean(score: Hundredths, parts: Int, count: Int) -> Bool {
+  whole = count * parts_per_window
+  (2 * score.units - 1) * whole <= 2 * 10_000 * parts < (2 * score.units + 1) * whole
 }
 
-// Whether two or more of an unknown's measurements have an index.
-pub fn can_confirm(outcomes: [Outcome]) -> Bool {
-  outcomes.count(outcome => outcome.finding is :indexed(_, _)) >= 2
+// Returns none if one of `phases` doesn't list the name.
+fn score_of(name: Str, phases: [Map<Text, Size>]) -> Hundredths? {
+  require phases.size >= 1
+  claim (result is not none) == every nearest in phases { nearest.has(name) }
+  claim if result is some(score) {
+    is_mean(score, phases.sum(nearest => nearest.get(name) else 0), phases.size)
+  }
+
+  var parts = 0
+  for nearest in phases { parts += try nearest.get(name) }
+  score = Hundredths.from_ratio(100 * parts, phases.size * parts_per_window, :half_up)
+    else panic("a score is the mean of some percentages")
+  score
+}
+
+spec fn has_two_phases(outcomes: [Outcome]) -> Bool {
+  any a in outcomes {
+    any b in outcomes {
+      a.finding is not :outside_ladder
+        and b.finding is not :outside_ladder
+        and a.measurement.phase != b.measurement.phase
+    }
+  }
+}
+
+// Whether an unknown has an index on two or more different phases.
+fn can_confirm(outcomes: [Outcome]) -> Bool {
+  claim result == has_two_phases(outcomes)
+
+  first = outcomes.first_where(outcome => outcome.has_index()) else return false
+  outcomes.any(other => other.has_index() and other.measurement.phase != first.measurement.phase)
+}
+
+spec fn is_confirmed(outcomes: [Outcome], name: Str) -> Bool {
+  has_two_phases(outcomes)
+    and every outcome in outcomes { outcome.finding is :outside_ladder or outcome.lists(name) }
+}
+
+spec fn is_scored(outcomes: [Outcome], compound: Confirmed) -> Bool {
+  indexed = outcomes.filter(outcome => outcome.has_index())
+  is_mean(compound.score, indexed.sum(outcome => outcome.nearest(compound.name)), indexed.size)
 }
 
 // Takes the outcomes of one unknown, and returns its confirmed compounds, best first.
 pub fn confirm(outcomes: [Outcome]) -> List<Confirmed> {
+  claim every compound in result {
+    is_confirmed(outcomes, compound.name) and is_scored(outcomes, compound)
+  }
+
+  claim every name: Text {
+    if is_confirmed(outcomes, name) {
+      any compound in result { compound.name == name }
+    }
+  }
+
+  claim every i in 0..result.size {
+    every j in i + 1..result.size {
+      (a, b) = (result[i], result[j])
+      a.name != b.name and (a.score < b.score or (a.score == b.score and a.name < b.name))
+    }
+  }
+
   if not can_confirm(outcomes) { return [] }
 
-  phases = outcomes.filter_map(outcome => match outcome.finding {
-    :outside_ladder => none
-    :indexed(index, candidates) => nearest_by_name(candidates, index, outcome.measurement.polarity)
-  })
+  indexed = outcomes.filter(outcome => outcome.has_index())
+  phases = indexed.map(outcome => outcome.nearest_by_name())
+  prove every name: Text {
+    is_confirmed(outcomes, name) == every nearest in phases { nearest.has(name) }
+  }
 
+  names = phases[0].keys()
   var confirmed = List<Confirmed>()
-  for name, _ in phases[0] {
-    if phases.all(nearest => nearest.has(name)) {
-      score = score_of(phases.sum(nearest => nearest[name]), phases.size)
+  for at, name in names {
+    invariant every compound in confirmed {
+      names[..at].has(compound.name)
+        and is_confirmed(outcomes, compound.name)
+        and is_scored(outcomes, compound)
+    }
+
+    invariant every done in names[..at] {
+      if is_confirmed(outcomes, done) {
+        any compound in confirmed { compound.name == done }
+      }
+    }
+
+    invariant every i in 0..confirmed.size {
+      every j in i + 1..confirmed.size { confirmed[i].name != confirmed[j].name }
+    }
+
+    if score_of(name, phases) is some(score) {
+      prove phases.sum(nearest => nearest.get(name) else 0)
+        == indexed.sum(outcome => outcome.nearest(name))
       confirmed.push(Confirmed { name, score })
     }
   }
 
   confirmed.sort_by(compound => (compound.score, compound.name[..]))
   confirmed
+}
+
+// Whether the outcome's candidates were picked from `known`, as `lookup.identify` claims.
+spec fn Outcome.is_from(self, known: [Compound]) -> Bool {
+  if @finding is :indexed(index, candidates) {
+    ranking.is_selection(candidates, known, index, @measurement.polarity)
+  } else {
+    true
+  }
+}
+
+spec fn Outcome.has_in_window(self, known: [Compound], name: Str) -> Bool {
+  @finding is :indexed(index, _) and any compound in known {
+    compound.name == name and compound.is_in_window(index, @measurement.polarity)
+  }
+}
+
+proof fn listed_when_in_window(outcome: Outcome, known: [Compound], name: Str) {
+  require outcome.is_from(known)
+  claim outcome.lists(name) == outcome.has_in_window(known, name)
+
+  if outcome.finding is :indexed(index, candidates) {
+    prove every compound: Compound {
+      candidates.has(compound)
+        == (known.has(compound) and compound.is_in_window(index, outcome.measurement.polarity))
+    } by {
+      count_of_positive(candidates, compound)
+      count_of_positive(known, compound)
+    }
+  }
+}
+
+// If `known[i]` is all that the server knows of outcome i's phase, a compound is confirmed exactly
+// when two or more phases gave an index, and it's within the window on every one of them.
+pub proof fn confirmed_when_in_every_window(
+  outcomes: [Outcome],
+  known: [List<Compound>],
+  name: Text,
+) {
+  require known.size == outcomes.size, every i, outcome in outcomes { outcome.is_from(known[i]) }
+  claim confirm(outcomes).any(compound => compound.name == name)
+    == (has_two_phases(outcomes) and every i, outcome in outcomes {
+      outcome.finding is :outside_ladder or outcome.has_in_window(known[i], name)
+    })
+
+  prove every i, outcome in outcomes {
+    outcome.lists(name) == outcome.has_in_window(known[i], name)
+  } by {
+    listed_when_in_window(outcome, known[i], name)
+  }
 }
 
 // What confirming says of a row. It's `untested` if the row has no candidate, or the unknown has
