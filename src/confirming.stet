@@ -233,28 +233,98 @@ fn Row.sort_key(self) -> (Bool, Int, Int, Int) {
   }
 }
 
-fn standings_by_name(confirmed: [Confirmed]) -> Map<Text, Standing> {
-  var standings = Map<Text, Standing>()
-  for i, compound in confirmed { standings[compound.name] = :confirmed(i + 1, compound.score) }
-  standings
+spec fn Row.is_before(self, other: Row) -> Bool {
+  was_before =
+    @outcome < other.outcome or (@outcome == other.outcome and @position < other.position)
+  match (@standing, other.standing) {
+    (:confirmed(a, _), :confirmed(b, _)) => a < b or (a == b and was_before)
+    (:confirmed(_, _), _) => true
+    (_, :confirmed(_, _)) => false
+    else => was_before
+  }
 }
 
-// Takes the outcomes of one unknown, and returns all their rows in the report's order.
-pub fn rows_of(outcomes: [Outcome]) -> List<Row> {
-  standings = standings_by_name(confirm(outcomes))
+// Whether this is a row of one of `outcomes`. If its candidate is one of `confirmed`, it has that
+// compound's number and score.
+spec fn Row.is_true_to(self, outcomes: [Outcome], confirmed: [Confirmed]) -> Bool {
+  outcome = outcomes.get(@outcome) else return false
+  match outcome.finding {
+    :outside_ladder | :indexed(_, []) => @position == 0 and @standing is :untested
+    :indexed(_, candidates) => candidates.get(@position) is some(candidate) and match @standing {
+      :confirmed(overall, score) => confirmed.get(overall - 1) is some(compound)
+        and compound.name == candidate.name
+        and compound.score == score
+      :unconfirmed | :untested => (@standing is :unconfirmed) == has_two_phases(outcomes)
+        and every compound in confirmed { compound.name != candidate.name }
+    }
+  }
+}
+
+fn positions_by_name(confirmed: [Confirmed]) -> Map<Text, Size> {
+  claim every compound in confirmed { result.has(compound.name) }
+  claim every name, i in result { i < confirmed.size and confirmed[i].name == name }
+
+  var positions = Map<Text, Size>()
+  for i, compound in confirmed { positions[compound.name] = i }
+  positions
+}
+
+// Returns the rows in the order that they have without `--confirm`.
+fn unsorted_rows(outcomes: [Outcome], confirmed: [Confirmed]) -> List<Row> {
+  claim every row in result { row.is_true_to(outcomes, confirmed) }
+  claim has_each_row_once(result, outcomes)
+
+  positions = positions_by_name(confirmed)
   otherwise: Standing = if can_confirm(outcomes) { :unconfirmed } else { :untested }
   var rows = List<Row>()
   for i, outcome in outcomes {
+    invariant every row in rows { row.is_true_to(outcomes, confirmed) and row.outcome < i }
+    invariant has_each_row_once(rows, outcomes[..i])
+
     for position in 0..outcome.finding.row_count() {
+      invariant every row in rows {
+        row.is_true_to(outcomes, confirmed)
+          and (row.outcome < i or (row.outcome == i and row.position < position))
+      }
+
+      invariant has_each_row_once(rows, outcomes[..i])
+      invariant every done in 0..position { times_listed(rows, i, done) == 1 }
+
       standing: Standing = match outcome.finding {
         :outside_ladder | :indexed(_, []) => :untested
-        :indexed(_, candidates) => standings.get(candidates[position].name) else otherwise
+        :indexed(_, candidates) => if positions.get(candidates[position].name) is some(at) {
+          :confirmed(at + 1, confirmed[at].score)
+        } else {
+          otherwise
+        }
       }
 
       rows.push(Row { outcome: i, position, standing })
     }
   }
 
+  rows
+}
+
+spec fn times_listed(rows: [Row], outcome: Int, position: Int) -> Int {
+  rows.count(row => row.outcome == outcome and row.position == position)
+}
+
+spec fn has_each_row_once(rows: [Row], outcomes: [Outcome]) -> Bool {
+  every i, outcome in outcomes {
+    every position in 0..outcome.finding.row_count() { times_listed(rows, i, position) == 1 }
+  }
+}
+
+// Takes the outcomes of one unknown, and returns all their rows in the report's order.
+pub fn rows_of(outcomes: [Outcome]) -> List<Row> {
+  // No row is lost or repeated, and none is invented.
+  claim has_each_row_once(result, outcomes)
+  claim every row in result { row.is_true_to(outcomes, confirm(outcomes)) }
+
+  claim every i in 1..result.size { not result[i].is_before(result[i - 1]) }
+
+  var rows = unsorted_rows(outcomes, confirm(outcomes))
   rows.sort_by(row => row.sort_key())
   rows
 }
