@@ -2,12 +2,22 @@
 import ./lookup { Finding }
 import ./ranking { Compound, Polarity }
 import ./retention { Hundredths, Index }
-import ./unknowns { Measurement }
+import ./unknowns { Measurement, Unknown }
 
 // A measurement that has been looked up.
 pub data Outcome { measurement: Measurement, finding: Finding }
 
 fn Outcome.has_index(self) -> Bool { @finding is :indexed(_, _) }
+
+// The unknowns are in the order of their first outcomes.
+pub fn by_unknown(outcomes: [Outcome]) -> Map<Unknown, List<Outcome>> {
+  claim every outcome in outcomes { result.has(outcome.measurement.unknown) }
+  claim every unknown, group in result {
+    group == outcomes.filter(outcome => outcome.measurement.unknown == unknown)
+  }
+
+  outcomes.group_by(outcome => outcome.measurement.unknown)
+}
 
 // The score is a percentage: 0 for a perfect match, and 100 for the edge of every window.
 pub data Confirmed { name: Text, score: Hundredths }

@@ -1,5 +1,4 @@
 import ./inputs { Peak }
-import ./unknowns { Unknown }
 
 fn outcome_of(phase: Str, polarity: Polarity, finding: Finding) -> Outcome {
   unknown = Unknown { sample: "oil", peak: "u1" }

@@ -311,6 +311,19 @@ pub fn read_peaks(text: Str, columns: Map<Text, Column>, with_samples: Bool = fa
     }
   }
 
+  // Either no peak has a sample, or each has the one that was read with its row.
+  claim if not with_samples { csv.Reader.decode<SampleCell> never called }
+  claim if succeeds {
+    cells = csv.Reader.decode<SampleCell>.calls
+    every i, peak in result {
+      if cells.size == 0 {
+        peak.sample is none
+      } else {
+        cells.size == result.size and cells[i].result is some(cell) and peak.sample == cell.sample
+      }
+    }
+  }
+
   tidied = tidy<PeakRow>(text, if with_samples { csv.column_names<SampleCell>() } else { [] })
   var peaks = List<Peak>(), reader = reader_for(tidied)
   has_samples = with_samples and reader.names.has("sample")

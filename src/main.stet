@@ -14,7 +14,7 @@ import ./lookup { Finding }
 import ./reference { Server }
 import ./report { Report }
 import ./tries { RequestsPerSecond }
-import ./unknowns { Measurement }
+import ./unknowns { Measurement, Unknown }
 
 // Lists candidate compounds for each peak of each RUN, a CSV file with the header column,peak,time.
 // With --confirm, rows with the same sample and peak are one unknown. A row's sample is under the
@@ -119,6 +119,22 @@ fn outcomes_of(
   columns: Map<Text, Column>,
   take server: Server,
 ) -> List<Outcome> {
+  // Each measurement is looked up once, in order, at its own time and on its own column.
+  claim before lookup.identify(column, time, _) {
+    measurements.get(lookup.identify.calls.size) is some(measurement)
+      and columns.get(measurement.peak.column) == column
+      and time == measurement.peak.time
+  }
+
+  claim if succeeds {
+    lookups = lookup.identify.calls
+    result.size == measurements.size
+      and lookups.size == measurements.size
+      and every i, outcome in result {
+        outcome.measurement == measurements[i] and lookups[i].result == outcome.finding
+      }
+  }
+
   var replies = Cache.new(server), outcomes = List<Outcome>()
   for measurement in measurements {
     column = measurement.peak.column_in(columns)
@@ -129,16 +145,43 @@ fn outcomes_of(
   outcomes
 }
 
-fn report_unknowns(outcomes: [Outcome]) -> Text {
-  var findings = Report.new(report.unknown_header)
-  for _, group in outcomes.group_by(outcome => outcome.measurement.unknown) {
-    findings.add_unknown(group)
+fn report_unknowns(groups: Map<Unknown, List<Outcome>>) -> Text {
+  // Each unknown is reported once, in the order given.
+  claim Report.add_unknown.calls.size == groups.size
+  claim before Report.add_unknown(_, group) {
+    groups.entry_list().get(Report.add_unknown.calls.size) is some(entry) and group == entry.value
   }
+
+  // They all go into one report, which is returned whole.
+  claim Report.new.calls.size <= 1 and Report.take_text.calls.size <= 1
+  claim before Report.add_unknown(_, _) { Report.take_text never called }
+  claim Report.take_text returned result
+  claim Report.add never called
+
+  var findings = Report.new(report.unknown_header)
+  for _, group in groups { findings.add_unknown(group) }
 
   findings.take_text()
 }
 
 fn look_up_and_confirm(runs: [Run], columns: Map<Text, Column>, take server: Server) -> Text {
+  // Every peak is looked up, but only if no unknown is on a phase twice.
+  claim before outcomes_of(measurements, given, _) {
+    unknowns.are_measurements_of(measurements, runs, columns)
+      and unknowns.has_no_repeat(measurements)
+      and identical(given, columns)
+  }
+
+  claim outcomes_of.calls.size <= 1
+  claim never uses network except [outcomes_of]
+
+  // What was found is what's reported.
+  claim before report_unknowns(groups) {
+    any outcomes_of returned outcomes { identical(groups, confirming.by_unknown(outcomes)) }
+  }
+
+  claim if succeeds { report_unknowns returned result }
+
   measurements = unknowns.measurements_of(runs, columns)
   if unknowns.first_repeat(measurements) is some(repeat) {
     Measurement { unknown, run, peak, phase, .. } = repeat
@@ -148,26 +191,30 @@ fn look_up_and_confirm(runs: [Run], columns: Map<Text, Column>, take server: Ser
     )
   }
 
-  report_unknowns(outcomes_of(measurements, columns, server))
+  report_unknowns(confirming.by_unknown(outcomes_of(measurements, columns, server)))
+}
+
+// Whether the columns are those of the ladders file, and each run has the peaks of its own file.
+spec fn were_read(options: Options, runs: [Run], columns: Map<Text, Column>) -> Bool {
+  (any inputs.read_columns(text) returned parsed {
+    was_read_from(options.ladders, text) and identical(parsed, columns)
+  })
+    and runs.size == options.runs.size
+    and every i, run in runs {
+      run.name == options.runs[i].text()
+        and any inputs.read_peaks(text, _, with_samples) returned peaks {
+          was_read_from(options.runs[i], text)
+            and with_samples == options.confirm
+            and peaks == run.peaks
+        }
+    }
 }
 
 // Every file is checked before the first request, and nothing is printed until the last reply, so
 // a report is never partial.
 fn run_lookup(options: Options) {
-  // The columns are those of the ladders file, and each run has the peaks of its own file.
-  claim before look_up(_, columns, _) {
-    any inputs.read_columns(text) returned parsed {
-      was_read_from(options.ladders, text) and identical(parsed, columns)
-    }
-  }
-
-  claim before look_up(runs, _, _) {
-    runs.size == options.runs.size and every i, run in runs {
-      run.name == options.runs[i].text() and any inputs.read_peaks(text, _, _) returned peaks {
-        was_read_from(options.runs[i], text) and peaks == run.peaks
-      }
-    }
-  }
+  claim before look_up(runs, columns, _) { were_read(options, runs, columns) }
+  claim before look_up_and_confirm(runs, columns, _) { were_read(options, runs, columns) }
 
   // The report is printed once, and only if the server answered every query.
   claim Console.print.calls.size == if succeeds { 1 } else { 0 }

@@ -1,7 +1,7 @@
 // Writes the findings as CSV, with a row for each candidate, or one for a peak that has none.
 import csv
 import printf
-import ./confirming { Outcome, Standing }
+import ./confirming { Outcome, Row, Standing }
 import ./inputs { Peak }
 import ./lookup { Finding }
 
@@ -59,8 +59,42 @@ pub fn Report.add(edit self, run: Str, peak: Peak, phase: Str, finding: Finding)
   for row in 0..finding.row_count() { @add_row(about, finding_cells(finding, row, "candidate")) }
 }
 
+// Whether these are the cells that `add` would write, with the sample before and the standing
+// after.
+spec fn shows_row(about_peak: [Text], rest: [Text], outcome: Outcome, row: Row) -> Bool {
+  Outcome { measurement, finding } = outcome
+  about_peak == [
+    printable(measurement.unknown.sample),
+    printable(measurement.run),
+    printable(measurement.peak.name),
+    printable(measurement.phase),
+    measurement.peak.time.text().without_trailing_zeros(),
+  ]
+    and rest.size == 8
+    and match row.standing {
+      :confirmed(overall, score) => shows(rest[..6], finding, row.position, "confirmed")
+        and rest[6] == signed_decimal(overall)
+        and rest[7] == "{score}"
+      :unconfirmed =>
+        shows(rest[..6], finding, row.position, "unconfirmed") and rest[6] == "" and rest[7] == ""
+      :untested =>
+        shows(rest[..6], finding, row.position, "candidate") and rest[6] == "" and rest[7] == ""
+    }
+}
+
 // Adds the rows of all of one unknown's measurements.
 pub fn Report.add_unknown(edit self, outcomes: [Outcome]) {
+  // Each row is written once, and in order.
+  claim Report.add_row.calls.size == confirming.rows_of(outcomes).size
+  claim before Report.add_row(_, about_peak, rest) {
+    confirming.rows_of(outcomes).get(Report.add_row.calls.size) is some(row)
+      and shows_row(about_peak, rest, outcomes[row.outcome], row)
+  }
+
+  // No other row is written, and none is taken out.
+  claim csv.Writer.write_row never called and csv.Writer.take_text never called
+  claim never uses csv.Writer.write_cell except [Report.add_row]
+
   for row in confirming.rows_of(outcomes) {
     Outcome { measurement, finding } = outcomes[row.outcome]
     about = peak_cells(measurement.run, measurement.peak, measurement.phase)

@@ -7,7 +7,40 @@ pub data Unknown { sample: Text, peak: Text }
 // One row of a run, with the phase and polarity of its column.
 pub data Measurement { unknown: Unknown, run: Text, peak: Peak, phase: Text, polarity: Polarity }
 
+spec fn Measurement.is_of(self, run: Run, peak: Peak, columns: Map<Text, Column>) -> Bool {
+  @run == run.name
+    and @peak == peak
+    and @unknown.peak == peak.name
+    and (if peak.sample is some(sample) {
+      @unknown.sample == sample
+    } else {
+      @unknown.sample == run.name
+    })
+    and columns.get(peak.column) is some(column)
+    and @phase == column.phase
+    and @polarity == column.polarity
+}
+
+spec fn peak_count(runs: [Run]) -> Int { runs.sum(run => run.peaks.size) }
+
+// Whether there's a measurement for each peak and no other, in the order of the runs and their
+// rows.
+pub spec fn are_measurements_of(
+  measurements: [Measurement],
+  runs: [Run],
+  columns: Map<Text, Column>,
+) -> Bool {
+  measurements.size == peak_count(runs) and every i, run in runs {
+    every j, peak in run.peaks {
+      measurements.get(peak_count(runs[..i]) + j) is some(measurement)
+        and measurement.is_of(run, peak, columns)
+    }
+  }
+}
+
 fn measurement_of(run: Run, peak: Peak, columns: Map<Text, Column>) -> Measurement {
+  claim result.is_of(run, peak, columns)
+
   column = peak.column_in(columns)
   Measurement {
     unknown: Unknown { sample: peak.sample else run.name, peak: peak.name },
@@ -20,13 +53,39 @@ fn measurement_of(run: Run, peak: Peak, columns: Map<Text, Column>) -> Measureme
 
 // Returns a measurement for each peak, in the order of the runs and their rows.
 pub fn measurements_of(runs: [Run], columns: Map<Text, Column>) -> List<Measurement> {
-  runs.flat_map(run => run.peaks.map(peak => measurement_of(run, peak, columns)))
+  claim are_measurements_of(result, runs, columns)
+
+  var measurements = List<Measurement>()
+  for i, run in runs {
+    invariant are_measurements_of(measurements, runs[..i], columns)
+
+    measurements.append(run.peaks.map(peak => measurement_of(run, peak, columns)))
+  }
+
+  measurements
+}
+
+// Whether no unknown is on one phase twice.
+pub spec fn has_no_repeat(measurements: [Measurement]) -> Bool {
+  every j, later in measurements {
+    every earlier in measurements[..j] {
+      earlier.unknown != later.unknown or earlier.phase != later.phase
+    }
+  }
 }
 
 // Returns the first measurement whose unknown already has one on that phase.
 pub fn first_repeat(measurements: [Measurement]) -> Measurement? {
+  claim (result is none) == has_no_repeat(measurements)
+
   var seen = Set<(Unknown, Text)>()
-  for measurement in measurements {
+  for at, measurement in measurements {
+    invariant has_no_repeat(measurements[..at])
+    invariant every earlier in measurements[..at] { seen.has((earlier.unknown, earlier.phase)) }
+    invariant every key in seen {
+      any earlier in measurements[..at] { key == (earlier.unknown, earlier.phase) }
+    }
+
     if not seen.add((measurement.unknown, measurement.phase)) { return measurement }
   }
 
