@@ -193,21 +193,6 @@ spec fn Outcome.has_in_window(self, known: [Compound], name: Str) -> Bool {
   }
 }
 
-proof fn listed_when_in_window(outcome: Outcome, known: [Compound], name: Str) {
-  require outcome.is_from(known)
-  claim outcome.lists(name) == outcome.has_in_window(known, name)
-
-  if outcome.finding is :indexed(index, candidates) {
-    prove every compound: Compound {
-      candidates.has(compound)
-        == (known.has(compound) and compound.is_in_window(index, outcome.measurement.polarity))
-    } by {
-      count_of_positive(candidates, compound)
-      count_of_positive(known, compound)
-    }
-  }
-}
-
 // If `known[i]` is all that the server knows of outcome i's phase, a compound is confirmed exactly
 // when two or more phases gave an index, and it's within the window on every one of them.
 pub proof fn confirmed_when_in_every_window(
@@ -223,8 +208,6 @@ pub proof fn confirmed_when_in_every_window(
 
   prove every i, outcome in outcomes {
     outcome.lists(name) == outcome.has_in_window(known[i], name)
-  } by {
-    listed_when_in_window(outcome, known[i], name)
   }
 }
 
@@ -288,9 +271,6 @@ fn unsorted_rows(outcomes: [Outcome], confirmed: [Confirmed]) -> List<Row> {
   otherwise: Standing = if can_confirm(outcomes) { :unconfirmed } else { :untested }
   var rows = List<Row>()
   for i, outcome in outcomes {
-    invariant every row in rows { row.is_true_to(outcomes, confirmed) and row.outcome < i }
-    invariant has_each_row_once(rows, outcomes[..i])
-
     for position in 0..outcome.finding.row_count() {
       invariant every row in rows {
         row.is_true_to(outcomes, confirmed)

@@ -56,9 +56,7 @@ pub fn measurements_of(runs: [Run], columns: Map<Text, Column>) -> List<Measurem
   claim are_measurements_of(result, runs, columns)
 
   var measurements = List<Measurement>()
-  for i, run in runs {
-    invariant are_measurements_of(measurements, runs[..i], columns)
-
+  for run in runs {
     measurements.append(run.peaks.map(peak => measurement_of(run, peak, columns)))
   }
 
@@ -80,7 +78,6 @@ pub fn first_repeat(measurements: [Measurement]) -> Measurement? {
 
   var seen = Set<(Unknown, Text)>()
   for at, measurement in measurements {
-    invariant has_no_repeat(measurements[..at])
     invariant every earlier in measurements[..at] { seen.has((earlier.unknown, earlier.phase)) }
     invariant every key in seen {
       any earlier in measurements[..at] { key == (earlier.unknown, earlier.phase) }
