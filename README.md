@@ -73,7 +73,7 @@ The JSON may begin with a byte-order mark, and the reply needn't have a Content-
 Proved, for every input:
 - **Columns.** Each column has the phase, polarity and alkanes that its rows in the ladders file give it, and no others. A phase has one polarity. A ladder is accepted exactly when it has two alkanes or more, and each heavier one elutes later, with no carbon number twice.
 - **Rows that are skipped.** After the header, only a row whose cells are all empty, or only spaces and tabs, is picked to be taken out. No row that the CSV reader then gives is passed over.
-- **Peaks.** Each row of each run is looked up at its own time, on its own column. It's reported once, in the order of the files and their rows.
+- **Peaks.** Each row of each run is looked up at its own time, on its own column. It's reported once, and without `--confirm` that's in the order of the files and their rows.
 - **The index.** A peak gets one exactly when it's inside the ladder, and one outside gets no candidates. It's the linear index, to the nearest hundredth, and lies between the indices of the alkanes that bracket its time. On one column, a later peak never gets a lower index.
 - **The cache.** A peak's candidates come from what the server sent for that peak's own phase and range, whether or not that was cached. The range covers the whole window, including the indices that are rounded into it.
 - **Candidates.** They're just the reply's compounds that are within the window for the column's polarity, each as many times as the server listed it. So if the server keeps to its API, none that it knows of in the window is left out.
@@ -83,8 +83,14 @@ Proved, for every input:
 - **Statuses.** A reply whose status isn't 200 never gives candidates or "no candidates".
 - **The rate.** Every request goes through one client, which has the `--rate` that was given. The code that paces its tries waits at least 1/N of a second before it sends one.
 
+And with `--confirm`:
+- **Unknowns.** An unknown has just the rows with its sample and peak name, in their order. If one has two on a phase, no request is made and no report is printed.
+- **What's confirmed.** A compound is confirmed exactly when the unknown has an index on two or more different phases, and the compound is a candidate on every one of those. If the server keeps to its API, that's when it's within each of their windows.
+- **Scores.** A score is the exact mean for the compound's nearest listings, to the nearest hundredth. Confirmed compounds are numbered from 1, by score and then by name.
+- **No row is lost or invented.** Each row of the usual report is there just once, with its cells as they were except for `result`, and with the right sample, result, number and score. An unknown's rows are together, with its confirmed compounds' first and by number, and otherwise in the usual order.
+
 Where the proofs stop:
-- They start at the rows that are parsed from CSV and the replies that are parsed from JSON, and end at the cells that are given to the CSV writer. Parsing, which includes ignoring spaces and other headings, is only tested. So are quoting, the report's header, and that the writer still has every row at the end.
+- They start at the rows that are parsed from CSV and the replies that are parsed from JSON, and end at the cells that are given to the CSV writer. Parsing, which includes ignoring spaces and other headings, finding the `sample` heading and refusing a blank under it, is only tested. So are quoting, the report's header, and that the writer still has every row at the end.
 - The CSV library takes out the rows that were picked. That the others reach the reader as they were, and that every empty row is picked, is only tested.
 - They take as given the windows' widths, how a number that's read is rounded, how a query is spelled as a URL and how a name is made safe to print. Those are only tested.
 - They cover the code that puts a reply in the cache and takes one out. That no other code fills the cache is only tested.
@@ -94,4 +100,4 @@ Where the proofs stop:
 
 Checked at run time: that the server labels each reply with the phase that was asked for, and that the files and replies are well formed, with their numbers in range.
 
-Also only tested: the command line, with its default rate and its refusal of a repeated option, the messages, which failures are retried, the limits of 10 s, 2 minutes and 16 MiB, each failure's exit code, and that the cache saves requests. The whole command is compared with a simple model on generated inputs, in which two columns share a phase but not a ladder, and it's run against a failing server.
+Also only tested: the command line, with its default rate and its refusal of a repeated option, the messages, which failures are retried, the limits of 10 s, 2 minutes and 16 MiB, each failure's exit code, and that the cache saves requests. So are the order of the unknowns, and that `--confirm` makes no extra request. The whole command is compared with a simple model on generated inputs, in which two columns share a phase but not a ladder, and it's run against a failing server. With `--confirm`, it's compared with a model that crosses the lists of the usual report.
