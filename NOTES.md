@@ -1,5 +1,9 @@
 # Notes
 
+## Open questions
+- **May a compound be confirmed when one of its unknown's lookups failed?** The ticket for `--keep-going` gives the other peaks the rows that they'd get without the failed one. That would confirm a compound on two phases when the unknown has an index on a third, where nobody has checked it, and rule 10 forbids that. So the rule is kept, and such a compound stays `candidate`.
+- **Should `--keep-going` ask a server that has said to stay away?** The ticket says that other requests are still made, and doesn't mention Retry-After. It's still obeyed, so while a pause has more than 2 minutes left, lookups that need a new request fail without sending it.
+
 ## Rules that must always hold
 1. A peak's retention index lies between the indices of the two alkanes that bracket its time.
 2. A peak outside the ladder gets no index and no candidates.
@@ -12,6 +16,8 @@
 9. A reply whose status isn't 200 never gives candidates or "no candidates".
 10. A compound is confirmed exactly when the unknown has an index on two or more different phases, and the compound is within the window on every one of those.
 11. `--confirm` loses no row and invents none: each row of the report without it is there just once.
+12. A report that's printed has every peak, and says `lookup failed` for just those whose lookup failed.
+13. The exit code is never 0 if a lookup failed.
 
 ## Other rules
 - A peak at the very time of the first or last alkane is inside the ladder. A compound at the very edge of the window is listed.
@@ -37,3 +43,10 @@
 - A measurement outside its ladder takes no part in confirming. One that has an index but no candidates does, so nothing is confirmed.
 - A score uses the printed distances, and a compound's nearest listing on each phase. It's rounded once, and halves go up. Confirmed compounds are numbered by printed score, and then by name.
 - Unknowns are in the order of their first rows. Each has its confirmed compounds' rows first, by number, and then its other rows. Rows that tie stay in the order that they have without `--confirm`.
+
+## Other rules, with `--keep-going`
+- Each message is written as its request fails, so they all come before the report.
+- A failed request is remembered for the whole command, however many there are. If a reply was dropped from a full cache and asking again fails, the peaks that it had answered keep their rows, and the message names the peak that asked again.
+- Retry-After holds back the later requests too, even if it came with a request's last try. The wait counts towards their 2 minutes.
+- With `--confirm`, an unknown that has a failed lookup has no confirmed compound. One that's a candidate on all the phases that were answered stays `candidate`, and one that's missing from any of them is `unconfirmed`.
+- With `--confirm`, a failed measurement still counts as a row of its unknown, both for the order of the unknowns and as a repeat on its phase.
