@@ -1,4 +1,4 @@
-// Keeps the reference server's replies, so that neighbouring peaks share a request.
+// Keeps the reference server's replies and failures, so that neighbouring peaks share a request.
 import bytes
 import lru
 import ./ranking { Polarity }
@@ -12,12 +12,17 @@ const max_bytes = 256 << 20
 // Peaks whose indices are in the same hundred make the same query.
 const band_width = 100
 
-pub type Cache { server: Server, replies: lru.Lru<Query, Frozen<Reply>> }
+pub type Cache {
+  server: Server,
+  replies: lru.Lru<Query, Frozen<Reply>>,
+  // These are never dropped, since a request that has failed mustn't be made again.
+  pub readonly failed: Set<Query> = Set(),
+}
   claim lru.is_well_formed(@replies)
   claim every entry in @replies.entries { entry.value.query == entry.key }
 
 pub fn Cache.new(take server: Server, capacity: Int = max_replies) -> Cache {
-  claim result.replies.entries.size == 0
+  claim result.replies.entries.size == 0 and result.failed.is_empty()
 
   Cache { server, replies: lru.Lru.new(max_entries: capacity, max_weight: max_bytes) }
 }
@@ -41,18 +46,35 @@ spec fn has_source(reply: Frozen<Reply>, kept: lru.Lru<Query, Frozen<Reply>>) ->
     or (any Server.ask returned sent { Frozen.of(sent) == reply })
 }
 
-// Returns the server's reply to `query`, and only asks if it has none. A failure isn't kept.
+// The query's request failed earlier, and its reason was given then.
+pub data AlreadyFailed {}
+
+// Returns the server's reply to `query`, and only asks if it has none and the query hasn't failed.
 pub fn Cache.reply_to(edit self, query: Query) -> Frozen<Reply> {
   claim if succeeds { result.query == query }
-  claim fails == (Server.ask failed _)
+  claim fails == (Server.ask failed _ or (old @failed).has(query))
+
+  // Just the queries that fail are remembered, and they aren't asked again.
+  claim every other: Query {
+    @failed.has(other) == ((old @failed).has(other) or (other == query and fails))
+  }
+
+  claim before Server.ask(_, asked) { asked == query and not (old @failed).has(query) }
+  claim Server.ask.calls.size <= 1
 
   // No reply is returned or kept unless it was kept already, or the server has just sent it.
   claim if succeeds { has_source(result, old @replies) }
   claim every entry in @replies.entries { has_source(entry.value, old @replies) }
 
+  if @failed.has(query) { fail AlreadyFailed {} }
   if @replies.get(query) is some(kept) { return kept }
 
-  reply = Frozen.of(@server.ask(query))
+  sent = @server.ask(query) catch reason {
+    _ = @failed.add(query)
+    fail reason
+  }
+
+  reply = Frozen.of(sent)
   weight = bytes.memory_size(reply) else panic("a reply holds only text and numbers")
   _ = @replies.put(query, reply, weight)
   reply

@@ -42,12 +42,25 @@ test "each phase has its own reply for the same range" {
     == ["/compounds?phase=DB-5&min=989&max=1110", "/compounds?phase=DB-5ms&min=989&max=1110"]
 }
 
-test "a failure, or a reply for the wrong phase, isn't kept" {
+test "a failure, or a reply for the wrong phase, is never a reply and isn't asked for again" {
   bad = each(respond(500), reply("WAX", hexanal))
-  _ = with_server([bad, reply("DB-5", limonene)], server => {
+  _ = with_server([bad], server => {
     var cache = Cache.new(server)
     expect cache.names_near("DB-5", 1050) == "failed"
+    expect cache.reply_to(query_for("DB-5", :nonpolar, 1099)) fails AlreadyFailed {}
+  })
+}
+
+test "a failure stops no other request, and outlasts a full cache" {
+  script = [respond(500), reply("DB-5", limonene), respond(404), reply("WAX", hexanal)]
+  _ = with_server(script, server => {
+    var cache = Cache.new(server, capacity: 1)
+    expect cache.names_near("DB-5", 1150) == "failed"
     expect cache.names_near("DB-5", 1050) == "Limonene"
+    expect cache.names_near("DB-1", 1150) == "failed"
+    expect cache.names_near("WAX", 1150) == "Hexanal"
+    expect cache.names_near("DB-5", 1150) == "failed"
+    expect cache.names_near("DB-1", 1150) == "failed"
   })
 }
 

@@ -2,6 +2,7 @@
 import ./cache { Cache }
 import ./inputs { Column }
 import ./ranking { Compound }
+import ./reference { LookupFailure }
 import ./retention { Index, Time }
 
 // A peak outside the ladder has nowhere to keep an index or a candidate.
@@ -12,9 +13,18 @@ pub fn Finding.row_count(self) -> Int {
   if self is :indexed(_, candidates) { max(candidates.size, 1) } else { 1 }
 }
 
+// A peak that the server didn't answer for. Of those that share a request, only the one that made
+// it has the reason.
+pub data Unanswered { index: Index, reason: LookupFailure? }
+
 pub fn identify(column: Column, time: Time, edit replies: Cache) -> Finding {
   claim if not column.ladder.covers(time) { succeeds and result is :outside_ladder }
   claim fails == (Cache.reply_to failed _)
+  claim if fails Unanswered(unanswered) {
+    column.ladder.index_at(time) == unanswered.index
+      and (unanswered.reason is not none) == (reference.Server.ask failed _)
+  }
+
   claim if succeeds and result is :outside_ladder { not column.ladder.covers(time) }
   claim if succeeds and result is :indexed(index, candidates) {
     column.ladder.index_at(time) == index
@@ -38,6 +48,12 @@ pub fn identify(column: Column, time: Time, edit replies: Cache) -> Finding {
   }
 
   index = column.ladder.index_at(time) else return :outside_ladder
-  reply = replies.reply_to(cache.query_for(column.phase, column.polarity, index))
+  reply = replies.reply_to(cache.query_for(column.phase, column.polarity, index)) catch e {
+    fail match e {
+      LookupFailure(reason) => Unanswered { index, reason }
+      cache.AlreadyFailed(_) => Unanswered { index, reason: none }
+    }
+  }
+
   :indexed(index, ranking.rank(reply.compounds, index, column.polarity))
 }

@@ -27,9 +27,17 @@ test "the column's polarity decides which compounds agree" {
   })
 }
 
-test "a failed request fails the lookup" {
+test "a failed request fails each peak that shares it, and the first has the reason" {
   _ = with_server([respond(500)], server => {
     var replies = Cache.new(server)
-    expect identify(column_of("WAX", :polar), 7, edit replies) fails :call_failed(_)
+    expect identify(column_of("WAX", :polar), 7, edit replies) fails Unanswered {
+      index: 1050,
+      reason: some(:call_failed(_)),
+    }
+
+    expect identify(column_of("WAX", :polar), 7.5, edit replies) fails Unanswered {
+      index: 1075,
+      reason: none,
+    }
   })
 }

@@ -65,8 +65,9 @@ spec fn was_read_from(file: cli.File, text: Str) -> Bool {
 }
 
 fn look_up_peak(run: Text, peak: Peak, column: Column, edit replies: Cache) -> Finding {
-  lookup.identify(column, peak.time, edit replies) catch e {
-    fail Failure.lookup_failed("can't look up {peak.name} of {run} on {column.phase}: {e}")
+  lookup.identify(column, peak.time, edit replies) catch unanswered {
+    reason = unanswered.reason else panic("the first failure ends the command")
+    fail Failure.lookup_failed("can't look up {peak.name} of {run} on {column.phase}: {reason}")
   }
 }
 
