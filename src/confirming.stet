@@ -7,7 +7,8 @@ import ./unknowns { Measurement, Unknown }
 // A measurement that has been looked up.
 pub data Outcome { measurement: Measurement, finding: Finding }
 
-fn Outcome.has_index(self) -> Bool { @finding is :indexed(_, _) }
+// A failed lookup has an index but lists no compound, so its unknown has none that's confirmed.
+fn Outcome.has_index(self) -> Bool { @finding is :indexed(_, _) | :lookup_failed(_) }
 
 // The unknowns are in the order of their first outcomes.
 pub fn by_unknown(outcomes: [Outcome]) -> Map<Unknown, List<Outcome>> {
@@ -116,6 +117,10 @@ spec fn is_confirmed(outcomes: [Outcome], name: Str) -> Bool {
     and every outcome in outcomes { outcome.finding is :outside_ladder or outcome.lists(name) }
 }
 
+spec fn has_failure(outcomes: [Outcome]) -> Bool {
+  any outcome in outcomes { outcome.finding is :lookup_failed(_) }
+}
+
 spec fn is_scored(outcomes: [Outcome], compound: Confirmed) -> Bool {
   indexed = outcomes.filter(outcome => outcome.has_index())
   is_mean(compound.score, indexed.sum(outcome => outcome.nearest(compound.name)), indexed.size)
@@ -132,6 +137,9 @@ pub fn confirm(outcomes: [Outcome]) -> List<Confirmed> {
       any compound in result { compound.name == name }
     }
   }
+
+  // Nothing is confirmed while one of the unknown's phases is unchecked.
+  claim if has_failure(outcomes) { result.is_empty() }
 
   claim every i in 0..result.size {
     every j in i + 1..result.size {
@@ -194,7 +202,7 @@ spec fn Outcome.has_in_window(self, known: [Compound], name: Str) -> Bool {
 }
 
 // If `known[i]` is all that the server knows of outcome i's phase, a compound is confirmed exactly
-// when two or more phases gave an index, and it's within the window on every one of them.
+// when two or more phases gave an index, and it was found within the window on every one of them.
 pub proof fn confirmed_when_in_every_window(
   outcomes: [Outcome],
   known: [List<Compound>],
@@ -211,8 +219,32 @@ pub proof fn confirmed_when_in_every_window(
   }
 }
 
-// What confirming says of a row. It's `untested` if the row has no candidate, or the unknown has
-// fewer than two indices.
+// Whether the server answered for one of the phases, and the compound isn't a candidate there.
+spec fn is_ruled_out(outcomes: [Outcome], name: Str) -> Bool {
+  any outcome in outcomes {
+    outcome.finding is :indexed(_, _) and not outcome.lists(name)
+  }
+}
+
+// Returns the candidates that the unknown's failed lookups would have settled.
+fn undecided_names(outcomes: [Outcome]) -> Set<Text> {
+  claim every name: Text {
+    result.has(name)
+      == (has_failure(outcomes)
+        and (any outcome in outcomes { outcome.lists(name) })
+        and not is_ruled_out(outcomes, name))
+  }
+
+  if not outcomes.any(outcome => outcome.finding is :lookup_failed(_)) { return Set() }
+
+  answered = outcomes.filter(outcome => outcome.finding is :indexed(_, _))
+  phases = answered.map(outcome => outcome.nearest_by_name())
+  first = phases.first() else return Set()
+  Set.of(first.keys().filter(name => phases.all(nearest => nearest.has(name))))
+}
+
+// What confirming says of a row. It's `untested` if the row has no candidate, the unknown has fewer
+// than two indices, or only a failed lookup keeps the candidate from being confirmed.
 pub type Standing = confirmed(overall: Int, score: Hundredths) | unconfirmed | untested
 
 // Row number `position` of an unknown's outcome number `outcome`. Both count from 0.
@@ -242,12 +274,14 @@ spec fn Row.is_before(self, other: Row) -> Bool {
 spec fn Row.is_true_to(self, outcomes: [Outcome], confirmed: [Confirmed]) -> Bool {
   outcome = outcomes.get(@outcome) else return false
   match outcome.finding {
-    :outside_ladder | :indexed(_, []) => @position == 0 and @standing is :untested
+    :outside_ladder | :lookup_failed(_) | :indexed(_, []) =>
+      @position == 0 and @standing is :untested
     :indexed(_, candidates) => candidates.get(@position) is some(candidate) and match @standing {
       :confirmed(overall, score) => confirmed.get(overall - 1) is some(compound)
         and compound.name == candidate.name
         and compound.score == score
-      :unconfirmed | :untested => (@standing is :unconfirmed) == has_two_phases(outcomes)
+      :unconfirmed | :untested => (@standing is :unconfirmed)
+          == (has_two_phases(outcomes) and is_ruled_out(outcomes, candidate.name))
         and every compound in confirmed { compound.name != candidate.name }
     }
   }
@@ -264,10 +298,17 @@ fn positions_by_name(confirmed: [Confirmed]) -> Map<Text, Size> {
 
 // Returns the rows in the order that they have without `--confirm`.
 fn unsorted_rows(outcomes: [Outcome], confirmed: [Confirmed]) -> List<Row> {
+  proved require every name: Text {
+    if is_confirmed(outcomes, name) {
+      any compound in confirmed { compound.name == name }
+    }
+  }
+
   claim every row in result { row.is_true_to(outcomes, confirmed) }
   claim has_each_row_once(result, outcomes)
 
   positions = positions_by_name(confirmed)
+  undecided = undecided_names(outcomes)
   otherwise: Standing = if can_confirm(outcomes) { :unconfirmed } else { :untested }
   var rows = List<Row>()
   for i, outcome in outcomes {
@@ -281,9 +322,11 @@ fn unsorted_rows(outcomes: [Outcome], confirmed: [Confirmed]) -> List<Row> {
       invariant every done in 0..position { times_listed(rows, i, done) == 1 }
 
       standing: Standing = match outcome.finding {
-        :outside_ladder | :indexed(_, []) => :untested
+        :outside_ladder | :lookup_failed(_) | :indexed(_, []) => :untested
         :indexed(_, candidates) => if positions.get(candidates[position].name) is some(at) {
           :confirmed(at + 1, confirmed[at].score)
+        } else if undecided.has(candidates[position].name) {
+          :untested
         } else {
           otherwise
         }

@@ -90,3 +90,26 @@ test "a candidate is only unconfirmed if there's a second index, even one with n
   expect described_rows([first, outside()]) == [(0, 0, :untested), (1, 0, :untested)]
   expect described_rows([first, at_1000(:polar, [])]) == [(0, 0, :unconfirmed), (1, 0, :untested)]
 }
+
+fn failed() -> Outcome { outcome_of("down", :midpolar, :lookup_failed(1000)) }
+
+test "a failed lookup leaves a compound untested, unless another phase rules it out" {
+  first = at_1000(:nonpolar, [("only here", 1000), ("a", 1001)])
+  second = at_1000(:polar, [("a", 1000), ("only there", 1001)])
+  expect scores([failed(), first, second]).is_empty()
+  expect described_rows([first, failed(), second]) == [
+    (0, 0, :unconfirmed),
+    (0, 1, :untested),
+    (1, 0, :untested),
+    (2, 0, :untested),
+    (2, 1, :unconfirmed),
+  ]
+}
+
+test "a failed lookup isn't taken for a second phase with no candidates" {
+  first = at_1000(:nonpolar, [("a", 1000)])
+  expect described_rows([failed()]) == [(0, 0, :untested)]
+  expect described_rows([failed(), first]) == [(0, 0, :untested), (1, 0, :untested)]
+  expect described_rows([failed(), first, at_1000(:polar, [])])
+    == [(0, 0, :untested), (1, 0, :unconfirmed), (2, 0, :untested)]
+}

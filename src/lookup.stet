@@ -5,8 +5,12 @@ import ./ranking { Compound }
 import ./reference { LookupFailure }
 import ./retention { Index, Time }
 
-// A peak outside the ladder has nowhere to keep an index or a candidate.
-pub type Finding = outside_ladder | indexed(index: Index, candidates: List<Compound>)
+// A peak outside the ladder has nowhere to keep an index or a candidate. One whose lookup failed
+// has no list, so it can't be taken for one whose list is empty.
+pub type Finding =
+  | outside_ladder
+  | indexed(index: Index, candidates: List<Compound>)
+  | lookup_failed(index: Index)
 
 // A report has a row for each candidate, or one for a peak that has none.
 pub fn Finding.row_count(self) -> Int {
@@ -25,6 +29,7 @@ pub fn identify(column: Column, time: Time, edit replies: Cache) -> Finding {
       and (unanswered.reason is not none) == (reference.Server.ask failed _)
   }
 
+  claim if succeeds { result is not :lookup_failed(_) }
   claim if succeeds and result is :outside_ladder { not column.ladder.covers(time) }
   claim if succeeds and result is :indexed(index, candidates) {
     column.ladder.index_at(time) == index

@@ -26,6 +26,7 @@ pub fn Report.new(header: [Text]) -> Report {
 spec fn shows(cells: [Text], finding: Finding, row: Int, verdict: Str) -> Bool {
   match finding {
     :outside_ladder => cells == ["", "outside ladder", "", "", "", ""]
+    :lookup_failed(index) => cells == ["{index}", "lookup failed", "", "", "", ""]
     :indexed(index, []) => cells == ["{index}", "no candidates", "", "", "", ""]
     :indexed(index, candidates) => candidates.get(row) is some(candidate)
       and cells.size == 6
@@ -131,6 +132,7 @@ fn peak_cells(run: Str, peak: Peak, phase: Str) -> [Text; 4] {
 fn finding_cells(finding: Finding, row: Int, verdict: Str) -> [Text; 6] {
   match finding {
     :outside_ladder => ["", "outside ladder", "", "", "", ""]
+    :lookup_failed(index) => ["{index}", "lookup failed", "", "", "", ""]
     :indexed(index, []) => ["{index}", "no candidates", "", "", "", ""]
     :indexed(index, candidates) => {
       candidate = candidates[row]
