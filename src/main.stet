@@ -1,4 +1,4 @@
-// peak-lookup --ladders FILE [--rate N] [--confirm] RUN...
+// peak-lookup --ladders FILE [--rate N] [--confirm] [--keep-going] RUN...
 //
 // Lists candidate compounds for the unknown peaks of gas chromatography runs. REFERENCE_URL says
 // where the reference index server is.
@@ -25,27 +25,32 @@ data Options {
   ladders: cli.File,  // the alkanes, as CSV with the header column,phase,polarity,carbons,time
   rate: RequestsPerSecond = 5,  // the most requests to send in a second
   confirm: Bool,  // confirm and score the compounds that match an unknown on all its phases
+  keep_going: Bool,  // report a failed lookup as "lookup failed" and go on, but still exit with 3
 }
 
 Options is cli.Cli { runs as "RUN", ladders as "--ladders FILE" }
 
 type RunFiles = List<cli.File> where it.size > 0
 
-// `reject_repeats` lets a flag be given twice. In a command line that's accepted, "--confirm" can't
-// be an option's value, and is only a file's name after "--".
-fn repeats_confirm() -> Bool {
+const flags: List<Text> = ["--confirm", "--keep-going"]
+
+// `reject_repeats` lets a flag be given twice. In a command line that's accepted, a flag can't be
+// an option's value, and is only a file's name after "--".
+fn repeated_flag() -> Text? {
   arguments = Env.args()
   end = arguments.find_where(argument => argument == "--") else arguments.size
-  arguments[..end].count(argument => argument == "--confirm") > 1
+  flags.first_where(flag => arguments[..end].count(argument => argument == flag) > 1)
 }
 
 // The ways that the command can fail. Each one holds the message for the user.
 type Failure = bad_input(LogLine) | bad_setting(LogLine) | lookup_failed(LogLine)
 
+const lookup_failed_code: u8 = 3
+
 table exit_code(failure: Failure) -> u8 {
   :bad_input(_)     => 1
   :bad_setting(_)   => 2
-  :lookup_failed(_) => 3
+  :lookup_failed(_) => lookup_failed_code
 }
 
 fn connect(rate: RequestsPerSecond) -> Server {
@@ -64,14 +69,47 @@ spec fn was_read_from(file: cli.File, text: Str) -> Bool {
   any io.read_text(path, _) returned contents { path == file.path() and contents == text }
 }
 
-fn look_up_peak(run: Text, peak: Peak, column: Column, edit replies: Cache) -> Finding {
+fn look_up_peak(
+  run: Text,
+  peak: Peak,
+  column: Column,
+  keep_going: Bool,
+  edit replies: Cache,
+) -> Finding {
+  // The finding is what was found at the peak's own time, or says that this lookup failed.
+  claim lookup.identify.calls.size == 1
+  claim before lookup.identify(on, time, _) { on == column and time == peak.time }
+  claim if succeeds {
+    if result is :lookup_failed(index) {
+      lookup.identify failed _ and column.ladder.index_at(peak.time) == index
+    } else {
+      lookup.identify returned result
+    }
+  }
+
+  claim fails == (not keep_going and Server.ask failed _)
+
+  // There's a message for a request that fails, and none for the later peaks that share it.
+  claim Log.line.calls.size == if keep_going and Server.ask failed _ { 1 } else { 0 }
+
   lookup.identify(column, peak.time, edit replies) catch unanswered {
-    reason = unanswered.reason else panic("the first failure ends the command")
-    fail Failure.lookup_failed("can't look up {peak.name} of {run} on {column.phase}: {reason}")
+    if unanswered.reason is some(reason) {
+      message: LogLine = "can't look up {peak.name} of {run} on {column.phase}: {reason}"
+      if not keep_going { fail Failure.lookup_failed(message) }
+      Log.line("peak-lookup: {message}")
+    }
+
+    :lookup_failed(unanswered.index)
   }
 }
 
-fn report_run(run: Run, columns: Map<Text, Column>, edit replies: Cache, edit findings: Report) {
+fn report_run(
+  run: Run,
+  columns: Map<Text, Column>,
+  keep_going: Bool,
+  edit replies: Cache,
+  edit findings: Report,
+) {
   // Each peak is reported once, in the file's order.
   claim if succeeds { Report.add.calls.size == run.peaks.size }
   claim before Report.add(_, name, peak, _, _) {
@@ -82,22 +120,23 @@ fn report_run(run: Run, columns: Map<Text, Column>, edit replies: Cache, edit fi
   claim before Report.add(_, _, peak, phase, finding) {
     columns.get(peak.column) is some(column)
       and phase == column.phase
-      and last lookup.identify(on, time, _) returned found
+      and last look_up_peak(_, asked, on, _, _) returned found
       and on == column
-      and time == peak.time
+      and asked == peak
       and found == finding
   }
 
   for peak in run.peaks {
     column = peak.column_in(columns)
-    findings.add(run.name, peak, column.phase, look_up_peak(run.name, peak, column, edit replies))
+    finding = look_up_peak(run.name, peak, column, keep_going, edit replies)
+    findings.add(run.name, peak, column.phase, finding)
   }
 }
 
-fn look_up(runs: [Run], columns: Map<Text, Column>, take server: Server) -> Text {
+fn look_up(runs: [Run], columns: Map<Text, Column>, keep_going: Bool, edit replies: Cache) -> Text {
   // Each run is reported once, in the order given.
   claim if succeeds { report_run.calls.size == runs.size }
-  claim before report_run(run, given, _, _) {
+  claim before report_run(run, given, _, _, _) {
     runs.get(report_run.calls.size) == run and identical(given, columns)
   }
 
@@ -107,8 +146,10 @@ fn look_up(runs: [Run], columns: Map<Text, Column>, take server: Server) -> Text
   claim if succeeds { Report.take_text returned result }
   claim never uses Report.add except [report_run]
 
-  var replies = Cache.new(server), findings = Report.new(report.peak_header)
-  for run in runs { report_run(run, columns, edit replies, edit findings) }
+  var findings = Report.new(report.peak_header)
+  for run in runs {
+    report_run(run, columns, keep_going, edit replies, edit findings)
+  }
 
   findings.take_text()
 }
@@ -118,17 +159,18 @@ fn look_up(runs: [Run], columns: Map<Text, Column>, take server: Server) -> Text
 fn outcomes_of(
   measurements: [Measurement],
   columns: Map<Text, Column>,
-  take server: Server,
+  keep_going: Bool,
+  edit replies: Cache,
 ) -> List<Outcome> {
   // Each measurement is looked up once, in order, at its own time and on its own column.
-  claim before lookup.identify(column, time, _) {
-    measurements.get(lookup.identify.calls.size) is some(measurement)
+  claim before look_up_peak(_, peak, column, _, _) {
+    measurements.get(look_up_peak.calls.size) is some(measurement)
       and columns.get(measurement.peak.column) == column
-      and time == measurement.peak.time
+      and peak == measurement.peak
   }
 
   claim if succeeds {
-    lookups = lookup.identify.calls
+    lookups = look_up_peak.calls
     result.size == measurements.size
       and lookups.size == measurements.size
       and every i, outcome in result {
@@ -136,10 +178,10 @@ fn outcomes_of(
       }
   }
 
-  var replies = Cache.new(server), outcomes = List<Outcome>()
+  var outcomes = List<Outcome>()
   for measurement in measurements {
     column = measurement.peak.column_in(columns)
-    finding = look_up_peak(measurement.run, measurement.peak, column, edit replies)
+    finding = look_up_peak(measurement.run, measurement.peak, column, keep_going, edit replies)
     outcomes.push(Outcome { measurement, finding })
   }
 
@@ -165,9 +207,14 @@ fn report_unknowns(groups: Map<Unknown, List<Outcome>>) -> Text {
   findings.take_text()
 }
 
-fn look_up_and_confirm(runs: [Run], columns: Map<Text, Column>, take server: Server) -> Text {
+fn look_up_and_confirm(
+  runs: [Run],
+  columns: Map<Text, Column>,
+  keep_going: Bool,
+  edit replies: Cache,
+) -> Text {
   // Every peak is looked up, but only if no unknown is on a phase twice.
-  claim before outcomes_of(measurements, given, _) {
+  claim before outcomes_of(measurements, given, _, _) {
     unknowns.are_measurements_of(measurements, runs, columns)
       and unknowns.has_no_repeat(measurements)
       and identical(given, columns)
@@ -192,7 +239,9 @@ fn look_up_and_confirm(runs: [Run], columns: Map<Text, Column>, take server: Ser
     )
   }
 
-  report_unknowns(confirming.by_unknown(outcomes_of(measurements, columns, server)))
+  report_unknowns(
+    confirming.by_unknown(outcomes_of(measurements, columns, keep_going, edit replies))
+  )
 }
 
 // Whether the columns are those of the ladders file, and each run has the peaks of its own file.
@@ -212,15 +261,18 @@ spec fn were_read(options: Options, runs: [Run], columns: Map<Text, Column>) -> 
 }
 
 // Every file is checked before the first request, and nothing is printed until the last reply, so
-// a report is never partial.
-fn run_lookup(options: Options) {
-  claim before look_up(runs, columns, _) { were_read(options, runs, columns) }
-  claim before look_up_and_confirm(runs, columns, _) { were_read(options, runs, columns) }
+// a report has every peak. Returns false if it says that a lookup failed.
+fn run_lookup(options: Options) -> Bool {
+  claim before look_up(runs, columns, _, _) { were_read(options, runs, columns) }
+  claim before look_up_and_confirm(runs, columns, _, _) { were_read(options, runs, columns) }
 
-  // The report is printed once, and only if the server answered every query.
+  claim if succeeds { result == (Server.ask never failed) }
+
+  // The report is printed once. Without --keep-going, that's only if the server answered every
+  // query.
   claim Console.print.calls.size == if succeeds { 1 } else { 0 }
   claim before Console.print(line) {
-    Server.ask never failed
+    (options.keep_going or Server.ask never failed)
       and if options.confirm {
         last look_up_and_confirm returned text and line == text.trim_suffix("\n")
       } else {
@@ -230,7 +282,7 @@ fn run_lookup(options: Options) {
 
   claim never uses Stdout except [Console.print]
 
-  server = connect(options.rate)
+  var replies = Cache.new(connect(options.rate))
   columns = read_file(options.ladders, text => inputs.read_columns(text))
   runs = options.runs.map(file => Run {
     name: file.text(),
@@ -238,12 +290,13 @@ fn run_lookup(options: Options) {
   })
 
   text = if options.confirm {
-    look_up_and_confirm(runs, columns, server)
+    look_up_and_confirm(runs, columns, options.keep_going, edit replies)
   } else {
-    look_up(runs, columns, server)
+    look_up(runs, columns, options.keep_going, edit replies)
   }
 
   Console.print(text.trim_suffix("\n"))
+  replies.failed.is_empty()
 }
 
 fn main() -> u8 {
@@ -257,11 +310,11 @@ fn main() -> u8 {
   claim never uses network except [Server.ask]
 
   // A failure never exits with 0.
-  claim if result == 0 { run_lookup never failed }
+  claim if result == 0 { run_lookup never failed and Server.ask never failed }
 
   // A command line that's accepted is carried out once, as it was given.
   claim run_lookup.calls.size
-    == if cli.read<Options> returned _ and not (repeats_confirm returned true) { 1 } else { 0 }
+    == if cli.read<Options> returned _ and not (repeated_flag returned some(_)) { 1 } else { 0 }
   claim before run_lookup(given) {
     any cli.read<Options>(_, _, _, _, _) returned options { options == given }
   }
@@ -270,19 +323,21 @@ fn main() -> u8 {
   claim never uses Stdout except [run_lookup, cli.read, cli.report]
 
   options = cli.read<Options>("peak-lookup", reject_repeats: true) catch e { return cli.report(e) }
-  if repeats_confirm() {
-    return cli.report(cli.invalid("peak-lookup", "--confirm was given twice"))
+  if repeated_flag() is some(flag) {
+    return cli.report(cli.invalid("peak-lookup", "{system.unquoted_line(flag)} was given twice"))
   }
 
   // A failed call is reported below, so the client needn't log it as well.
   with Http = client.new_pool(quiet: true) {
-    run_lookup(options) catch failure {
+    all_answered = run_lookup(options) catch failure {
       message = match failure {
         :bad_input(line) | :bad_setting(line) | :lookup_failed(line) => line
       }
 
       return io.report(exit_code(failure), "peak-lookup: {message}")
     }
+
+    if not all_answered { return lookup_failed_code }
   }
 
   0

@@ -25,6 +25,8 @@ shared type Library {
   entries: List<Entry> = usual_entries(),
   fixed_response: FakeResponse? = none,
   broken_phase: Text? = none,
+  missing_phase: Text? = none,
+  first_responses: Deque<FakeResponse> = Deque(),
   asked_at: List<Moment> = [],
   asked_for: List<Text> = [],
 }
@@ -33,12 +35,15 @@ Library is Peers {
   fn respond(edit self, request: PeerRequest) -> FakeResponse {
     expect request.route == ["GET", "compounds"]
     @asked_at.push(request.at)
+    if @first_responses.pop_front() is some(response) { return response }
     if @fixed_response is some(response) { return response }
 
     phase = request.query["phase"]
     @asked_for.push("{phase} {request.query["min"]}")
     if @broken_phase == phase { return FakeResponse { status: 500 } }
-    if not ["DB-5", "DB-1", "DB-17", "WAX"].has(phase) { return FakeResponse { status: 404 } }
+    if @missing_phase == phase or not ["DB-5", "DB-1", "DB-17", "WAX"].has(phase) {
+      return FakeResponse { status: 404 }
+    }
 
     low = request.query["min"].to_int() else panic("min is a number")
     high = request.query["max"].to_int() else panic("max is a number")
@@ -58,6 +63,12 @@ fn Library.always_answer(edit self, status: Int, body: Str) {
 }
 
 fn Library.break_phase(edit self, phase: Str) { @broken_phase = phase }
+
+fn Library.forget_phase(edit self, phase: Str) { @missing_phase = phase }
+
+fn Library.answer_first(edit self, responses: [FakeResponse]) {
+  for response in responses { @first_responses.push_back(response) }
+}
 
 with Peers = Library {}
 
@@ -208,6 +219,8 @@ test "an option that's given twice is refused, before any file or setting is rea
     ("--rate 1 --ladders jan.csv --rate 100 r.csv", "--rate"),
     ("--rate=5 --rate=5 --ladders jan.csv r.csv", "--rate"),
     ("--confirm --ladders jan.csv --confirm r.csv", "--confirm"),
+    ("--keep-going --ladders jan.csv --keep-going r.csv", "--keep-going"),
+    ("--confirm --keep-going --ladders jan.csv --confirm r.csv", "--confirm"),
   )
   with_tool(() => {
     write_file("jan.csv", january)
@@ -551,6 +564,149 @@ test "--help describes --confirm" {
     expect run_command("--help").stdout
       .lines()
       .any(line => line.contains("--confirm") and line.contains("score"))
+  })
+}
+
+// ## Keeping going
+
+const three_ladders = """
+  column,phase,polarity,carbons,time
+  A,DB-5,nonpolar,10,6
+  A,DB-5,nonpolar,12,10
+  B,WAX,polar,10,2
+  B,WAX,polar,14,6
+  C,DB-17,midpolar,10,1
+  C,DB-17,midpolar,12,3
+  """
+
+const keep_going = "--keep-going --ladders l.csv r.csv"
+const two_ranges = "A,u1,6.6\nA,u2,8.9\nA,u3,7.3\n"
+const not_known = "the server doesn't know that phase, or its URL is wrong (404)"
+
+// r.csv has `rows`, and the server doesn't know column C's phase.
+fn with_batch(rows: Str, scene: fn()) {
+  with_tool(() => {
+    serve([
+      ("DB-5", "Limonene", 1030),
+      ("DB-5", "Cineole", 1032),
+      ("DB-5", "Camphor", 1145),
+      ("WAX", "Limonene", 1198),
+    ])
+    Peers.forget_phase("DB-17")
+    write_file("l.csv", three_ladders)
+    write_file("r.csv", "column,peak,time\n{rows}")
+    scene()
+  })
+}
+
+// The peak that each of a command's messages names.
+fn peaks_named(run: CommandResult) -> List<Text> {
+  run.stderr.lines().map(line => "{line.trim_prefix("peak-lookup: can't look up ").cut(' ').0}")
+}
+
+test "--keep-going reports the other peaks if the server doesn't know a phase" {
+  with_batch("C,u1,2.1\nA,u2,6.6\nC,u3,9\nC,u4,2.5\nA,u5,7.3\n", () => {
+    stopped = failure(3, "can't look up u1 of r.csv on DB-17: {not_known}")
+    rows = """
+      r.csv,u1,DB-17,2.1,1110.00,lookup failed,,,,
+      r.csv,u2,DB-5,6.6,1030.00,candidate,1,Limonene,1030.00,0.00
+      r.csv,u2,DB-5,6.6,1030.00,candidate,2,Cineole,1032.00,2.00
+      r.csv,u3,DB-17,9,,outside ladder,,,,
+      r.csv,u4,DB-17,2.5,1150.00,lookup failed,,,,
+      r.csv,u5,DB-5,7.3,1065.00,no candidates,,,,
+
+      """
+    expect run_command(keep_going) == CommandResult { ..stopped, stdout: header + rows }
+    expect Peers.asked_at.size == 2
+
+    expect run_command("--ladders l.csv r.csv") == stopped
+    expect Peers.asked_at.size == 3
+  })
+}
+
+test "a range that fails isn't asked for again, but the phase's other ranges are asked for" {
+  with_batch(two_ranges, () => {
+    Peers.answer_first(List.filled(3, FakeResponse { status: 503 }))
+    run = run_command(keep_going)
+    expect run.stdout == header + """
+      r.csv,u1,DB-5,6.6,1030.00,lookup failed,,,,
+      r.csv,u2,DB-5,8.9,1145.00,candidate,1,Camphor,1145.00,0.00
+      r.csv,u3,DB-5,7.3,1065.00,lookup failed,,,,
+
+      """
+    expect run.exit_code == 3 and peaks_named(run) == ["u1"] and Peers.asked_at.size == 4
+  })
+}
+
+test "a request that's answered at its third try hasn't failed" {
+  with_batch(two_ranges, () => {
+    usual = run_command("--ladders l.csv r.csv").stdout
+    Peers.answer_first(List.filled(2, FakeResponse { status: 503 }))
+    expect usual.lines().size == 5 and run_command(keep_going) == CommandResult { stdout: usual }
+  })
+}
+
+test "with no server, each peak is still reported with its index" {
+  with_batch(two_ranges, () => {
+    set_peer("reference", :down)
+    run = run_command(keep_going)
+    expect run.stdout == header + """
+      r.csv,u1,DB-5,6.6,1030.00,lookup failed,,,,
+      r.csv,u2,DB-5,8.9,1145.00,lookup failed,,,,
+      r.csv,u3,DB-5,7.3,1065.00,lookup failed,,,,
+
+      """
+    expect run.exit_code == 3 and peaks_named(run) == ["u1", "u2"]
+  })
+}
+
+test "another unknown's failed lookup doesn't stop a compound from being confirmed" {
+  with_batch("C,u0,2.1\nA,u1,6.6\nB,u1,4.06\n", () => {
+    run = run_command("--confirm {keep_going}")
+    expect run.stdout == confirm_header + """
+      r.csv,r.csv,u0,DB-17,2.1,1110.00,lookup failed,,,,,,
+      r.csv,r.csv,u1,DB-5,6.6,1030.00,confirmed,1,Limonene,1030.00,0.00,1,13.33
+      r.csv,r.csv,u1,WAX,4.06,1206.00,confirmed,1,Limonene,1198.00,8.00,1,13.33
+      r.csv,r.csv,u1,DB-5,6.6,1030.00,unconfirmed,2,Cineole,1032.00,2.00,,
+
+      """
+    expect run.exit_code == 3 and peaks_named(run) == ["u0"]
+  })
+}
+
+test "a compound isn't confirmed while one of its own unknown's phases is unchecked" {
+  with_batch("A,u1,6.6\nC,u1,2.1\nB,u1,4.06\n", () => {
+    run = run_command("--confirm {keep_going}")
+    expect run.stdout == confirm_header + """
+      r.csv,r.csv,u1,DB-5,6.6,1030.00,candidate,1,Limonene,1030.00,0.00,,
+      r.csv,r.csv,u1,DB-5,6.6,1030.00,unconfirmed,2,Cineole,1032.00,2.00,,
+      r.csv,r.csv,u1,DB-17,2.1,1110.00,lookup failed,,,,,,
+      r.csv,r.csv,u1,WAX,4.06,1206.00,candidate,1,Limonene,1198.00,8.00,,
+
+      """
+    expect run.exit_code == 3 and peaks_named(run) == ["u1"]
+  })
+}
+
+test "with --keep-going, a bad file, option or setting still stops it before any request" {
+  (arguments, code, named) = each(
+    ("REFERENCE_URL= {keep_going}", 2, "REFERENCE_URL"),
+    ("--ladders l.csv r.csv --keep-going --rate 0", 2, "--rate"),
+    ("{keep_going} missing.csv", 1, "missing.csv"),
+    ("--confirm {keep_going} r.csv", 1, "already has a row"),
+  )
+  with_batch(two_ranges, () => {
+    run = run_command(arguments)
+    expect run.exit_code == code and run.stdout == "" and run.stderr.contains(named)
+    expect Peers.asked_at.is_empty()
+  })
+}
+
+test "--help describes --keep-going" {
+  with_tool(() => {
+    expect run_command("--help").stdout
+      .lines()
+      .any(line => line.contains("--keep-going") and line.contains("lookup failed"))
   })
 }
 
