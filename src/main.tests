@@ -660,6 +660,24 @@ test "with no server, each peak is still reported with its index" {
   })
 }
 
+test "during a long pause, a reply that's cached is still used" {
+  with_batch("A,u1,6.6\nA,u2,8.9\nB,u3,4.06\nA,u4,7.3\n", () => {
+    Peers.answer_first([
+      FakeResponse { body: `{"phase":"DB-5","compounds":[]}` },
+      FakeResponse { status: each(429, 503), headers: [("retry-after", "3600")] },
+    ])
+    run = run_command(keep_going)
+    expect run.stdout == header + """
+      r.csv,u1,DB-5,6.6,1030.00,no candidates,,,,
+      r.csv,u2,DB-5,8.9,1145.00,lookup failed,,,,
+      r.csv,u3,WAX,4.06,1206.00,lookup failed,,,,
+      r.csv,u4,DB-5,7.3,1065.00,no candidates,,,,
+
+      """
+    expect run.exit_code == 3 and peaks_named(run) == ["u2", "u3"] and Peers.asked_at.size == 2
+  })
+}
+
 test "another unknown's failed lookup doesn't stop a compound from being confirmed" {
   with_batch("C,u0,2.1\nA,u1,6.6\nB,u1,4.06\n", () => {
     run = run_command("--confirm {keep_going}")

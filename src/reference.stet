@@ -31,6 +31,7 @@ pub type LookupFailure =
   | unknown_phase
   | not_an_answer(status: u16)
   | redirected(status: u16)
+  | paused
   | wrong_form(json.Error)
   | other_phase(Text)
   | bad_compound(name: Text)
@@ -43,6 +44,7 @@ pub LookupFailure is Shown {
       :not_an_answer(status) => "the server responded with {status}, and only 200 is a whole answer"
       :redirected(status) =>
         "the server responded with {status}, but redirects aren't followed, so check REFERENCE_URL"
+      :paused => "it wasn't sent, since the server has asked for a pause of over 2 minutes"
       :wrong_form(e) => "the server's reply isn't in the form that README.md gives{detail_of(e)}"
       :other_phase(phase) => "the server answered for {phase} instead"
       :bad_compound(name) => "the server gave {name} an index that isn't 0 to 100000"
@@ -103,6 +105,10 @@ fn Server.fetch(self, query: Query) -> List<u8> {
   if sent.status() is some(status) and 300 <= status <= 399 {
     fail LookupFailure.redirected(status)
   }
+
+  // An earlier request's Retry-After hasn't run out. The library's message would be about
+  // `max_rate`.
+  if sent is :not_sent(:no_turn(:timed_out)) { fail LookupFailure.paused }
 
   response = sent.require_success(get_json) catch e { fail LookupFailure.call_failed(e) }
   if response.status != 200 { fail LookupFailure.not_an_answer(response.status) }

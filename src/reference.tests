@@ -123,6 +123,36 @@ test "a pause that's past the 2 minutes isn't waited for, or cut short" {
   })
 }
 
+test "a pause that came with a request's last try holds back the next request" {
+  requests = with_server([respond(503), respond(503), pause(60), reply("WAX")], server => {
+    expect server.ask(wax) fails :call_failed(_)
+    expect outcome(server) == ""
+  })
+
+  expect requests[3].at_ms - requests[2].at_ms >= 60_000
+}
+
+test "a later request isn't sent while over 2 minutes of a pause are left, and says why" {
+  _ = with_server([pause(each(130, 86_400, 1_000_000))], server => {
+    start = Clock.monotonic()
+    expect server.ask(wax) fails :call_failed(_)
+    expect outcome(server)
+      == "it wasn't sent, since the server has asked for a pause of over 2 minutes"
+    expect Clock.monotonic() - start < 1s
+  })
+}
+
+test "each request has all its tries and keeps to the rate, however many failed before it" {
+  reset: List<test_peers.Step> = [test_peers.Step { action: :reset }]
+  script = List.filled(45, each(respond(503), respond(429), reset, silence)) + [reply("WAX")]
+  requests = with_server(script, 1, server => {
+    for _ in 0..15 { expect server.ask(wax) fails :call_failed(_) }
+    expect outcome(server) == ""
+  })
+
+  for i in 1..requests.size { expect requests[i].at_ms - requests[i - 1].at_ms >= 1000 }
+}
+
 test "each request has its retries, however many needed one before it" {
   script = List.filled_by(200, i => if i % 2 == 0 { respond(502) } else { reply("WAX") })
   _ = with_server(script, server => for _ in 0..100 { expect outcome(server) == "" })
