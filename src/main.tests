@@ -25,6 +25,7 @@ shared type Library {
   entries: List<Entry> = usual_entries(),
   fixed_response: FakeResponse? = none,
   broken_phase: Text? = none,
+  broken_ranges: List<(Text, Int)> = [],  // Each is a phase, and an index that its range covers.
   missing_phase: Text? = none,
   first_responses: Deque<FakeResponse> = Deque(),
   asked_at: List<Moment> = [],
@@ -47,6 +48,10 @@ Library is Peers {
 
     low = request.query["min"].to_int() else panic("min is a number")
     high = request.query["max"].to_int() else panic("max is a number")
+    if @broken_ranges.any(((broken, index)) => broken == phase and low <= index <= high) {
+      return FakeResponse { status: 500 }
+    }
+
     compounds = @entries
       .filter(entry => entry.phase == phase and low * 1000 <= entry.thousandths <= high * 1000)
       .map(entry => "\{\"name\":{json.quote(entry.name)},\"index\":{decimal(entry.thousandths)}\}")
@@ -63,6 +68,11 @@ fn Library.always_answer(edit self, status: Int, body: Str) {
 }
 
 fn Library.break_phase(edit self, phase: Str) { @broken_phase = phase }
+
+// Fails the requests for these hundreds, where 10 stands for the indices from 1000 to 1099.99.
+fn Library.break_hundreds(edit self, hundreds: [(Text, Int)]) {
+  @broken_ranges = hundreds.map(((phase, hundred)) => (phase, hundred * 100 + 50))
+}
 
 fn Library.forget_phase(edit self, phase: Str) { @missing_phase = phase }
 
@@ -706,6 +716,38 @@ test "a compound isn't confirmed while one of its own unknown's phases is unchec
   })
 }
 
+test "whatever fails, each peak has its usual rows or says that its lookup failed" {
+  with_batch("A,u1,8.9\nB,u2,4.06\nA,u3,7.3\nA,u4,9.9\n", () => {
+    usual = run_command(keep_going).stdout.lines().map(line => "{line}")
+    set_peer("reference", :flaky(60))
+    asked = Peers.asked_at.size
+    run = simulate(() => run_command(keep_going))
+
+    // A file that can't be read still ends the command, before any request.
+    if ["l.csv", "r.csv"].any(file => run.stderr.starts_with("peak-lookup: \"{file}\": ")) {
+      expect run.exit_code == 1 and run.stdout == "" and Peers.asked_at.size == asked
+      return
+    }
+
+    // The simulation may end the command by SIGKILL or SIGTERM.
+    if run.exit_code is 137 | 143 {
+      expect run.stdout == ""
+      return
+    }
+
+    // Each peak has one row, and u4 shares u1's request.
+    named = peaks_named(run)
+    failed = if named.has("u1") { named + ["u4"] } else { copy named }
+    expected = usual.map(line => {
+      cells: List<Text> = line.split(',').map(cell => "{cell}")
+      if failed.has(cells[1]) { "{cells[..5].join(",")},lookup failed,,,,\n" } else { "{line}\n" }
+    })
+
+    expect run.stdout == expected.join("") and run.exit_code == if named.is_empty() { 0 } else { 3 }
+    expect named == ["u1", "u2", "u3"].map(name => "{name}").filter(name => named.has(name))
+  })
+}
+
 test "with --keep-going, a bad file, option or setting still stops it before any request" {
   (arguments, code, named) = each(
     ("REFERENCE_URL= {keep_going}", 2, "REFERENCE_URL"),
@@ -759,8 +801,8 @@ fn model_index(setup: Setup, time: Int) -> Int? {
 }
 
 // The rows for one peak, found by trying each distance in turn, and each name at that distance.
-fn model_rows(setup: Setup, time: Int, entries: [Entry]) -> Text {
-  start = "run.csv,u,{setup.phase},{time}"
+fn model_rows(setup: Setup, time: Int, entries: [Entry], peak: Str = "u") -> Text {
+  start = "run.csv,{peak},{setup.phase},{time}"
   index = model_index(setup, time) else return "{start},,outside ladder,,,,\n"
   var rows = List<Text>()
   for distance in 0..=setup.window {
@@ -791,16 +833,19 @@ fn model_ladders() -> Text {
   ladder_file
 }
 
-test "matches a simple model" (
-  peaks: List<(Setup, Step)>,
-  known: List<(Setup, Letter, Step, Offset)>,
-) {
-  entries = known.map(((setup, letter, step, offset)) => Entry {
+fn model_entries(known: [(Setup, Letter, Step, Offset)]) -> List<Entry> {
+  known.map(((setup, letter, step, offset)) => Entry {
     phase: setup.phase,
     name: letter.name,
     thousandths: (975 + 5 * step) * 1000 + offset.thousandths,
   })
+}
 
+test "matches a simple model" (
+  peaks: List<(Setup, Step)>,
+  known: List<(Setup, Letter, Step, Offset)>,
+) {
+  entries = model_entries(known)
   var run_file = "column,peak,time\n", expected = copy header
   for (setup, step) in peaks {
     time = 75 + 5 * step
@@ -813,6 +858,44 @@ test "matches a simple model" (
     write_file("ladders.csv", model_ladders())
     write_file("run.csv", run_file)
     expect run_command("--ladders ladders.csv run.csv") == CommandResult { stdout: expected }
+  })
+}
+
+type Hundred = Int where 10 <= it <= 13
+
+test "--keep-going matches the model, whichever requests fail" (
+  peaks: [(Setup, Step); 10],
+  known: List<(Setup, Letter, Step, Offset)>,
+  broken: List<(Setup, Hundred)>,
+) {
+  entries = model_entries(known)
+  failing: List<(Text, Int)> = broken.map(((setup, hundred)) => ("{setup.phase}", Int(hundred)))
+  var run_file = "column,peak,time\n", expected = copy header
+  var requests = Set<(Text, Int)>(), named = List<Text>()
+  for i, (setup, step) in peaks {
+    time = 75 + 5 * step
+    run_file.add("{setup.name},u{i},{time}\n")
+    if model_index(setup, time) is some(index) {
+      request = ("{setup.phase}", index / 100)
+      is_first = requests.add(request)
+      if failing.has(request) {
+        if is_first { named.push("u{i}") }
+        expected.add("run.csv,u{i},{setup.phase},{time},{index}.00,lookup failed,,,,\n")
+        continue
+      }
+    }
+
+    expected.add(model_rows(setup, time, entries, "u{i}"))
+  }
+
+  with_tool(() => {
+    Peers.replace_entries(entries)
+    Peers.break_hundreds(failing)
+    write_file("ladders.csv", model_ladders())
+    write_file("run.csv", run_file)
+    run = run_command("--keep-going --ladders ladders.csv run.csv")
+    expect run.stdout == expected and run.exit_code == if named.is_empty() { 0 } else { 3 }
+    expect peaks_named(run) == named and Peers.asked_at.size == requests.size
   })
 }
 
@@ -866,6 +949,7 @@ fn write_runs(rows: [Drawn]) {
 data Listed { from: Drawn, cells: List<Text> }
 
 fn Listed.name(self) -> Str { @cells[7] }
+fn Listed.has_failed(self) -> Bool { @cells[5] == "lookup failed" }
 fn Listed.distance(self) -> Int { @cells[9].replace(".", "").to_int() else panic("it has one") }
 
 fn Listed.line(self, verdict: Str, ending: Str) -> Text {
@@ -900,8 +984,8 @@ fn model_score(listed: [Listed], setups: [Setup], name: Str) -> Int? {
 }
 
 fn model_unknown(listed: [Listed]) -> Text {
-  setups =
-    Setup.all.filter(setup => listed.any(row => row.from.setup == setup and row.cells[4] != ""))
+  answered = listed.filter(row => row.cells[4] != "" and not row.has_failed())
+  setups = Setup.all.filter(setup => answered.any(row => row.from.setup == setup))
   if setups.size < 2 {
     return listed.map(row => row.line("candidate", ",")).join("")
   }
@@ -909,6 +993,17 @@ fn model_unknown(listed: [Listed]) -> Text {
   confirmed = Letter.all
     .filter_map(letter => (try model_score(listed, setups, letter.name), "{letter.name}"))
     .sorted()
+
+  // The other rows are as they'd be without the failed ones, but nothing is confirmed (rule 10).
+  if listed.any(row => row.has_failed()) {
+    return listed
+      .map(row => {
+        matches = confirmed.any(((_, name)) => row.name() == name)
+        row.line(if matches { "candidate" } else { "unconfirmed" }, ",")
+      })
+      .join("")
+  }
+
   var text = ""
   for i, (score, name) in confirmed {
     ending = "{i + 1},{score / 100}.{(score % 100).zero_pad(2)}"
@@ -930,23 +1025,42 @@ fn repeats(row: Drawn, earlier: [Drawn]) -> Bool {
   earlier.any(other => other.unknown() == row.unknown() and other.setup.phase == row.setup.phase)
 }
 
-test "--confirm matches the plain report, crossed by hand" (
-  drawn: [Drawn; 12],
-  known: [(Setup, Letter, Nearby); 12],
-) {
-  rows = drawn.sorted_by(row => row.source is :unnamed)
+fn without_repeats(rows: [Drawn]) -> List<Drawn> {
   var kept = List<Drawn>()
   for row in rows {
     if not repeats(row, kept) { kept.push(row) }
   }
 
-  with_tool(() => {
-    Peers.replace_entries(known.map(((setup, letter, step)) => Entry {
-      phase: setup.phase,
-      name: letter.name,
-      thousandths: 1_100_000 + 1_510 * step,
-    }))
+  kept
+}
 
+fn serve_near_c11(known: [(Setup, Letter, Nearby)]) {
+  Peers.replace_entries(known.map(((setup, letter, step)) => Entry {
+    phase: setup.phase,
+    name: letter.name,
+    thousandths: 1_100_000 + 1_510 * step,
+  }))
+}
+
+// What --confirm should print, given the plain report on `rows`.
+fn crossed(report: Str, rows: [Drawn]) -> Text {
+  listed = listed_in(report, rows)
+  var expected = copy confirm_header
+  for unknown in Set.of(rows.map(row => row.unknown())) {
+    expected.add(model_unknown(listed.filter(row => row.from.unknown() == unknown)))
+  }
+
+  expected
+}
+
+test "--confirm matches the plain report, crossed by hand" (
+  drawn: [Drawn; 12],
+  known: [(Setup, Letter, Nearby); 12],
+) {
+  rows = drawn.sorted_by(row => row.source is :unnamed)
+  kept = without_repeats(rows)
+  with_tool(() => {
+    serve_near_c11(known)
     write_file("l.csv", model_ladders())
     if List.filled_by(rows.size, i => repeats(rows[i], rows[..i])).find(true) is some(at) {
       write_runs(rows)
@@ -960,14 +1074,29 @@ test "--confirm matches the plain report, crossed by hand" (
     }
 
     write_runs(kept)
-    listed = listed_in(run_command("--ladders l.csv a.csv b.csv").stdout, kept)
+    expected = crossed(run_command("--ladders l.csv a.csv b.csv").stdout, kept)
     requests = copy Peers.asked_for
-    var expected = copy confirm_header
-    for unknown in Set.of(kept.map(row => row.unknown())) {
-      expected.add(model_unknown(listed.filter(row => row.from.unknown() == unknown)))
-    }
-
     expect run_command("{confirm} a.csv b.csv") == CommandResult { stdout: expected }
+    expect Peers.asked_for == requests + requests
+  })
+}
+
+test "--confirm with --keep-going matches the plain report, crossed by hand" (
+  drawn: [Drawn; 12],
+  known: [(Setup, Letter, Nearby); 12],
+  broken: Setup,
+  is_below_c11: Bool,
+) {
+  rows = without_repeats(drawn.sorted_by(row => row.source is :unnamed))
+  with_tool(() => {
+    serve_near_c11(known)
+    Peers.break_hundreds([("{broken.phase}", if is_below_c11 { 10 } else { 11 })])
+    write_file("l.csv", model_ladders())
+    write_runs(rows)
+    plain = run_command("--keep-going --ladders l.csv a.csv b.csv")
+    requests = copy Peers.asked_for
+    expect run_command("--keep-going {confirm} a.csv b.csv")
+      == CommandResult { ..plain, stdout: crossed(plain.stdout, rows) }
     expect Peers.asked_for == requests + requests
   })
 }
