@@ -299,6 +299,14 @@ fn run_lookup(options: Options) -> Bool {
   replies.failed.is_empty()
 }
 
+// The runtime exits with 101 for lost output only if main returns 0, so that's checked here.
+fn end_with_failed_lookups() -> u8 {
+  claim result == if Stdout.flush returned :done { 3 } else { 101 }
+
+  if Stdout.flush() is :done { return lookup_failed_code }
+  io.report(101, "peak-lookup: couldn't write the report to standard output")
+}
+
 fn main() -> u8 {
   // There's one client, which is given the rate on the command line, and no other way to the
   // server.
@@ -320,7 +328,7 @@ fn main() -> u8 {
   }
 
   // Nothing is printed but the report, or the help.
-  claim never uses Stdout except [run_lookup, cli.read, cli.report]
+  claim never uses Stdout except [run_lookup, cli.read, cli.report, Stdout.flush]
 
   options = cli.read<Options>("peak-lookup", reject_repeats: true) catch e { return cli.report(e) }
   if repeated_flag() is some(flag) {
@@ -337,7 +345,7 @@ fn main() -> u8 {
       return io.report(exit_code(failure), "peak-lookup: {message}")
     }
 
-    if not all_answered { return lookup_failed_code }
+    if not all_answered { return end_with_failed_lookups() }
   }
 
   0

@@ -729,21 +729,27 @@ test "whatever fails, each peak has its usual rows or says that its lookup faile
       return
     }
 
-    // The simulation may end the command by SIGKILL or SIGTERM.
-    if run.exit_code is 137 | 143 {
-      expect run.stdout == ""
-      return
-    }
+    // The simulation may end the command by SIGKILL or SIGTERM, before or after it has printed.
+    is_killed = run.exit_code is 137 | 143
+    if is_killed and run.stdout == "" { return }
+
+    // It may also lose the output, and then the last message says so.
+    lost = "peak-lookup: couldn't write the report to standard output\n"
+    is_lost = run.stderr.ends_with(lost)
+    named = peaks_named(CommandResult { stderr: run.stderr.trim_suffix(lost) })
 
     // Each peak has one row, and u4 shares u1's request.
-    named = peaks_named(run)
     failed = if named.has("u1") { named + ["u4"] } else { copy named }
     expected = usual.map(line => {
       cells: List<Text> = line.split(',').map(cell => "{cell}")
       if failed.has(cells[1]) { "{cells[..5].join(",")},lookup failed,,,,\n" } else { "{line}\n" }
     })
 
-    expect run.stdout == expected.join("") and run.exit_code == if named.is_empty() { 0 } else { 3 }
+    expect run.stdout == expected.join("")
+    if not is_killed {
+      expect run.exit_code == if is_lost { 101 } else if named.is_empty() { 0 } else { 3 }
+    }
+
     expect named == ["u1", "u2", "u3"].map(name => "{name}").filter(name => named.has(name))
   })
 }
