@@ -46,6 +46,20 @@ spec fn has_source(reply: Frozen<Reply>, kept: lru.Lru<Query, Frozen<Reply>>) ->
     or (any Server.ask returned sent { Frozen.of(sent) == reply })
 }
 
+// Whether the queries that are kept as failed are the `earlier` ones and those that have failed
+// since.
+pub spec fn Cache.keeps_failures(self, earlier: Set<Query>) -> Bool {
+  every query: Query {
+    @failed.has(query)
+      == (earlier.has(query) or (any Server.ask(_, asked) failed _ { asked == query }))
+  }
+}
+
+// Whether `query` is neither one of the `earlier` failures, nor has failed since.
+pub spec fn has_not_failed(query: Query, earlier: Set<Query>) -> Bool {
+  not earlier.has(query) and every Server.ask(_, asked) failed _ { asked != query }
+}
+
 // The query's request failed earlier, and its reason was given then.
 pub data AlreadyFailed {}
 
@@ -55,10 +69,7 @@ pub fn Cache.reply_to(edit self, query: Query) -> Frozen<Reply> {
   claim fails == (Server.ask failed _ or (old @failed).has(query))
 
   // Just the queries that fail are remembered, and they aren't asked again.
-  claim every other: Query {
-    @failed.has(other) == ((old @failed).has(other) or (other == query and fails))
-  }
-
+  claim @keeps_failures(old @failed) and fails == @failed.has(query)
   claim before Server.ask(_, asked) { asked == query and not (old @failed).has(query) }
   claim Server.ask.calls.size <= 1
 

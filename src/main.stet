@@ -87,6 +87,15 @@ fn look_up_peak(
     }
   }
 
+  // It says so exactly when the request for its own phase and range has failed.
+  claim if succeeds and column.ladder.index_at(peak.time) is some(index) {
+    (result is :lookup_failed(_))
+      == replies.failed.has(cache.query_for(column.phase, column.polarity, index))
+  }
+
+  // Only a request that fails is kept as failed. It isn't made again, and may end the command.
+  claim replies.keeps_failures(old replies.failed)
+  claim before Server.ask(_, query) { cache.has_not_failed(query, old replies.failed) }
   claim fails == (not keep_going and Server.ask failed _)
 
   // There's a message for a request that fails, and none for the later peaks that share it.
@@ -126,7 +135,14 @@ fn report_run(
       and found == finding
   }
 
+  // Failures are handled as in `look_up_peak`.
+  claim replies.keeps_failures(old replies.failed)
+  claim before Server.ask(_, query) { cache.has_not_failed(query, old replies.failed) }
+  claim fails == (not keep_going and Server.ask failed _)
+
   for peak in run.peaks {
+    invariant replies.keeps_failures(old replies.failed) and (keep_going or Server.ask never failed)
+
     column = peak.column_in(columns)
     finding = look_up_peak(run.name, peak, column, keep_going, edit replies)
     findings.add(run.name, peak, column.phase, finding)
@@ -146,8 +162,15 @@ fn look_up(runs: [Run], columns: Map<Text, Column>, keep_going: Bool, edit repli
   claim if succeeds { Report.take_text returned result }
   claim never uses Report.add except [report_run]
 
+  // Failures are handled as in `look_up_peak`.
+  claim replies.keeps_failures(old replies.failed)
+  claim before Server.ask(_, query) { cache.has_not_failed(query, old replies.failed) }
+  claim fails == (not keep_going and Server.ask failed _)
+
   var findings = Report.new(report.peak_header)
   for run in runs {
+    invariant replies.keeps_failures(old replies.failed) and (keep_going or Server.ask never failed)
+
     report_run(run, columns, keep_going, edit replies, edit findings)
   }
 
@@ -178,8 +201,15 @@ fn outcomes_of(
       }
   }
 
+  // Failures are handled as in `look_up_peak`.
+  claim replies.keeps_failures(old replies.failed)
+  claim before Server.ask(_, query) { cache.has_not_failed(query, old replies.failed) }
+  claim fails == (not keep_going and Server.ask failed _)
+
   var outcomes = List<Outcome>()
   for measurement in measurements {
+    invariant replies.keeps_failures(old replies.failed) and (keep_going or Server.ask never failed)
+
     column = measurement.peak.column_in(columns)
     finding = look_up_peak(measurement.run, measurement.peak, column, keep_going, edit replies)
     outcomes.push(Outcome { measurement, finding })
@@ -267,6 +297,13 @@ fn run_lookup(options: Options) -> Bool {
   claim before look_up_and_confirm(runs, columns, _, _) { were_read(options, runs, columns) }
 
   claim if succeeds { result == (Server.ask never failed) }
+
+  // A request that has failed isn't made again, and with --keep-going it doesn't cost the report.
+  claim before Server.ask(_, query) {
+    every Server.ask(_, asked) failed _ { asked != query }
+  }
+
+  claim if Server.ask failed _ { succeeds == options.keep_going }
 
   // The report is printed once. Without --keep-going, that's only if the server answered every
   // query.
