@@ -32,7 +32,7 @@ Files have to be UTF-8, with cells separated by commas. In Excel, save them as "
 
 The index is the linear one (van den Dool and Kratz), for temperature-programmed runs. Isothermal runs aren't supported.
 
-It exits with 1 for a bad file, 2 for a bad option or REFERENCE_URL, and 3 if a lookup fails. In those cases it prints no report. It exits with 101 if the report can't be written, but a closed pipe, as after `| head`, ends it quietly by SIGPIPE.
+It exits with 1 for a bad file, 2 for a bad option or REFERENCE_URL, and 3 if a lookup fails. In those cases it prints no report, except after a failed lookup with `--keep-going`. It exits with 101 if the report can't be written, but a closed pipe, as after `| head`, ends it quietly by SIGPIPE.
 
 ## Confirming on a second phase
 
@@ -52,11 +52,31 @@ It prints:
 
 - **You pair the peaks yourself, by naming them alike.** Rows with exactly the same sample and peak name are the *measurements* of one *unknown*, whichever files they're in. An unknown can't have two on one phase, even on different columns or outside the ladder.
 - **The sample** is under the heading `sample`, and can't be blank. In a run without that heading it's the file's name as you gave it, so you need the heading to pair peaks across files.
-- **A compound is `confirmed`** if the unknown has an index on two phases or more, and the compound is a candidate on every one of them. The unknown's other candidates are `unconfirmed`. With fewer than two indices, they stay `candidate`.
+- **A compound is `confirmed`** if the unknown has an index on two phases or more, and the compound is a candidate on every one of them. The unknown's other candidates are `unconfirmed`. With fewer than two indices, they stay `candidate`, and so may some after a failed lookup (see below).
 - **`score`** is the mean of the compound's distances, each as a percentage of its phase's window. So 0.00 is a perfect match, and 100.00 is the edge of every window. If the server lists a compound twice, the nearest counts. `overall` numbers an unknown's confirmed compounds by score, and then by name.
 - **Every row of the usual report is kept,** with its `rank`. Each unknown's rows are together, with its confirmed compounds first.
 
 Several compounds may be confirmed by chance, so a confirmed compound isn't yet an identification. And one that the server lacks on a phase, or spells differently there, can't be confirmed, even if it's the true one. So look at the `unconfirmed` rows too.
+
+## Keeping going after a failed lookup
+
+The first lookup that fails usually ends the command. With `--keep-going`, it goes on and reports what it can. The stand-in server doesn't know DB-17:
+
+    REFERENCE_URL=http://127.0.0.1:8431 tmp/main --keep-going --ladders example/ladders.csv example/mixed.csv
+
+It prints a message on standard error, and then the report:
+
+    peak-lookup: can't look up u1 of example/mixed.csv on DB-17: the server doesn't know that phase, or its URL is wrong (404)
+    run,peak,phase,time,index,result,rank,candidate,reference,distance
+    example/mixed.csv,u1,DB-17,2.1,1110.00,lookup failed,,,,
+    example/mixed.csv,u2,DB-5,7.96,1098.00,candidate,1,Linalool,1099.00,1.00
+    example/mixed.csv,u3,DB-17,2.5,1150.00,lookup failed,,,,
+
+- **A peak whose lookup failed gets one row,** with its index and the result `lookup failed`.
+- **A request that has failed isn't made again,** so the peaks that share it fail with it. Those are the ones on its phase whose indices are in the same hundred. There's one message for each such request, which names the first peak that needed it.
+- **Other requests are still made,** each with its usual tries. So a server that never answers costs about 30 s for each. But if the server has asked for a pause by Retry-After, they wait for it, or fail without being sent while over 2 minutes of it are left.
+- **It still exits with 3** if any lookup failed. If none did, the option changes nothing.
+- **With `--confirm`, nothing is confirmed for an unknown that has a failed lookup,** since that phase might rule it out. A compound that's a candidate on all the phases that were answered stays `candidate`, and the rest are `unconfirmed`. To confirm on just the other phases, take that row out of the run.
 
 ## The server's API
 
@@ -79,15 +99,20 @@ Proved, for every input:
 - **Candidates.** They're just the reply's compounds that are within the window for the column's polarity, each as many times as the server listed it. So if the server keeps to its API, none that it knows of in the window is left out.
 - **Their order.** It's by distance, then name, then index, whatever order the server sent them in.
 - **Rows.** Each candidate gets one row, whose cells show its peak, rank, name, index and distance. A peak with none gets one row that says why.
-- **Failures.** If a lookup fails, no report is printed and the exit code isn't 0. So a failure never becomes "no candidates".
+- **Failures.** If a lookup fails, the exit code isn't 0, and without `--keep-going` no report is printed. A failure never becomes "no candidates".
 - **Statuses.** A reply whose status isn't 200 never gives candidates or "no candidates".
 - **The rate.** Every request goes through one client, which has the `--rate` that was given. The code that paces its tries waits at least 1/N of a second before it sends one.
 
 And with `--confirm`:
 - **Unknowns.** An unknown has just the rows with its sample and peak name, in their order. If one has two on a phase, no request is made and no report is printed.
-- **What's confirmed.** A compound is confirmed exactly when the unknown has an index on two or more different phases, and the compound is a candidate on every one of those. If the server keeps to its API, that's when it's within each of their windows.
+- **What's confirmed.** A compound is confirmed exactly when the unknown has an index on two or more different phases, and the compound is a candidate on every one of those. If the server keeps to its API and answers for each, that's when it's within each of their windows.
 - **Scores.** A score is the exact mean for the compound's nearest listings, to the nearest hundredth. Confirmed compounds are numbered from 1, by score and then by name.
 - **No row is lost or invented.** Each row of the usual report is there just once, with its cells as they were except for `result`, and with the right sample, result, number and score. An unknown's rows are together, with its confirmed compounds' first and by number, and otherwise in the usual order.
+
+And with `--keep-going`:
+- **The report.** A failed lookup doesn't stop it from being printed, with every peak. A peak's row says `lookup failed`, with its index, exactly when the request for its own phase and range has failed by its turn.
+- **Requests.** One that has failed isn't made again. A peak writes one message if its own request fails, and none if it shares an earlier peak's.
+- **Confirming.** An unknown that has a failed lookup has no confirmed compound. A candidate is `unconfirmed` only if a phase that was answered lacks it.
 
 Where the proofs stop:
 - They start at the rows that are parsed from CSV and the replies that are parsed from JSON, and end at the cells that are given to the CSV writer. Parsing, which includes ignoring spaces and other headings, finding the `sample` heading and refusing a blank under it, is only tested. So are quoting, the report's header, and that the writer still has every row at the end.
@@ -100,4 +125,4 @@ Where the proofs stop:
 
 Checked at run time: that the server labels each reply with the phase that was asked for, and that the files and replies are well formed, with their numbers in range.
 
-Also only tested: the command line, with its default rate and its refusal of a repeated option, the messages, which failures are retried, the limits of 10 s, 2 minutes and 16 MiB, each failure's exit code, and that the cache saves requests. So are the order of the unknowns, and that `--confirm` makes no extra request. The whole command is compared with a simple model on generated inputs, in which two columns share a phase but not a ladder, and it's run against a failing server. With `--confirm`, it's compared with a model that crosses the lists of the usual report.
+Also only tested: the command line, with its default rate and its refusal of a repeated option, the messages, which failures are retried, the limits of 10 s, 2 minutes and 16 MiB, each failure's exit code, and that the cache saves requests. So are obeying Retry-After, the order of the unknowns, and that `--confirm` makes no extra request. The whole command is compared with a simple model on generated inputs, in which two columns share a phase but not a ladder, and it's run against a failing server. With `--confirm`, it's compared with a model that crosses the lists of the usual report. Both comparisons are also made with `--keep-going`, while some ranges fail.

@@ -55,6 +55,17 @@ oil,example/paired.csv,u1,DB-5,6.61,1030.50,unconfirmed,3,p-Cymene,1025.00,5.50,
 oil,example/paired.csv,u2,DB-5,7.96,1098.00,candidate,1,Linalool,1099.00,1.00,,
 """, done.stdout
 
+done = run("--keep-going", "--ladders", "example/ladders.csv", "example/mixed.csv", folder=project)
+assert done.returncode == 3 and done.stderr == """\
+peak-lookup: can't look up u1 of example/mixed.csv on DB-17: the server doesn't know that phase, or its URL is wrong (404)
+""", done
+assert done.stdout == """\
+run,peak,phase,time,index,result,rank,candidate,reference,distance
+example/mixed.csv,u1,DB-17,2.1,1110.00,lookup failed,,,,
+example/mixed.csv,u2,DB-5,7.96,1098.00,candidate,1,Linalool,1099.00,1.00
+example/mixed.csv,u3,DB-17,2.5,1150.00,lookup failed,,,,
+""", done.stdout
+
 # Nothing listens on the next port.
 done = run(*example, folder=project, url=f"http://127.0.0.1:{int(os.environ['PORT']) + 1}")
 assert (done.returncode, done.stdout) == (3, ""), done
