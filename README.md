@@ -92,7 +92,7 @@ The JSON may begin with a byte-order mark, and the reply needn't have a Content-
 
 Proved, for every input:
 - **Columns.** Each column has the phase, polarity and alkanes that its rows in the ladders file give it, and no others. A phase has one polarity. A ladder is accepted exactly when it has two alkanes or more, and each heavier one elutes later, with no carbon number twice.
-- **Rows that are skipped.** After the header, only a row whose cells are all empty, or only spaces and tabs, is picked to be taken out. No row that the CSV reader then gives is passed over.
+- **Rows that are skipped.** After the header, a row is marked as empty only if its cells have nothing but spaces and tabs. Every row that's read from what's left is used.
 - **Peaks.** Each row of each run is looked up at its own time, on its own column. It's reported once, and without `--confirm` that's in the order of the files and their rows.
 - **The index.** A peak gets one exactly when it's inside the ladder, and one outside gets no candidates. It's the linear index, to the nearest hundredth, and lies between the indices of the alkanes that bracket its time. On one column, a later peak never gets a lower index.
 - **The cache.** A peak's candidates come from what the server sent for that peak's own phase and range, whether or not that was cached. The range covers the whole window, including the indices that are rounded into it.
@@ -101,7 +101,7 @@ Proved, for every input:
 - **Rows.** Each candidate gets one row, whose cells show its peak, rank, name, index and distance. A peak with none gets one row that says why.
 - **Failures.** If a lookup fails, the exit code isn't 0, and without `--keep-going` no report is printed. A failure never becomes "no candidates".
 - **Statuses.** A reply whose status isn't 200 never gives candidates or "no candidates".
-- **The rate.** Every request goes through one client, which has the `--rate` that was given. The code that paces its tries waits at least 1/N of a second before it sends one.
+- **The rate.** The server is never asked faster than `--rate N` allows. Only a part of that is proved: every request goes through one client that has that rate, and the code that paces a try waits at least 1/N of a second first. That every try is paced, one at a time, is only tested.
 
 And with `--confirm`:
 - **Unknowns.** An unknown has just the rows with its sample and peak name, in their order. If one has two on a phase, no request is made and no report is printed.
@@ -110,19 +110,28 @@ And with `--confirm`:
 - **No row is lost or invented.** Each row of the usual report is there just once, with its cells as they were except for `result`, and with the right sample, result, number and score. An unknown's rows are together, with its confirmed compounds' first and by number, and otherwise in the usual order.
 
 And with `--keep-going`:
-- **The report.** A failed lookup doesn't stop it from being printed, with every peak. A peak's row says `lookup failed`, with its index, exactly when the request for its own phase and range has failed by its turn.
-- **Requests.** One that has failed isn't made again. A peak writes one message if its own request fails, and none if it shares an earlier peak's.
+- **The report.** A failed lookup doesn't stop it from being printed, with every peak. A peak's row says `lookup failed`, with its index, exactly when the request for its own phase and range fails, or has already failed for an earlier peak.
+- **Requests.** A request that has failed isn't made again. It gives one message, however many peaks share it.
 - **Confirming.** An unknown that has a failed lookup has no confirmed compound. A candidate is `unconfirmed` only if a phase that was answered lacks it.
 
 Where the proofs stop:
 - They start at the rows that are parsed from CSV and the replies that are parsed from JSON, and end at the cells that are given to the CSV writer. Parsing, which includes ignoring spaces and other headings, finding the `sample` heading and refusing a blank under it, is only tested. So are quoting, the report's header, and that the writer still has every row at the end.
-- The CSV library takes out the rows that were picked. That the others reach the reader as they were, and that every empty row is picked, is only tested.
+- That every empty row is marked, and that taking those out leaves the others as they were, is only tested.
 - They take as given the windows' widths, how a number that's read is rounded, how a query is spelled as a URL and how a name is made safe to print. Those are only tested.
 - They cover the code that puts a reply in the cache and takes one out. That no other code fills the cache is only tested.
 - Apart from a ladder's own rule, they don't say that a good file or reply is accepted. That's only tested.
-- That every try is paced, one at a time, so that the server never sees more than N in a second, is only tested.
+- They count a request and all its tries as one, even if it failed without being sent. How often it's tried, and when, is only tested.
+- They don't rule out a crash, or show that the report reaches its file or pipe.
 - They assume the claims of Stet's own libraries. The server is trusted to send all that it has in a range.
 
 Checked at run time: that the server labels each reply with the phase that was asked for, and that the files and replies are well formed, with their numbers in range.
 
-Also only tested: the command line, with its default rate and its refusal of a repeated option, the messages, which failures are retried, the limits of 10 s, 2 minutes and 16 MiB, each failure's exit code, and that the cache saves requests. So are obeying Retry-After, the order of the unknowns, and that `--confirm` makes no extra request. The whole command is compared with a simple model on generated inputs, in which two columns share a phase but not a ladder, and it's run against a failing server. With `--confirm`, it's compared with a model that crosses the lists of the usual report. Both comparisons are also made with `--keep-going`, while some ranges fail.
+Also only tested:
+- The command line, with its default rate and its refusal of a repeated option.
+- What the messages say, and each failure's exit code.
+- Which failures are retried, and the limits of 10 s, 2 minutes and 16 MiB.
+- Obeying Retry-After, and that only on a 429 or a 503. REVIEWS.md has two cases where it goes wrong.
+- That the cache saves requests, and that `--confirm` makes no extra one.
+- The order of the unknowns.
+
+The whole command is compared with a simple model on generated inputs, in which two columns share a phase but not a ladder, and it's run against a failing server. With `--confirm`, it's compared with a model that crosses the lists of the usual report. Both comparisons are also made with `--keep-going`, while some ranges fail.
