@@ -776,6 +776,57 @@ test "--help describes --keep-going" {
   })
 }
 
+// ## Samples, line breaks and pauses
+
+const two_ladders = """
+  column,phase,polarity,carbons,time
+  A,DB-5,nonpolar,10,6
+  A,DB-5,nonpolar,12,10
+  B,WAX,polar,10,2
+  B,WAX,polar,14,6
+  """
+
+// Unless a test writes another, r.csv has a peak at limonene's index and one at camphor's.
+fn with_two_peaks(scene: fn()) {
+  with_tool(() => {
+    serve([("DB-5", "Limonene", 1030), ("DB-5", "Camphor", 1145), ("WAX", "Limonene", 1198)])
+    write_file("l.csv", two_ladders)
+    write_file("r.csv", "column,peak,time\nA,u1,6.6\nA,u2,8.9\n")
+    scene()
+  })
+}
+
+fn is_refused(run: CommandResult, words: [Str]) -> Bool {
+  run.exit_code == 1
+    and run.stdout == ""
+    and Peers.asked_at.is_empty()
+    and words.all(word => run.stderr.contains(word))
+}
+
+test "--confirm refuses a run whose samples are under another heading" {
+  heading = each("Sample Name", "SAMPLE_ID", "subsample", "sample\u{a0}")
+  with_two_peaks(() => {
+    run = confirm_run("column,peak,time,{heading}\nA,u1,6.6,oil\nB,u1,4.06,soil\n")
+    expect is_refused(run, ["r.csv", heading, "samples go under `sample`"])
+    expect run_command("--ladders l.csv r.csv").exit_code == 0
+
+    // A bad setting is still reported first.
+    expect run_command("REFERENCE_URL= {confirm} r.csv") == failure(2, "REFERENCE_URL isn't set")
+    expect run_command("{confirm} r.csv --confirm")
+      == failure(2, "--confirm was given twice (see --help)")
+  })
+}
+
+test "beside the heading sample, others may have that word in them" {
+  with_two_peaks(() => {
+    run = confirm_run("column,peak,time,Sample,sample type\nA,u1,6.6,oil,x\nB,u1,4.06,soil,x\n")
+    expect run == confirm_report("""
+      oil,r.csv,u1,DB-5,6.6,1030.00,candidate,1,Limonene,1030.00,0.00,,
+      soil,r.csv,u1,WAX,4.06,1206.00,candidate,1,Limonene,1198.00,8.00,,
+      """)
+  })
+}
+
 // ## A model of the spec
 // Each column has its own times for C10, C11 and C13, and the first two share a phase. Times and
 // indices are multiples of five, so they often tie, and meet a window's or a band's edge.
