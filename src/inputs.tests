@@ -247,3 +247,46 @@ test "the sample's heading can't be repeated, but only if samples are asked for"
   expect peak_problem(run, with_samples: true) == "two columns have the same name, on line 1"
   expect peak_problem(run) == "accepted"
 }
+
+// A heading is a word with something on each side of it.
+table Word | text: Str | is_sample: Bool {
+  lower    | "sample"  | true
+  capital  | "Sample"  | true
+  mixed    | "sAMPLE"  | true
+  short    | "sampl"   | false
+  vial     | "vial"    | false
+}
+
+table Affix | text: Str {
+  nothing   | ""
+  space     | " "
+  no_break  | "\u{a0}"
+  letter    | "s"
+  id        | "_ID"
+}
+
+test "two samples are never taken for one if any heading speaks of samples" (
+  drawn: List<(Affix, Word, Affix)>,
+) {
+  // Each of these headings has oil under it in one row, and soil in the other.
+  headings = drawn.map(((before, word, after)) => before.text + word.text + after.text)
+  run = (headings + ["column,peak,time\n"]).join(",")
+    + "{"oil,".repeat(drawn.size)}A,u1,5\n{"soil,".repeat(drawn.size)}A,u1,6\n"
+  expect samples_of(run, with_samples: false) == [none, none]
+
+  exact = drawn.count(((before, word, after)) => {
+    word.is_sample and before is :nothing | :space and after is :nothing | :space
+  })
+
+  problem = peak_problem(run, with_samples: true)
+  if exact > 1 {
+    expect problem == "two columns have the same name, on line 1"
+  } else if exact == 1 {
+    expect samples_of(run) == ["oil", "soil"]
+  } else if drawn.find_where(((_, word, _)) => word.is_sample) is some(first) {
+    expect problem.replace("\"", "")
+      == "the heading {headings[first].trim()} isn't used, since samples go under `sample`"
+  } else {
+    expect samples_of(run) == [none, none]
+  }
+}
