@@ -52,6 +52,7 @@ It prints:
 
 - **You pair the peaks yourself, by naming them alike.** Rows with exactly the same sample and peak name are the *measurements* of one *unknown*, whichever files they're in. An unknown can't have two on one phase, even on different columns or outside the ladder.
 - **The sample** is under the heading `sample`, and can't be blank. In a run without that heading it's the file's name as you gave it, so you need the heading to pair peaks across files.
+- **A run that lacks that heading is refused if another has "sample" in it,** in any case, as `Sample Name` does. Rename that one to `sample`. A heading without that word, such as `vial`, isn't noticed, so the samples under it would be taken for one, and could confirm each other.
 - **A compound is `confirmed`** if the unknown has an index on two phases or more, and the compound is a candidate on every one of them. The unknown's other candidates are `unconfirmed`. With fewer than two indices, they stay `candidate`, and so may some after a failed lookup (see below).
 - **`score`** is the mean of the compound's distances, each as a percentage of its phase's window. So 0.00 is a perfect match, and 100.00 is the edge of every window. If the server lists a compound twice, the nearest counts. `overall` numbers an unknown's confirmed compounds by score, and then by name.
 - **Every row of the usual report is kept,** with its `rank`. Each unknown's rows are together, with its confirmed compounds first.

@@ -19,6 +19,7 @@ pub data Run { name: Text, peaks: List<Peak> }
 
 pub type BadInput =
   | missing_heading(Text)
+  | misnamed_sample(heading: Text)
   | bad_header(csv.ParseError)
   | bad_time(line: Int)
   | two_phases(line: Int, column: Text)
@@ -30,6 +31,8 @@ pub BadInput is Shown {
   fn text(self) -> LogLine {
     match self {
       :missing_heading(name) => "a heading is missing: {name} (cells must be separated by commas)"
+      :misnamed_sample(heading) =>
+        "the heading {heading} isn't used, since samples go under `sample`"
       :bad_header(e) => "the header can't be read (cells must be separated by commas): {e}"
       :bad_time(line) => "line {line}: the time must be 0 to 1000000000"
       :two_phases(line, column) => "line {line}: column {column} already has another phase"
@@ -62,12 +65,21 @@ fn time_of(number: F64, line: Int) -> Time {
 
 fn name_of(heading: Str) -> Text { heading.trim().lower_ascii() }
 
-// Reads the header, and numbers the headings that are neither `Row`'s nor `optional`, since they
-// may be repeated. It's checked first, so that an empty file isn't taken for a run with no peaks,
-// and a file with another separator isn't refused for its rows.
+// A run with no `sample` heading is all one sample, so one that has its samples under a heading
+// such as "Sample Name" would have them confirm each other.
+fn check_sample_heading(headings: [Text]) {
+  if headings.any(heading => name_of(heading) == "sample") { return }
+  if headings.first_where(heading => name_of(heading).contains("sample")) is some(heading) {
+    fail BadInput.misnamed_sample(heading.trim())
+  }
+}
+
+// Reads the header, and numbers the headings that aren't used, since they may be repeated. It's
+// checked first, so that an empty file isn't taken for a run with no peaks, and a file with another
+// separator isn't refused for its rows.
 fn header_changes<Row: csv.Csv + Owned>(
   edit reader: csv.Reader,
-  optional: [Text],
+  with_samples: Bool,
 ) -> List<csv.Change> {
   claim csv.Reader.next.calls.size == 1
   claim if succeeds {
@@ -86,7 +98,12 @@ fn header_changes<Row: csv.Csv + Owned>(
     }
   }
 
-  used = csv.column_names<Row>() + optional
+  var used = csv.column_names<Row>()
+  if with_samples {
+    check_sample_heading(reader.row)
+    used += csv.column_names<SampleCell>()
+  }
+
   var changes = List<csv.Change>()
   for position, heading in reader.row {
     if not used.has(name_of(heading)) {
@@ -128,7 +145,7 @@ fn empty_row_changes(edit reader: csv.Reader) -> List<csv.Change> {
 // Rewrites a file so that the strict reader takes it, with each row on the line that it was on.
 // That reader skips a blank line, but refuses spaces around quotes, a repeated heading, and even an
 // empty row if it isn't as wide as the header.
-fn tidy<Row: csv.Csv + Owned>(file: Str, optional: [Text] = []) -> Text {
+fn tidy<Row: csv.Csv + Owned>(file: Str, with_samples: Bool = false) -> Text {
   // Nothing is changed but the spaces around quotes, the first row and the empty rows.
   claim before header_changes(_, _) { csv.Reader.next never called }
   claim csv.reader.calls.size <= 1
@@ -149,7 +166,7 @@ fn tidy<Row: csv.Csv + Owned>(file: Str, optional: [Text] = []) -> Text {
 
   text = csv.repair(file, ',', csv.Leniency { trim_around_quotes: true })
   var reader = csv.reader(text, ',')
-  changes = header_changes<Row>(edit reader, optional) + empty_row_changes(edit reader)
+  changes = header_changes<Row>(edit reader, with_samples) + empty_row_changes(edit reader)
   if changes.is_empty() { return text }
 
   csv.with_changes(text, csv.Writer.for_programs(','), changes) catch csv.MissingRow(_) {
@@ -324,7 +341,7 @@ pub fn read_peaks(text: Str, columns: Map<Text, Column>, with_samples: Bool = fa
     }
   }
 
-  tidied = tidy<PeakRow>(text, if with_samples { csv.column_names<SampleCell>() } else { [] })
+  tidied = tidy<PeakRow>(text, with_samples)
   var peaks = List<Peak>(), reader = reader_for(tidied)
   has_samples = with_samples and reader.names.has("sample")
   while next_row<PeakRow>(edit reader) is some(row) {

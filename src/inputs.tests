@@ -233,7 +233,7 @@ test "the sample's heading may be anywhere and in any case, or be left out" {
   expect samples_of("{heading},column,peak,time\n oil ,A,u1,5\n,,,\n\"a,b\",A,u1,5\n")
     == ["oil", "a,b"]
   expect samples_of("column,area,{heading},area,peak,time\nA,1,Oil,2,u1,5\n") == ["Oil"]
-  expect samples_of("column,peak,time,samples\nA,u1,5,oil\n") == [none]
+  expect samples_of("column,peak,time,vial\nA,u1,5,oil\n") == [none]
 }
 
 test "a blank sample is refused, but only if samples are asked for" {
