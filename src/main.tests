@@ -827,6 +827,43 @@ test "beside the heading sample, others may have that word in them" {
   })
 }
 
+test "ditto marks are refused, and don't swallow a peak" {
+  lines = ["column,peak,time,note", ",,,", `A,u1,6.6,"`, `A,u2,8.9,"`, ""]
+  with_two_peaks(() => {
+    run = run_one_peak(two_ladders, lines.join(each("\n", "\r\n")))
+    expect is_refused(run, ["r.csv", "line 3", "line break"])
+
+    // A bad setting is still reported first.
+    expect run_command("REFERENCE_URL= {keep_going}") == failure(2, "REFERENCE_URL isn't set")
+  })
+}
+
+test "ditto marks are refused, and don't swallow an alkane" {
+  ladder_file = """
+    column,phase,polarity,carbons,time,note
+    A,DB-5,nonpolar,10,6,"
+    A,DB-5,nonpolar,11,8.4,"
+    A,DB-5,nonpolar,12,10,
+    """
+  with_two_peaks(() => {
+    expect is_refused(run_one_peak(ladder_file), ["l.csv", "line 2", "line break"])
+
+    // A bad option is still reported first.
+    run = run_command("--rate 0 --ladders l.csv r.csv")
+    expect run.exit_code == 2 and run.stdout == "" and run.stderr.contains("--rate")
+  })
+}
+
+const camphor_row = "r.csv,u2,DB-5,8.9,1145.00,candidate,1,Camphor,1145.00,0.00\n"
+
+test "a note on one line may have commas and quotes in it" {
+  lines = ["column,peak,time,note", ",,,", `A,u1,6.6,"broad, tailing"`, `A,u2,8.9,""""`, ""]
+  with_two_peaks(() => {
+    expect run_one_peak(two_ladders, lines.join(each("\n", "\r\n")))
+      == CommandResult { stdout: header + limonene_row + camphor_row }
+  })
+}
+
 // ## A model of the spec
 // Each column has its own times for C10, C11 and C13, and the first two share a phase. Times and
 // indices are multiples of five, so they often tie, and meet a window's or a band's edge.
