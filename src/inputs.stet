@@ -142,6 +142,15 @@ fn empty_row_changes(edit reader: csv.Reader) -> List<csv.Change> {
   changes
 }
 
+// Whether no row that has been read goes on to another line.
+spec fn rows_are_lines() -> Bool {
+  every csv.Reader.next(reader) returned is_row {
+    if is_row {
+      every cell in reader.row { not cell.has('\r') and not cell.has('\n') }
+    }
+  }
+}
+
 // Rewrites a file so that the strict reader takes it, with each row on the line that it was on.
 // That reader skips a blank line, but refuses spaces around quotes, a repeated heading, and even an
 // empty row if it isn't as wide as the header.
@@ -163,6 +172,9 @@ fn tidy<Row: csv.Csv + Owned>(file: Str, with_samples: Bool = false) -> Text {
   claim if succeeds {
     csv.with_changes returned result or csv.repair returned result
   }
+
+  // No row swallows another line, from the header to the end of the file.
+  claim if succeeds { rows_are_lines() and last csv.Reader.next returned false }
 
   text = csv.repair(file, ',', csv.Leniency { trim_around_quotes: true })
   var reader = csv.reader(text, ',')

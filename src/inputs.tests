@@ -290,3 +290,54 @@ test "two samples are never taken for one if any heading speaks of samples" (
     expect samples_of(run) == [none, none]
   }
 }
+
+// What may be typed in a cell that isn't used.
+table Note | written: Str | has_break: Bool {
+  blank    | ""           | false
+  word     | "broad"      | false
+  quoted   | `"a, ""b"""` | false
+  ditto    | `"`          | true
+  spaced   | ` " `        | true
+  opens    | `"broad`     | true
+  lf       | "\"a\nb\""   | true
+  cr       | "\"a\rb\""   | true
+  cr_lf    | " \"\r\n\" " | true
+  bare_cr  | "a\rb"       | true
+}
+
+// Puts one of `notes` at the start or the end of each of `rows`.
+fn with_notes(rows: [Text], notes: [Note], is_first: Bool, ending: Str) -> Text {
+  var text = ""
+  for i, row in rows {
+    note = notes[i].written
+    text.add(if is_first { "{note},{row}{ending}" } else { "{row},{note}{ending}" })
+  }
+
+  text
+}
+
+test "each line of a file is a row of its own, or the first that isn't is named" (
+  notes: [Note; 5],
+  clean_lines: u8,
+  is_first: Bool,
+) {
+  typed = List.filled_by(5, i => if i < clean_lines % 6 { Note.word } else { notes[i] })
+  ending = each("\n", "\r\n")
+  peaks = ["column,peak,time"] + List.filled_by(4, i => "A,u{i},5")
+  alkanes = ["column,phase,polarity,carbons,time"] + List.filled_by(4, i => "A,x,polar,{i + 1},{i}")
+  run = with_notes(peaks, typed, is_first, ending)
+  ladders = with_notes(alkanes, typed, is_first, ending)
+  if typed.find_where(note => note.has_break) is some(at) {
+    is_unclosed = typed[at..].sum(note => note.written.count("\"")) == 1
+    expected = if is_unclosed {
+      "a quote isn't closed, on line {at + 1}"
+    } else {
+      "line {at + 1}: a cell has a line break"
+    }
+
+    expect peak_problem(run).starts_with(expected) and ladder_problem(ladders).starts_with(expected)
+  } else {
+    expect read_peaks(run, read_columns(ladder_a)).map(peak => peak.line) == [2, 3, 4, 5]
+    expect read_columns(ladders)["A"].ladder.alkanes.size == 4
+  }
+}
