@@ -18,6 +18,7 @@
 11. `--confirm` loses no row and invents none: each row of the report without it is there just once.
 12. A report that's printed has every peak, and says `lookup failed` for just those whose lookup failed.
 13. The exit code is never 0 if a lookup failed.
+14. In a file that's accepted, no row swallows another line.
 
 ## Other rules
 - A peak at the very time of the first or last alkane is inside the ladder. A compound at the very edge of the window is listed.
@@ -26,7 +27,8 @@
 - A ladder needs two alkanes or more, with no carbon number twice, and a heavier one has to elute later. Its rows may be in any order, and may skip carbon numbers.
 - A column has one phase, and a phase has one polarity. Their names are compared exactly, so DB-5 and db-5 are two phases.
 - Headings may be in any order or case. Other headings, even repeated ones, and spaces around a cell are ignored. A heading that's used can't be repeated.
-- The spaces that are ignored, around a cell or in an empty row, are plain spaces and tabs. A no-break space, or a line break in quotes, counts as something. A row of commas before the header is taken for the header.
+- The spaces that are ignored, around a cell or in an empty row, are plain spaces and tabs. A no-break space counts as something. A row of commas before the header is taken for the header.
+- A CR with no LF after it is a line break in a cell, even outside quotes. A quote that's never closed is refused as that, and not as a line break.
 - Without `--confirm`, peaks are reported in the order of the files and their rows, `sample` is a heading that isn't used, a peak's name may be repeated, and a run that's named twice is reported twice.
 - Names are ordered by code point, so capitals come first. A compound that the server lists twice is a candidate twice, and at equal distances its lower index is first.
 - Peaks on one phase whose indices are in the same hundred share a request. The cache lasts for one command.

@@ -24,6 +24,7 @@ It prints CSV, with a row for each candidate, or one row for a peak that has non
 - **The ladders file** is CSV with the header `column,phase,polarity,carbons,time`, and a row for each alkane on each of your columns. `column` is any label, and `phase` is the server's name for the stationary phase.
 - **Each run file** is CSV with the header `column,peak,time`. You can name several. A column's times can be in any unit, as long as it's the same in every file.
 - **Empty rows** after the header are skipped in both kinds of file, however many cells they have, if those are all empty or only spaces. They still count in a message's line number.
+- **A line break (CR or LF) in any cell is refused,** in both kinds of file, even in the header or under a heading that isn't used. Otherwise two ditto marks (`"`) would make one cell of all the rows between them. So a note has to be on one line.
 - **`polarity`** sets the window: ±10 index units for `nonpolar`, ±20 for `midpolar` and ±30 for `polar`.
 - **`--rate N`** is the most requests to send in a second, 5 by default. Each request waits 1/N of a second after the last one has ended. Commands that run at once each have the whole rate.
 - **An option can't be given twice,** even with the same value. That's refused before any file or REFERENCE_URL is looked at.

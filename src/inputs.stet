@@ -21,6 +21,7 @@ pub type BadInput =
   | missing_heading(Text)
   | misnamed_sample(heading: Text)
   | bad_header(csv.ParseError)
+  | line_break(line: Int)
   | bad_time(line: Int)
   | two_phases(line: Int, column: Text)
   | two_polarities(line: Int, phase: Text)
@@ -34,6 +35,8 @@ pub BadInput is Shown {
       :misnamed_sample(heading) =>
         "the heading {heading} isn't used, since samples go under `sample`"
       :bad_header(e) => "the header can't be read (cells must be separated by commas): {e}"
+      :line_break(line) =>
+        "line {line}: a cell has a line break (look for a lone quote, and end lines in LF or CR LF)"
       :bad_time(line) => "line {line}: the time must be 0 to 1000000000"
       :two_phases(line, column) => "line {line}: column {column} already has another phase"
       :two_polarities(line, phase) => "line {line}: phase {phase} already has another polarity"
@@ -65,6 +68,25 @@ fn time_of(number: F64, line: Int) -> Time {
 
 fn name_of(heading: Str) -> Text { heading.trim().lower_ascii() }
 
+// Reads a row, if there's one left. It has to be on one line, since CSV takes two lone quotes, such
+// as ditto marks, and all the rows between them for one cell.
+fn next_line(edit reader: csv.Reader) -> Bool {
+  claim csv.Reader.next.calls.size == 1
+  claim if succeeds { csv.Reader.next returned result }
+
+  is_row = reader.next() catch e {
+    // A mistake on a later line of the row comes after its line break.
+    if e.kind is :bare_cr or e.line > reader.line { fail BadInput.line_break(reader.line) }
+    fail e
+  }
+
+  if is_row and reader.row.any(cell => cell.has('\r') or cell.has('\n')) {
+    fail BadInput.line_break(reader.line)
+  }
+
+  is_row
+}
+
 // A run with no `sample` heading is all one sample, so one that has its samples under a heading
 // such as "Sample Name" would have them confirm each other.
 fn check_sample_heading(headings: [Text]) {
@@ -87,7 +109,7 @@ fn header_changes<Row: csv.Csv + Owned>(
   }
 
   // Another separator beside a quoted heading looks like a stray quote.
-  _ = reader.next() catch e {
+  _ = next_line(edit reader) catch csv.ParseError(e) {
     if e.kind is :bare_quote | :text_after_quote { fail BadInput.bad_header(e) }
     fail e
   }
@@ -132,7 +154,7 @@ fn empty_row_changes(edit reader: csv.Reader) -> List<csv.Change> {
   }
 
   var changes = List<csv.Change>()
-  while reader.next() {
+  while next_line(edit reader) {
     if reader.row.all(cell => cell.bytes.all(byte => byte is ' ' | '\t')) {
       changes.push(:remove(reader.row_number))
       changes.push(:insert(reader.row_number, []))
@@ -144,7 +166,7 @@ fn empty_row_changes(edit reader: csv.Reader) -> List<csv.Change> {
 
 // Whether no row that has been read goes on to another line.
 spec fn rows_are_lines() -> Bool {
-  every csv.Reader.next(reader) returned is_row {
+  every next_line(reader) returned is_row {
     if is_row {
       every cell in reader.row { not cell.has('\r') and not cell.has('\n') }
     }
@@ -174,7 +196,8 @@ fn tidy<Row: csv.Csv + Owned>(file: Str, with_samples: Bool = false) -> Text {
   }
 
   // No row swallows another line, from the header to the end of the file.
-  claim if succeeds { rows_are_lines() and last csv.Reader.next returned false }
+  claim if succeeds { rows_are_lines() and last next_line returned false }
+  claim never uses csv.Reader.next except [next_line, csv.with_changes]
 
   text = csv.repair(file, ',', csv.Leniency { trim_around_quotes: true })
   var reader = csv.reader(text, ',')
@@ -357,6 +380,8 @@ pub fn read_peaks(text: Str, columns: Map<Text, Column>, with_samples: Bool = fa
   var peaks = List<Peak>(), reader = reader_for(tidied)
   has_samples = with_samples and reader.names.has("sample")
   while next_row<PeakRow>(edit reader) is some(row) {
+    invariant csv.Reader.decode<SampleCell>.calls.size == if has_samples { peaks.size } else { 0 }
+
     line = reader.line
     if not columns.has(row.column) { fail BadInput.no_ladder(line, row.column) }
     time = time_of(row.time, line)

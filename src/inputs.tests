@@ -84,7 +84,7 @@ table Other | heading: Str {
   lower     | "area"
   empty     | ""
   space     | " "
-  two_lines | "\"Area\n%\""
+  quoted    | "\"Area, %\""
   similar   | "time 2"
 }
 
@@ -188,7 +188,7 @@ test "empty rows of any width change nothing but the line numbers" (
   expect columns.keys() == ["A"]
   expect columns["A"].ladder.alkanes == read_columns(ladder_a)["A"].ladder.alkanes
 
-  filled = ["column,peak,time,note", "A,u1,5,\"two\nlines\"", "A,u2,6,"]
+  filled = ["column,peak,time,note", "A,u1,5,\"one, line\"", "A,u2,6,"]
   run = start + with_empty_rows(filled, empty, ending)
   expect read_peaks(run, columns) == [
     Peak { name: "u1", column: "A", time: 5, line: line_of(run, "A,u1") },
@@ -203,8 +203,10 @@ test "a row with anything in any one cell isn't skipped, however wide it is" {
   var cells: List<Text> = List.filled(width, "")
   cells[each(0..width)] = each("A", "0", `","`, `""""`, "\"\n\"", "\u{a0}")
   row = cells.join(",")
-  expect peak_problem("column,peak,time,area\n,,,\n{row}\nA,u1,5,7\n").contains("on line 3")
-  expect ladder_problem("{ladder_a},\n{row}\n").contains("on line 5")
+  message = if row.has('\n') { "line ?: a cell has a line break" } else { "on line ?" }
+  expect peak_problem("column,peak,time,area\n,,,\n{row}\nA,u1,5,7\n")
+    .contains(message.replace("?", "3"))
+  expect ladder_problem("{ladder_a},\n{row}\n").contains(message.replace("?", "5"))
 }
 
 test "a file with another separator is told to use commas, whichever cells are quoted" {
@@ -291,6 +293,17 @@ test "two samples are never taken for one if any heading speaks of samples" (
   }
 }
 
+test "a line break is refused in a cell that's used, and in a row that has nothing else" {
+  row = each(`A,"u?1",5`, `"A?",u1,5`, `A,u1,"?5"`, `"?"`, `,"?",`).replace("?", each("\n", "\r"))
+  expect peak_problem("column,peak,time\n\n{row}\n").starts_with("line 3: a cell has a line break")
+}
+
+test "a line break in the header isn't taken for a heading that's missing or misnamed" {
+  headings = each(`column,"pe?ak",time`, `column,peak,"time?"`, `column,peak,time,"sample?name"`)
+  expect peak_problem("\n{headings.replace("?", each("\n", "\r"))}\n", with_samples: true)
+    .starts_with("line 2: a cell has a line break")
+}
+
 // What may be typed in a cell that isn't used.
 table Note | written: Str | has_break: Bool {
   blank    | ""           | false
@@ -328,7 +341,8 @@ test "each line of a file is a row of its own, or the first that isn't is named"
   run = with_notes(peaks, typed, is_first, ending)
   ladders = with_notes(alkanes, typed, is_first, ending)
   if typed.find_where(note => note.has_break) is some(at) {
-    is_unclosed = typed[at..].sum(note => note.written.count("\"")) == 1
+    is_unclosed =
+      typed[at] is not :bare_cr and typed[at..].sum(note => note.written.count("\"")) == 1
     expected = if is_unclosed {
       "a quote isn't closed, on line {at + 1}"
     } else {
