@@ -864,6 +864,33 @@ test "a note on one line may have commas and quotes in it" {
   })
 }
 
+const u1_failed = "r.csv,u1,DB-5,6.6,1030.00,lookup failed,,,,\n"
+const u2_failed = "r.csv,u2,DB-5,8.9,1145.00,lookup failed,,,,\n"
+
+fn pause(status: Int, seconds: Int) -> FakeResponse {
+  FakeResponse { status, headers: [("retry-after", "{seconds}")] }
+}
+
+test "after a 502 or 504 that asks for a long pause, the next lookup fails unsent" {
+  with_two_peaks(() => {
+    Peers.answer_first(List.filled(2, pause(each(502, 504), 600)))
+    start = Clock.monotonic()
+    run = run_command(keep_going)
+    expect Peers.asked_at.size == 1 and Clock.monotonic() - start < 1s
+    expect run.exit_code == 3 and run.stdout == header + u1_failed + u2_failed
+  })
+}
+
+test "a pause that came with the last 504 holds back the next lookup" {
+  with_two_peaks(() => {
+    Peers.answer_first(List.filled(3, pause(504, 3)))
+    run = run_command(keep_going)
+    expect run.exit_code == 3 and peaks_named(run) == ["u1"]
+    expect run.stdout == header + u1_failed + camphor_row and Peers.asked_at.size == 4
+    for i in 1..4 { expect Peers.asked_at[i] - Peers.asked_at[i - 1] >= 3s }
+  })
+}
+
 // ## A model of the spec
 // Each column has its own times for C10, C11 and C13, and the first two share a phase. Times and
 // indices are multiples of five, so they often tie, and meet a window's or a band's edge.
