@@ -891,6 +891,39 @@ test "a pause that came with the last 504 holds back the next lookup" {
   })
 }
 
+table Refusal | status: Int | can_pause: Bool {
+  too_many    | 429         | true
+  bad_gateway | 502         | true
+  unavailable | 503         | true
+  timeout     | 504         | true
+  broken      | 500         | false
+  full        | 507         | false
+}
+
+table Wait | seconds: Int {
+  zero     | 0
+  short    | 3
+  long     | 70
+  limit    | 120
+  too_long | 600
+}
+
+test "nothing is sent during a pause, whichever try it came with" (replies: [(Refusal, Wait); 6]) {
+  with_two_peaks(() => {
+    write_file(
+      "r.csv",
+      "column,peak,time\nA,u1,6\nA,u2,8\nB,u3,2\nB,u4,3\nB,u5,4\nB,u6,5\nB,u7,6\n",
+    )
+    for (refusal, wait) in replies { Peers.answer_first([pause(refusal.status, wait.seconds)]) }
+
+    expect run_command(keep_going).stdout.lines().size == 8
+    for i, (refusal, wait) in replies {
+      next = Peers.asked_at.get(i + 1) else break
+      if refusal.can_pause { expect next - Peers.asked_at[i] >= wait.seconds * 1s }
+    }
+  })
+}
+
 // ## A model of the spec
 // Each column has its own times for C10, C11 and C13, and the first two share a phase. Times and
 // indices are multiples of five, so they often tie, and meet a window's or a band's edge.

@@ -23,8 +23,8 @@ fn kept_alive() -> List<test_peers.Step> {
   [test_peers.send(10, "HTTP/1.1 200 OK\r\ncontent-length: {empty_body.size}\r\n\r\n{empty_body}")]
 }
 
-fn pause(seconds: Int) -> List<test_peers.Step> {
-  head = "HTTP/1.1 429 Too Many Requests\r\nretry-after: {seconds}\r\ncontent-length: 0\r\n\r\n"
+fn pause(seconds: Int, status: Int = 429) -> List<test_peers.Step> {
+  head = "HTTP/1.1 {status} Any\r\nretry-after: {seconds}\r\ncontent-length: 0\r\n\r\n"
   [test_peers.send(10, head)]
 }
 
@@ -140,6 +140,21 @@ test "a later request isn't sent while over 2 minutes of a pause are left, and s
       == "it wasn't sent, since the server has asked for a pause of over 2 minutes"
     expect Clock.monotonic() - start < 1s
   })
+}
+
+test "Retry-After is obeyed on a 429, 502, 503 or 504, and ignored on any other status" {
+  status = each(200..600)
+  can_pause = [429, 502, 503, 504].has(status)
+  script = List.filled(if can_pause { 3 } else { 1 }, pause(7, status)) + [reply("WAX")]
+  requests = with_server(script, server => {
+    expect outcome(server) != ""
+    expect outcome(server) == ""
+  })
+
+  for i in 1..requests.size {
+    gap = requests[i].at_ms - requests[i - 1].at_ms
+    expect if can_pause { 7000 <= gap < 7100 } else { gap < 100 }
+  }
 }
 
 test "each request has all its tries and keeps to the rate, however many failed before it" {
