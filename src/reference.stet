@@ -1,7 +1,6 @@
 // The client of the reference index server. README.md describes the server's API.
 import error
 import json { Json }
-import rate_limit
 import web
 import ./ranking { Compound }
 import ./retention { Index }
@@ -58,24 +57,28 @@ fn detail_of(e: json.Error) -> LogLine {
   if e.path.is_empty() { ": it {e.reason}" } else { ", at {e.path}" }
 }
 
-// `Tries` keeps to the rate, retries included, and `max_rate` adds a second's pause after a 429. So
-// the client needs no budget of retries, which would end a long command at a request's first
-// failure.
-pub fn Server.new(url: Url, rate: RequestsPerSecond) -> Server {
-  claim if succeeds {
-    result.api.max_rate is some(limit) and limit.n == rate and limit.per == 1s
-  }
+// The time that a request has for all its tries, and the longest pause that's waited out before it.
+const time_limit = 2m
 
+// `Tries` keeps to the rate and the server's pauses, retries included. So the client needs no
+// `max_rate`, which heeds Retry-After on the wrong statuses, and no budget of retries, which would
+// end a long command at a request's first failure.
+pub fn Server.new(url: Url, rate: RequestsPerSecond) -> Server {
   claim if succeeds { result.tries.rate == rate }
 
   Server {
     api: web.Client {
       site: web.site(url),
       timeout: 10s,
-      retry: web.Retry { max_attempts: 3, first_delay: 500ms, time_limit: 2m, budget: false },
-      max_rate: rate_limit.WindowLimit { n: rate, per: 1s },
+      retry: web.Retry {
+        max_attempts: 3,
+        statuses: tries.busy_statuses,
+        first_delay: 500ms,
+        time_limit,
+        budget: false,
+      },
     },
-    tries: Tries { rate },
+    tries: Tries.new(rate),
   }
 }
 
@@ -99,23 +102,21 @@ const get_json = web.Request {
 }
 
 // Returns the body of the server's answer.
-fn Server.fetch(self, query: Query) -> List<u8> {
-  sent = with web.Http = @tries { @api.send(query.path(), get_json) }
+fn Server.fetch(edit self, query: Query) -> List<u8> {
+  if @tries.time_left() > time_limit { fail LookupFailure.paused }
+
+  sent = with web.Http = edit @tries { @api.send(query.path(), get_json) }
   if sent.status() == 404 { fail LookupFailure.unknown_phase }
   if sent.status() is some(status) and 300 <= status <= 399 {
     fail LookupFailure.redirected(status)
   }
-
-  // An earlier request's Retry-After hasn't run out. The library's message would be about
-  // `max_rate`.
-  if sent is :not_sent(:no_turn(:timed_out)) { fail LookupFailure.paused }
 
   response = sent.require_success(get_json) catch e { fail LookupFailure.call_failed(e) }
   if response.status != 200 { fail LookupFailure.not_an_answer(response.status) }
   response.full_body() catch e { fail LookupFailure.call_failed(e) }
 }
 
-pub fn Server.ask(self, query: Query) -> Reply {
+pub fn Server.ask(edit self, query: Query) -> Reply {
   claim if succeeds { result.query == query }
 
   // The reply is what the server sent for this query, with a 200 and labelled with this phase, with
@@ -132,12 +133,11 @@ pub fn Server.ask(self, query: Query) -> Reply {
     }
   }
 
-  // Every request is made by the client that counts them.
-  claim before web.Client.send(api, _, _) { api.max_rate == @api.max_rate }
+  // Every request is made by the client, and each of its tries waits its turn at this server's
+  // rate.
   claim never uses network except [web.Client.send]
-
-  // The pause before a try is for this server's rate.
-  claim before Tries.send_after_pause(used, _, _, _) { used.rate == @tries.rate }
+  claim before Tries.send_when_ready(used, _, _, _) { used.rate == old @tries.rate }
+  claim @tries.rate == old @tries.rate
 
   // `Response.parse_json` would refuse a byte-order mark in a reply that has no length.
   bytes = @fetch(query)

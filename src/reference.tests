@@ -7,7 +7,7 @@ with fake_net, Http = client.new_pool(quiet: true)
 
 const wax = Query { phase: "WAX", min: 970, max: 1130 }
 
-fn outcome(server: Server, query: Query = wax) -> Text {
+fn outcome(edit server: Server, query: Query = wax) -> Text {
   answer = server.ask(query) catch e { return "{e}" }
   answer.compounds.map(compound => "{compound.name} {compound.index}").join(", ")
 }
@@ -31,7 +31,7 @@ fn pause(seconds: Int, status: Int = 429) -> List<test_peers.Step> {
 test "a reply's indices are rounded to hundredths, and its other fields are ignored" {
   compounds = `{"name":"Camphene","index":1071,"cas":"79-92-5"},{"name":"Hexanal","index":1083.456}`
   requests = with_server([reply("WAX", compounds)], server => {
-    expect outcome(server) == "Camphene 1071.00, Hexanal 1083.46"
+    expect outcome(edit server) == "Camphene 1071.00, Hexanal 1083.46"
   })
 
   expect requests[0].target == "/compounds?phase=WAX&min=970&max=1130"
@@ -39,14 +39,16 @@ test "a reply's indices are rounded to hundredths, and its other fields are igno
 
 test "a phase's name can't change the query" {
   phase = "SE-30/OV 1&min=0"
-  requests =
-    with_server([reply(phase)], server => { expect outcome(server, Query { ..wax, phase }) == "" })
+  requests = with_server([reply(phase)], server => {
+    expect outcome(edit server, Query { ..wax, phase }) == ""
+  })
+
   expect requests[0].target == "/compounds?phase=SE-30%2FOV%201%26min%3D0&min=970&max=1130"
 }
 
 test "a reply for another phase is refused" {
   _ = with_server([reply("DB-5")], server => {
-    expect outcome(server) == "the server answered for DB-5 instead"
+    expect outcome(edit server) == "the server answered for DB-5 instead"
   })
 }
 
@@ -68,18 +70,20 @@ test "a reply that can't be read is refused" {
 test "an impossible index is refused" {
   compound = each(`{"name":"Hexanal","index":-1}`, `{"name":"Hexanal","index":1e30}`)
   _ = with_server([reply("WAX", compound)], server => {
-    expect outcome(server) == "the server gave Hexanal an index that isn't 0 to 100000"
+    expect outcome(edit server) == "the server gave Hexanal an index that isn't 0 to 100000"
   })
 }
 
 test "a busy or broken server is tried three times" {
   reset: List<test_peers.Step> = [test_peers.Step { action: :reset }]
-  _ = with_server([respond(503), reset, reply("WAX")], server => { expect outcome(server) == "" })
+  _ = with_server([respond(503), reset, reply("WAX")], server => {
+    expect outcome(edit server) == ""
+  })
 }
 
 test "each passing failure is tried again" {
   first = each(respond(429), respond(502), respond(503), respond(504), hang_up, silence)
-  _ = with_server([first, reply("WAX")], server => { expect outcome(server) == "" })
+  _ = with_server([first, reply("WAX")], server => { expect outcome(edit server) == "" })
 }
 
 test "any other status is final, even with a good reply as its body" {
@@ -91,10 +95,12 @@ test "any other status is final, even with a good reply as its body" {
 }
 
 test "a try gets 10 s" {
-  _ = with_server([reply_after(9900)], server => { expect outcome(server) == "" })
+  _ = with_server([reply_after(9900)], server => { expect outcome(edit server) == "" })
 
-  requests =
-    with_server([reply_after(10_100), reply("WAX")], server => { expect outcome(server) == "" })
+  requests = with_server([reply_after(10_100), reply("WAX")], server => {
+    expect outcome(edit server) == ""
+  })
+
   expect 10_000 <= requests[1].at_ms - requests[0].at_ms <= 10_600
 }
 
@@ -105,7 +111,7 @@ test "a server that never answers is tried three times" {
 }
 
 test "a request gets 2 minutes in all" {
-  _ = with_server([pause(115), reply_after(4800)], server => { expect outcome(server) == "" })
+  _ = with_server([pause(115), reply_after(4800)], server => { expect outcome(edit server) == "" })
 
   // The time runs out in the middle of the second try.
   _ = with_server([pause(115), reply_after(5200)], server => {
@@ -126,7 +132,7 @@ test "a pause that's past the 2 minutes isn't waited for, or cut short" {
 test "a pause that came with a request's last try holds back the next request" {
   requests = with_server([respond(503), respond(503), pause(60), reply("WAX")], server => {
     expect server.ask(wax) fails :call_failed(_)
-    expect outcome(server) == ""
+    expect outcome(edit server) == ""
   })
 
   expect requests[3].at_ms - requests[2].at_ms >= 60_000
@@ -136,7 +142,7 @@ test "a later request isn't sent while over 2 minutes of a pause are left, and s
   _ = with_server([pause(each(130, 86_400, 1_000_000))], server => {
     start = Clock.monotonic()
     expect server.ask(wax) fails :call_failed(_)
-    expect outcome(server)
+    expect outcome(edit server)
       == "it wasn't sent, since the server has asked for a pause of over 2 minutes"
     expect Clock.monotonic() - start < 1s
   })
@@ -147,8 +153,8 @@ test "Retry-After is obeyed on a 429, 502, 503 or 504, and ignored on any other 
   can_pause = [429, 502, 503, 504].has(status)
   script = List.filled(if can_pause { 3 } else { 1 }, pause(7, status)) + [reply("WAX")]
   requests = with_server(script, server => {
-    expect outcome(server) != ""
-    expect outcome(server) == ""
+    expect outcome(edit server) != ""
+    expect outcome(edit server) == ""
   })
 
   for i in 1..requests.size {
@@ -162,7 +168,7 @@ test "each request has all its tries and keeps to the rate, however many failed 
   script = List.filled(45, each(respond(503), respond(429), reset, silence)) + [reply("WAX")]
   requests = with_server(script, 1, server => {
     for _ in 0..15 { expect server.ask(wax) fails :call_failed(_) }
-    expect outcome(server) == ""
+    expect outcome(edit server) == ""
   })
 
   for i in 1..requests.size { expect requests[i].at_ms - requests[i - 1].at_ms >= 1000 }
@@ -170,12 +176,12 @@ test "each request has all its tries and keeps to the rate, however many failed 
 
 test "each request has its retries, however many needed one before it" {
   script = List.filled_by(200, i => if i % 2 == 0 { respond(502) } else { reply("WAX") })
-  _ = with_server(script, server => for _ in 0..100 { expect outcome(server) == "" })
+  _ = with_server(script, server => for _ in 0..100 { expect outcome(edit server) == "" })
 }
 
 test "a request that's lost on a kept connection counts as a try, and against the rate" {
   requests = with_server([kept_alive(), hang_up, hang_up, hang_up], 1, server => {
-    expect outcome(server) == ""
+    expect outcome(edit server) == ""
     expect server.ask(wax) fails :call_failed(_)
   })
 
@@ -189,20 +195,32 @@ test "the third failure is final" {
 }
 
 test "a server that asks for a pause gets it" {
-  requests = with_server([pause(7), reply("WAX")], server => { expect outcome(server) == "" })
+  requests = with_server([pause(7), reply("WAX")], server => { expect outcome(edit server) == "" })
   expect requests[1].at_ms - requests[0].at_ms >= 7000
+}
+
+test "a 429 that doesn't say how long holds back the next try or request for a second" {
+  requests = with_server(List.filled(3, respond(429)) + [reply("WAX")], server => {
+    expect server.ask(wax) fails :call_failed(_)
+    expect outcome(edit server) == ""
+  })
+
+  for i in 1..4 {
+    expect 1000 <= requests[i].at_ms - requests[i - 1].at_ms < 1100
+  }
 }
 
 test "no second holds more requests than the rate, counting retries" {
   rate = each(1, 3)
   script = List.filled_by(12, i => if i % 4 == 0 { respond(503) } else { reply("WAX") })
-  requests = with_server(script, rate, server => for _ in 0..9 { expect outcome(server) == "" })
+  requests =
+    with_server(script, rate, server => for _ in 0..9 { expect outcome(edit server) == "" })
   for i in rate..requests.size { expect requests[i].at_ms - requests[i - rate].at_ms >= 1000 }
 }
 
 test "a request that's slow to connect doesn't crowd the next" {
   requests = with_server([reply("WAX"), reply("WAX")], 1, [900, 0], server => {
-    for _ in 0..2 { expect outcome(server) == "" }
+    for _ in 0..2 { expect outcome(edit server) == "" }
   })
 
   expect requests[1].at_ms - requests[0].at_ms >= 1000
@@ -231,7 +249,7 @@ test "whatever is slow or fails, no second at the server holds more than the rat
   }
 
   requests = with_server(script, rate, connect_ms + [0], server => {
-    for _ in lookups { expect outcome(server) == "" }
+    for _ in lookups { expect outcome(edit server) == "" }
   })
 
   for i in rate..requests.size { expect requests[i].at_ms - requests[i - rate].at_ms >= 1000 }
@@ -244,7 +262,7 @@ fn until_closed(body: Str) -> List<test_peers.Step> {
 
 test "a connection that's lost in a reply with no length is tried again" {
   _ = with_server([until_closed(`{"phase":"WAX","comp`), until_closed(empty_body)], server => {
-    expect outcome(server) == ""
+    expect outcome(edit server) == ""
   })
 }
 
@@ -273,14 +291,14 @@ test "a reply that's cut off at any byte is asked for again, however its end is 
 
   start = test_peers.Step { action: :send(copy sent.bytes[..each(1..sent.size)]) }
   _ = with_server([[start] + hang_up, until_closed(body)], server => {
-    expect outcome(server) == "α-Pinene 1025.00"
+    expect outcome(edit server) == "α-Pinene 1025.00"
   })
 }
 
 test "a whole reply is read at once, whatever is around its JSON and however its end is marked" {
   body = each("", "\u{feff}") + each("", " \r\n\t") + limonene + each("", "\n")
   _ = with_server([send_and_close(framed(200, body, each(Framing.all)))], server => {
-    expect outcome(server, db5) == "Limonene 1030.00"
+    expect outcome(edit server, db5) == "Limonene 1030.00"
   })
 }
 
@@ -296,14 +314,14 @@ test "a reply that's cut off three times fails" {
 }
 
 test "a 410 isn't reported as a 404" {
-  _ = with_server([respond(410)], server => { expect not outcome(server).contains("404") })
+  _ = with_server([respond(410)], server => { expect not outcome(edit server).contains("404") })
 }
 
 test "a refusal's message gives the status that the server sent" {
   status = each(400..600)
   tries = if [429, 502, 503, 504].has(status) { 3 } else { 1 }
   _ = with_server(List.filled(tries, respond(status)), server => {
-    expect outcome(server).contains("{status}")
+    expect outcome(edit server).contains("{status}")
   })
 }
 
@@ -311,7 +329,7 @@ test "only a 200 is an answer, however good the body is" {
   status = each(200..600)
   tries = if [429, 502, 503, 504].has(status) { 3 } else { 1 }
   _ = with_server(List.filled(tries, respond(status, empty_body)), server => {
-    expect (outcome(server) == "") == (status == 200)
+    expect (outcome(edit server) == "") == (status == 200)
   })
 }
 
@@ -325,7 +343,7 @@ test "any other 2xx fails at once with its status, even if its body is cut off" 
   sent = framed(status, empty_body, framing)
   end = if is_cut_off { sent.size - 10 } else { sent.size }
   _ = with_server([send_and_close(sent.bytes[..end])], server => {
-    expect outcome(server).contains("{status}")
+    expect outcome(edit server).contains("{status}")
   })
 }
 
@@ -334,7 +352,7 @@ const db5 = Query { phase: "DB-5", min: 989, max: 1110 }
 
 test "a reply with a byte-order mark and no length is read" {
   _ = with_server([until_closed("\u{feff}{limonene}")], server => {
-    expect outcome(server, db5) == "Limonene 1030.00"
+    expect outcome(edit server, db5) == "Limonene 1030.00"
   })
 }
 
@@ -342,7 +360,7 @@ test "a reply with a byte-order mark that stops ten bytes short is asked for aga
   whole = "\u{feff}{limonene}"
   _ = with_server(
     [until_closed(whole.first_bytes(whole.size - 10)), until_closed(whole)],
-    server => { expect outcome(server, db5) == "Limonene 1030.00" },
+    server => { expect outcome(edit server, db5) == "Limonene 1030.00" },
   )
 }
 
@@ -350,7 +368,7 @@ test "every redirect gives its status and says what to check, and isn't followed
   status = each(300..400)
   sent = "HTTP/1.1 {status} Moved\r\nlocation: /elsewhere\r\ncontent-length: 0\r\n\r\n"
   _ = with_server([send_and_close(sent)], server => {
-    expect outcome(server)
+    expect outcome(edit server)
       == "the server responded with {status}, but redirects aren't followed, so check REFERENCE_URL"
   })
 }
@@ -358,7 +376,7 @@ test "every redirect gives its status and says what to check, and isn't followed
 test "a redirect that's cut off each time is still reported as a redirect" {
   sent = framed(302, "It has moved.", :by_length)
   _ = with_server(List.filled(3, send_and_close(sent.trim_suffix("."))), server => {
-    expect outcome(server).contains("302, but redirects aren't followed")
+    expect outcome(edit server).contains("302, but redirects aren't followed")
   })
 }
 
@@ -374,13 +392,13 @@ test "a value of the wrong kind is reported by its place, wherever it is" {
   )
   sent = framed(200, body.replace("?", each("null", "true")), each(Framing.all))
   _ = with_server([send_and_close(sent)], server => {
-    expect outcome(server) == "{wrong_form}, at {place}"
+    expect outcome(edit server) == "{wrong_form}, at {place}"
   })
 }
 
 test "a reply that isn't the right object at all isn't in README.md's form either" {
   sent = framed(200, each("null", "[]", "\{\}", "<html>"), each(Framing.all))
   _ = with_server([send_and_close(sent)], server => {
-    expect outcome(server).starts_with(wrong_form)
+    expect outcome(edit server).starts_with(wrong_form)
   })
 }

@@ -22,9 +22,8 @@ pub fn with_server(
   script: [List<Step>],
   rate: RequestsPerSecond = 100,
   connect_ms: [Int] = [],
-  program: concurrent fn(Server),
+  program: concurrent fn(edit Server),
 ) -> List<Request> {
-  server = Server.new("http://reference:80", rate)
   var requests = List<Request>()
   outcome = with_peers(
     10m,
@@ -42,7 +41,8 @@ pub fn with_server(
       script.get(requests.size - 1) else panic("the script has no reply to {target}")
     },
     () => {
-      program(server)
+      var server = Server.new("http://reference:80", rate)
+      program(edit server)
       true
     },
   )

@@ -4,10 +4,22 @@ import web { Http }
 
 pub type RequestsPerSecond = Int where 1 <= it <= 1_000_000
 
-pub data Tries { rate: RequestsPerSecond }
+// The statuses that are tried again, and whose Retry-After is obeyed.
+pub const busy_statuses: List<u16> = [429, 502, 503, 504]
+
+// No try is sent before `ready_at`, whichever request it's for. That keeps to both the rate and the
+// server's pauses.
+pub type Tries { pub readonly rate: RequestsPerSecond, ready_at: MonotonicTime }
+
+fn share_of_a_second(rate: RequestsPerSecond) -> Duration { 1_000_000.ceil_div(rate) * 1us }
+
+// The first try waits too, since another command may have just ended.
+pub fn Tries.new(rate: RequestsPerSecond) -> Tries {
+  Tries { rate, ready_at: Clock.monotonic() + share_of_a_second(rate) }
+}
 
 pub Tries is Http {
-  fn send(self, url: Url, via: web.Route, request: web.Request) -> Http.send {
+  fn send(edit self, url: Url, via: web.Route, request: web.Request) -> Http.send {
     // The status is the server's own, and so is the body of an answer.
     claim if result is :ok(passed_on) {
       any Http.send(_, _, _) returned :ok(sent) { sent.status() == passed_on.status() }
@@ -17,12 +29,15 @@ pub Tries is Http {
       any Http.send(_, _, _) returned :ok(:response(sent)) { sent.body == passed_on.body }
     }
 
-    // The client tries any truncated 2xx again, but only a 200's body matters.
-    answer = @send_after_pause(url, via, request)
+    answer = @send_when_ready(url, via, request)
     match answer {
       :ok(:response(response)) if is_cut_off(response) => :ok(:truncated(200, :ended_early))
+      // The client would try any truncated 2xx again, but only a 200's body matters.
       :ok(:truncated(status, _) | :too_large(status, _)) if 201 <= status <= 299 =>
         :ok(:response(web.Response { status }))
+      // It would also take a 507 with Retry-After for a 503.
+      :ok(:response(response)) if response.status == 507 =>
+        :ok(:response(web.Response { status: 507 }))
       else => answer
     }
   }
@@ -32,21 +47,61 @@ pub Tries is Http {
   forward wait_until_sent, close_socket, wait_to_retry
 }
 
-// Nothing says when a request reaches the server, except that it's before the reply. So each try
-// waits its share of a second after the last one ended. The first waits too, since another command
-// may have just ended.
-fn Tries.send_after_pause(self, url: Url, via: web.Route, request: web.Request) -> Http.send {
-  claim Http.send.calls.size <= 1
-  claim before Http.send(_, _, _) {
-    last Timer.sleep(pause) returned :woke and pause.micros() * @rate >= 1_000_000
+// Returns how long it is until the next try may be sent.
+pub fn Tries.time_left(self) -> Duration { max(@ready_at - Clock.monotonic(), 0s) }
+
+fn Tries.wait_until_ready(self) -> Timer.sleep {
+  claim last Clock.monotonic returned now
+    and last Timer.sleep(wait) returned result
+    and wait >= @ready_at - now
+
+  Timer.sleep(@time_left())
+}
+
+// Sets the time of the next try, when one has just ended with `answer`. Nothing says when a request
+// reaches the server, except that it's before the reply, so the rate is counted from now.
+fn Tries.hold_back(edit self, answer: Http.send) {
+  claim last Clock.monotonic returned now and (@ready_at - now).micros() * @rate >= 1_000_000
+  claim if answer is :ok(:response(sent)) and sent.status is 429 | 502 | 503 | 504 {
+    last Clock.monotonic returned now
+      and last Clock.now returned today
+      and if sent.retry_after(today, limit: forever) is some(asked) { @ready_at >= now + asked }
   }
 
-  match Timer.sleep(1_000_000.ceil_div(@rate) * 1us) {
-    :woke => Http.send(url, via, request)
-    :timed_out => :timed_out
-    :canceled => :canceled
-    :malformed => :malformed
+  pause = if answer is :ok(:response(response)) { pause_after(response) } else { 0s }
+  @ready_at = Clock.monotonic() + max(share_of_a_second(@rate), pause)
+}
+
+// Returns the pause that the server has asked for. A 429 gets a second if it doesn't say how long.
+fn pause_after(response: web.Response) -> Duration {
+  if not busy_statuses.has(response.status) { return 0s }
+  if response.retry_after(Clock.now(), limit: forever) is some(asked) { return asked }
+  if response.status == 429 { 1s } else { 0s }
+}
+
+fn Tries.send_when_ready(edit self, url: Url, via: web.Route, request: web.Request) -> Http.send {
+  // A try waits for the time that the one before it set, and then sets the next one's.
+  claim Http.send.calls.size <= 1
+  claim before Http.send(_, _, _) {
+    last Tries.wait_until_ready(waited) returned :woke and waited == old self
   }
+
+  claim after Http.send(_, _, _) returned answer {
+    last Tries.hold_back(held, given) returned _ and given == answer and held == self
+  }
+
+  claim if Http.send never called { self == old self }
+
+  match @wait_until_ready() {
+    :woke => {}
+    :timed_out => return :timed_out
+    :canceled => return :canceled
+    :malformed => return :malformed
+  }
+
+  answer = Http.send(url, via, request)
+  @hold_back(answer)
+  answer
 }
 
 data AnyObject is Json {}
