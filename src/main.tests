@@ -891,6 +891,16 @@ test "a pause that came with the last 504 holds back the next lookup" {
   })
 }
 
+test "after a pause of just 2 minutes, the next lookup is sent and answered" {
+  with_two_peaks(() => {
+    Peers.answer_first([pause(each(503, 504), 120)])
+    run = run_command(keep_going + each("", " --rate 1", " --rate 1000000"))
+    expect run.exit_code == 3 and peaks_named(run) == ["u1"]
+    expect run.stdout == header + u1_failed + camphor_row
+    expect Peers.asked_at.size == 2 and Peers.asked_at[1] - Peers.asked_at[0] >= 120s
+  })
+}
+
 table Refusal | status: Int | can_pause: Bool {
   too_many    | 429         | true
   bad_gateway | 502         | true
