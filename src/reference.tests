@@ -163,6 +163,74 @@ test "Retry-After is obeyed on a 429, 502, 503 or 504, and ignored on any other 
   }
 }
 
+// No one or two of these fall just short of 2 minutes, where the replies' own time would count.
+table Asked | seconds: Int {
+  short     | 3
+  medium    | 58
+  long      | 118
+  limit     | 120
+  over      | 121
+}
+
+table Busy    | status: Int {
+  too_many    | 429
+  bad_gateway | 502
+  unavailable | 503
+  timeout     | 504
+}
+
+test "a request waits out a pause of up to 2 minutes, and then has 2 minutes of its own" (
+  replies: [[(Busy, Asked)?; 3]; 4],
+) {
+  // Each request has a reply for each of its tries, where none is an answer.
+  var script = List<List<test_peers.Step>>(), expected = List<Text>(), pauses = List<Int>()
+  for to_request in replies {
+    if pauses.last() is some(left) and left > 120 {
+      expected.push("unsent")
+      continue
+    }
+
+    var ending = "failed", spent = 0
+    for drawn in to_request {
+      (busy, asked) = drawn else {
+        script.push(reply("WAX"))
+        pauses.push(0)
+        ending = "answered"
+        break
+      }
+
+      script.push(pause(asked.seconds, busy.status))
+      pauses.push(asked.seconds)
+      spent += asked.seconds
+      if spent >= 120 { break }
+    }
+
+    expected.push(ending)
+  }
+
+  requests = with_server(script, each(2, 100), server => {
+    for ending in expected {
+      match ending {
+        "answered" => expect outcome(edit server) == ""
+        "failed" => expect server.ask(wax) fails :call_failed(_)
+        else => expect server.ask(wax) fails :paused
+      }
+    }
+  })
+
+  for i in 1..requests.size {
+    expect 0 <= requests[i].at_ms - requests[i - 1].at_ms - 1000 * pauses[i - 1] < 600
+  }
+}
+
+test "neither the rate nor a pause is taken out of a request's 2 minutes" {
+  script = [respond(503), respond(503), each(respond(503), respond(429), pause(120))]
+  _ = with_server(script + [pause(115), reply_after(4800)], 1, server => {
+    expect server.ask(wax) fails :call_failed(_)
+    expect outcome(edit server) == ""
+  })
+}
+
 test "each request has all its tries and keeps to the rate, however many failed before it" {
   reset: List<test_peers.Step> = [test_peers.Step { action: :reset }]
   script = List.filled(45, each(respond(503), respond(429), reset, silence)) + [reply("WAX")]

@@ -26,7 +26,7 @@ pub fn with_server(
 ) -> List<Request> {
   var requests = List<Request>()
   outcome = with_peers(
-    10m,
+    1h,
     [
       test_peers.Server {
         port: 80,
