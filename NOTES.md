@@ -51,6 +51,5 @@
 ## Other rules, with `--keep-going`
 - Each message is written as its request fails, so they all come before the report.
 - A failed request is remembered for the whole command, however many there are. If a reply was dropped from a full cache and asking again fails, the peaks that it had answered keep their rows, and the message names the peak that asked again.
-- Retry-After holds back the later requests too, even if it came with a request's last try. The wait counts towards their 2 minutes.
 - With `--confirm`, an unknown that has a failed lookup has no confirmed compound. One that's a candidate on all the phases that were answered stays `candidate`, and one that's missing from any of them is `unconfirmed`.
 - With `--confirm`, a failed measurement still counts as a row of its unknown, both for the order of the unknowns and as a repeat on its phase.

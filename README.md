@@ -76,7 +76,7 @@ It prints a message on standard error, and then the report:
 
 - **A peak whose lookup failed gets one row,** with its index and the result `lookup failed`.
 - **A request that has failed isn't made again,** so the peaks that share it fail with it. Those are the ones on its phase whose indices are in the same hundred. There's one message for each such request, which names the first peak that needed it.
-- **Other requests are still made,** each with its usual tries. So a server that never answers costs about 30 s for each. But if the server has asked for a pause by Retry-After, they wait for it, or fail without being sent while over 2 minutes of it are left.
+- **Other requests are still made,** each with its usual tries. So a server that never answers costs about 30 s for each. But a pause that the server has asked for is obeyed (see below), so they may wait, or fail without being sent.
 - **It still exits with 3** if any lookup failed. If none did, the option changes nothing.
 - **With `--confirm`, nothing is confirmed for an unknown that has a failed lookup,** since that phase might rule it out. A compound that's a candidate on all the phases that were answered stays `candidate`, and the rest are `unconfirmed`. To confirm on just the other phases, take that row out of the run.
 
@@ -89,6 +89,15 @@ It prints a message on standard error, and then the report:
 The whole range has to come in one reply. A server that pages or caps its replies isn't supported, and candidates would be left out without a warning.
 
 The JSON may begin with a byte-order mark, and the reply needn't have a Content-Length. Only a 200 is an answer. Any other 2xx, such as 206 (Partial Content), fails the lookup at once. So does a redirect, which isn't followed, so REFERENCE_URL has to be the server's own address.
+
+## When the server is busy
+
+A request gets up to three tries, and 2 minutes in all, which start when it's first sent.
+
+- **Retry-After on a 429, 502, 503 or 504 is a pause,** and the command sends nothing during it. It holds back every later request, even if it came with a last try. On other statuses it's ignored.
+- **A request that's been sent** fails at once if a pause would outlast its 2 minutes.
+- **One that hasn't been sent** waits out a pause that has 2 minutes or less left, and fails unsent if more is left.
+- **A pause isn't remembered by the next command,** so a script that runs one for each file keeps asking.
 
 ## What's proved, and what's tested
 

@@ -105,6 +105,9 @@ const get_json = web.Request {
 fn Server.fetch(edit self, query: Query) -> List<u8> {
   if @tries.time_left() > time_limit { fail LookupFailure.paused }
 
+  // The client's time limit starts with its call, so the wait for the first try comes before that.
+  // Each try still makes sure of its own turn, so it doesn't matter how this wait ends.
+  _ = @tries.wait_until_ready()
   sent = with web.Http = edit @tries { @api.send(query.path(), get_json) }
   if sent.status() == 404 { fail LookupFailure.unknown_phase }
   if sent.status() is some(status) and 300 <= status <= 399 {

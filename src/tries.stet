@@ -50,7 +50,7 @@ pub Tries is Http {
 // Returns how long it is until the next try may be sent.
 pub fn Tries.time_left(self) -> Duration { max(@ready_at - Clock.monotonic(), 0s) }
 
-fn Tries.wait_until_ready(self) -> Timer.sleep {
+pub fn Tries.wait_until_ready(self) -> Timer.sleep {
   claim last Clock.monotonic returned now
     and last Timer.sleep(wait) returned result
     and wait >= @ready_at - now
