@@ -901,6 +901,32 @@ test "after a pause of just 2 minutes, the next lookup is sent and answered" {
   })
 }
 
+fn mislabelled_page(status: Int, seconds: Int) -> FakeResponse {
+  FakeResponse {
+    status,
+    headers: [("retry-after", "{seconds}"), ("content-encoding", "gzip")],
+    body: "<html>Busy</html>",
+  }
+}
+
+test "a busy server is tried again after its pause, though its page isn't the gzip that it says" {
+  with_two_peaks(() => {
+    Peers.answer_first([mislabelled_page(each(503, 429), 5)])
+    expect run_command("--ladders l.csv r.csv")
+      == CommandResult { stdout: header + limonene_row + camphor_row }
+    expect Peers.asked_at.size == 3 and Peers.asked_at[1] - Peers.asked_at[0] >= 5s
+  })
+}
+
+test "a long pause that comes with such a page holds back the next lookup" {
+  with_two_peaks(() => {
+    Peers.answer_first([mislabelled_page(each(503, 429), 600)])
+    run = run_command(keep_going)
+    expect run.exit_code == 3 and run.stdout == header + u1_failed + u2_failed
+    expect Peers.asked_at.size == 1
+  })
+}
+
 table Refusal | status: Int | can_pause: Bool {
   too_many    | 429         | true
   bad_gateway | 502         | true

@@ -1,5 +1,6 @@
 import client
 import fake_net
+import gzip
 import test_peers
 import ./scripted { reply, respond, with_server }
 
@@ -379,6 +380,13 @@ test "a reply that's cut off three times fails" {
   _ = with_server(List.filled(3, until_closed(`{"phase":"WAX","compounds":[]`)), server => {
     expect server.ask(wax) fails :call_failed(_)
   })
+}
+
+test "a busy server is tried again after its pause, though its gzip is cut off and has no length" {
+  head = "HTTP/1.1 {each(503, 429)} Busy\r\nretry-after: 5\r\ncontent-encoding: gzip\r\n\r\n"
+  cut_off = send_and_close(concat([head, gzip.compress("<html>Busy</html>")[..15]]))
+  requests = with_server([cut_off, reply("WAX")], server => { expect outcome(edit server) == "" })
+  expect requests[1].at_ms - requests[0].at_ms >= 5000
 }
 
 test "a 410 isn't reported as a 404" {
