@@ -389,6 +389,73 @@ test "a busy server is tried again after its pause, though its gzip is cut off a
   expect requests[1].at_ms - requests[0].at_ms >= 5000
 }
 
+// A reply that says it's gzip, as its head and what follows. `body` is sent as it is.
+fn labelled_gzip(status: Int, body: [u8], framing: Framing, more: Str = "") -> (Text, List<u8>) {
+  head = "HTTP/1.1 {status} Any\r\ncontent-encoding: gzip\r\n{more}"
+  match framing {
+    :by_length => ("{head}content-length: {body.size}\r\n\r\n", copy body)
+    :chunked => (
+      "{head}transfer-encoding: chunked\r\n\r\n",
+      concat(["{body.size.hex(1)}\r\n", body, "\r\n0\r\n\r\n"]),
+    )
+    :by_closing => ("{head}\r\n", copy body)
+  }
+}
+
+type Ending = closed | reset | stalled
+
+test "a busy server gets three tries and each of its pauses, whatever follows its headers" (
+  busy: Busy,
+  page: List<u8>,
+  is_packed: Bool,
+  framing: Framing,
+  damage: (u8, u8?)?,
+  ending: Ending,
+) {
+  body = if is_packed { gzip.compress(page) } else { copy page }
+  (head, whole) = labelled_gzip(busy.status, body, framing, "retry-after: 15\r\n")
+  var rest = copy whole
+  if damage is some((position, new_byte)) and not rest.is_empty() {
+    at = Int(position) % rest.size
+    if new_byte is some(byte) { rest[at] = byte } else { rest.truncate(at) }
+  }
+
+  refusal = [test_peers.Step { action: :send(concat([head, rest])) }] + match ending {
+    :closed => hang_up
+    :reset => [test_peers.Step { after_ms: 10, action: :reset }]
+    :stalled => silence
+  }
+
+  requests = with_server(List.filled(3, refusal) + [reply("WAX")], server => {
+    expect outcome(edit server) != ""
+    expect outcome(edit server) == ""
+  })
+
+  for i in 1..4 { expect requests[i].at_ms - requests[i - 1].at_ms >= 15_000 }
+}
+
+test "an answer in gzip is unpacked, however it's labelled, split or padded" {
+  body = each(
+    gzip.compress(limonene),
+    gzip.compress(limonene.bytes[..9]) + gzip.compress(limonene.bytes[9..]),
+    concat([gzip.compress(limonene), "\r\n"]),
+  )
+  (head, rest) = labelled_gzip(200, body, each(Framing.all))
+  sent = concat([head.replace("gzip", each("gzip", "GZIP", "x-gzip")), rest])
+  _ = with_server([send_and_close(sent)], server => {
+    expect outcome(edit server, db5) == "Limonene 1030.00"
+  })
+}
+
+test "an answer whose gzip is cut off or mislabelled is never read, but is asked for again" {
+  packed = gzip.compress(limonene)
+  body = each(packed[..15], packed[..packed.size - 1], limonene.bytes)
+  (head, rest) = labelled_gzip(200, body, each(Framing.all))
+  _ = with_server(List.filled(3, send_and_close(concat([head, rest]))), server => {
+    expect outcome(edit server, db5).contains("the body is damaged, ends early or isn't gzip")
+  })
+}
+
 test "a 410 isn't reported as a 404" {
   _ = with_server([respond(410)], server => { expect not outcome(edit server).contains("404") })
 }

@@ -90,6 +90,12 @@ for framed in [with_length, until_closed, marked_until_closed, compressed]:
 done = run(with_length(largest.ljust(MAX_REPLY + 1)), status=206)
 assert (done.returncode, done.stdout) == (3, "") and "206" in done.stderr, done
 
+# A busy server is tried again, however large its page is.
+for framed in [with_length, until_closed, compressed]:
+    replies.append((200, with_length(body_of([]))))
+    done = run(framed(largest.ljust(MAX_REPLY + 1)), status=503)
+    assert (done.returncode, done.stderr, replies) == (0, "", []), (framed, done)
+
 # A short report is written as the tool ends, and a long one before that.
 for count in [1, 20_000]:
     reply = with_length(body_of([("Hexanal", 1000)] * count))
