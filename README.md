@@ -92,7 +92,7 @@ The JSON may begin with a byte-order mark, and the reply needn't have a Content-
 
 ## When the server is busy
 
-A request gets up to three tries, and 2 minutes in all, which start when it's first sent.
+A request gets up to three tries, and 2 minutes in all, which start when it's first sent. A 429, 502, 503 or 504 is tried again whatever its body is, even if that's broken.
 
 - **Retry-After on a 429, 502, 503 or 504 is a pause,** and the command sends nothing during it. It holds back every later request, even if it came with a last try. On other statuses it's ignored.
 - **A request that's been sent** fails at once if a pause would outlast its 2 minutes.

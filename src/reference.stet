@@ -94,10 +94,9 @@ spec fn is_read_from(compounds: [Compound], sent: [CompoundJson]) -> Bool {
   }
 }
 
-// A reply needn't have a length, since JSON shows where it ends.
+// A reply needn't have a length, since JSON shows where it ends. `Tries` undoes the gzip.
 const get_json = web.Request {
-  headers: [("accept", "application/json")],
-  decompress: true,
+  headers: [("accept", "application/json"), ("accept-encoding", "gzip")],
   allow_close_delimited: true,
 }
 

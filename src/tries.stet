@@ -1,4 +1,5 @@
 // Stands between the web client and the network, where it sees each try of a request.
+import gzip
 import json { Json }
 import web { Http }
 
@@ -20,16 +21,28 @@ pub fn Tries.new(rate: RequestsPerSecond) -> Tries {
 
 pub Tries is Http {
   fn send(edit self, url: Url, via: web.Route, request: web.Request) -> Http.send {
-    // The status is the server's own, and so is the body of an answer.
+    // The status is the server's own, and so is the body of an answer, once it's unpacked.
     claim if result is :ok(passed_on) {
       any Http.send(_, _, _) returned :ok(sent) { sent.status() == passed_on.status() }
     }
 
     claim if result is :ok(:response(passed_on)) and passed_on.status == 200 {
-      any Http.send(_, _, _) returned :ok(:response(sent)) { sent.body == passed_on.body }
+      any Http.send(_, _, _) returned :ok(:response(sent)) {
+        if is_packed(sent) {
+          any gzip.decompress(packed, _, _, _) returned body {
+            packed == sent.body and body == passed_on.body
+          }
+        } else {
+          sent.body == passed_on.body
+        }
+      }
     }
 
-    answer = @send_when_ready(url, via, request)
+    answer: Http.send = match @send_when_ready(url, via, request) {
+      :ok(:response(response)) if is_packed(response) => :ok(unpacked(response, request.max_body))
+      other => other
+    }
+
     match answer {
       :ok(:response(response)) if is_cut_off(response) => :ok(:truncated(200, :ended_early))
       // The client would try any truncated 2xx again, but only a 200's body matters.
@@ -102,6 +115,29 @@ fn Tries.send_when_ready(edit self, url: Url, via: web.Route, request: web.Reque
   answer = Http.send(url, via, request)
   @hold_back(answer)
   answer
+}
+
+// Whether the response has a whole body in gzip, which matters. A busy server's page doesn't.
+fn is_packed(response: web.Response) -> Bool {
+  if busy_statuses.has(response.status) or response.truncated or response.body.is_empty() {
+    return false
+  }
+
+  response.headers.all("content-encoding") is [coding] and coding.lower_ascii() is "gzip" | "x-gzip"
+}
+
+// This does what `Request.decompress` would. But that unpacks a busy server's page too, and drops
+// its Retry-After if it can't.
+fn unpacked(response: web.Response, max_body: Int) -> web.SendResult {
+  body = gzip.decompress(response.body, max_output: max_body, allow_trailing_data: true) catch e {
+    return if e is :too_big {
+      :too_large(response.status, :decompressed)
+    } else {
+      :truncated(response.status, :bad_gzip)
+    }
+  }
+
+  :response(web.Response { ..response, body })
 }
 
 data AnyObject is Json {}
