@@ -35,7 +35,7 @@
 - Peaks on one phase whose indices are in the same hundred share a request. The cache lasts for one command.
 - A request that timed out counts as ended, though the network may still deliver it later.
 - A request is tried up to three times, for 10 s each and 2 minutes in all, after a lost connection (even in the middle of a reply), a timeout, a 429, a 502, a 503 or a 504. A status from 201 to 299 isn't tried again, even if its body was cut off. Any 3xx counts as a redirect, and is only tried again if it was cut off. Retry-After is obeyed, and one that's past the 2 minutes fails the lookup at once. A reply may be up to 16 MiB, once it's decompressed.
-- A 429 with no Retry-After that can be read asks for a pause of 1 s. A pause is counted from the end of its reply.
+- Retry-After may be seconds or a date, and seconds are counted from the end of its reply. A 429 that asks for no pause gets one of 1 s.
 - All the files are checked before the first request. The report is held in memory until the last reply.
 - In the report, a control character in a name is replaced by U+FFFD, and a name that a spreadsheet would run as a formula gets a ' before it.
 

@@ -224,6 +224,15 @@ test "a request waits out a pause of up to 2 minutes, and then has 2 minutes of 
   }
 }
 
+test "a pause may be given as a date" {
+  head =
+    "HTTP/1.1 {each(Busy.all).status} Any\r\nretry-after: Fri, 01 Jan 2100 00:00:00 GMT\r\n\r\n"
+  _ = with_server([send_and_close(head)], server => {
+    expect server.ask(wax) fails :call_failed(_)
+    expect server.ask(wax) fails :paused
+  })
+}
+
 test "neither the rate nor a pause is taken out of a request's 2 minutes" {
   script = [respond(503), respond(503), each(respond(503), respond(429), pause(120))]
   _ = with_server(script + [pause(115), reply_after(4800)], 1, server => {
@@ -268,8 +277,8 @@ test "a server that asks for a pause gets it" {
   expect requests[1].at_ms - requests[0].at_ms >= 7000
 }
 
-test "a 429 that doesn't say how long holds back the next try or request for a second" {
-  requests = with_server(List.filled(3, respond(429)) + [reply("WAX")], server => {
+test "a 429 that asks for no pause holds back the next try or request for a second" {
+  requests = with_server(List.filled(3, each(respond(429), pause(0))) + [reply("WAX")], server => {
     expect server.ask(wax) fails :call_failed(_)
     expect outcome(edit server) == ""
   })

@@ -85,10 +85,13 @@ fn Tries.hold_back(edit self, answer: Http.send) {
   @ready_at = Clock.monotonic() + max(share_of_a_second(@rate), pause)
 }
 
-// Returns the pause that the server has asked for. A 429 gets a second if it doesn't say how long.
+// Returns the pause that the server has asked for. A 429 gets a second if it asks for none.
 fn pause_after(response: web.Response) -> Duration {
   if not busy_statuses.has(response.status) { return 0s }
-  if response.retry_after(Clock.now(), limit: forever) is some(asked) { return asked }
+  if response.retry_after(Clock.now(), limit: forever) is some(asked) and asked > 0s {
+    return asked
+  }
+
   if response.status == 429 { 1s } else { 0s }
 }
 
