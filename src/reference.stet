@@ -135,9 +135,10 @@ pub fn Server.ask(edit self, query: Query) -> Reply {
     }
   }
 
-  // Every request is made by the client, and each of its tries waits its turn at this server's
-  // rate.
+  // Every request is made by the client.
   claim never uses network except [web.Client.send]
+
+  // The wait before a try is for this server's rate.
   claim before Tries.send_when_ready(used, _, _, _) { used.rate == old @tries.rate }
   claim @tries.rate == old @tries.rate
 

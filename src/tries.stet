@@ -12,10 +12,16 @@ pub const busy_statuses: List<u16> = [429, 502, 503, 504]
 // server's pauses.
 pub type Tries { pub readonly rate: RequestsPerSecond, ready_at: MonotonicTime }
 
-fn share_of_a_second(rate: RequestsPerSecond) -> Duration { 1_000_000.ceil_div(rate) * 1us }
+fn share_of_a_second(rate: RequestsPerSecond) -> Duration {
+  claim result.micros() * rate >= 1_000_000
+
+  1_000_000.ceil_div(rate) * 1us
+}
 
 // The first try waits too, since another command may have just ended.
 pub fn Tries.new(rate: RequestsPerSecond) -> Tries {
+  claim last Clock.monotonic returned now and result.ready_at >= now + share_of_a_second(rate)
+
   Tries { rate, ready_at: Clock.monotonic() + share_of_a_second(rate) }
 }
 
@@ -74,7 +80,7 @@ pub fn Tries.wait_until_ready(self) -> Timer.sleep {
 // Sets the time of the next try, when one has just ended with `answer`. Nothing says when a request
 // reaches the server, except that it's before the reply, so the rate is counted from now.
 fn Tries.hold_back(edit self, answer: Http.send) {
-  claim last Clock.monotonic returned now and (@ready_at - now).micros() * @rate >= 1_000_000
+  claim last Clock.monotonic returned now and @ready_at >= now + share_of_a_second(@rate)
   claim if answer is :ok(:response(sent)) and sent.status is 429 | 502 | 503 | 504 {
     last Clock.monotonic returned now
       and last Clock.now returned today
