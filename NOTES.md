@@ -1,9 +1,5 @@
 # Notes
 
-## Open questions
-- **May a compound be confirmed when one of its unknown's lookups failed?** The ticket for `--keep-going` gives the other peaks the rows that they'd get without the failed one. That would confirm a compound on two phases when the unknown has an index on a third, where nobody has checked it, and rule 10 forbids that. So the rule is kept, and such a compound stays `candidate`.
-- **Should `--keep-going` ask a server that has said to stay away?** The ticket says that other requests are still made, and doesn't mention Retry-After. It's still obeyed, so while a pause has more than 2 minutes left, lookups that need a new request fail without sending it.
-
 ## Rules that must always hold
 1. A peak's retention index lies between the indices of the two alkanes that bracket its time.
 2. A peak outside the ladder gets no index and no candidates.
@@ -26,18 +22,18 @@
 - Times are rounded to six places, and indices, the server's too, to two. Halves go up. The window and the order use the rounded values, which are the ones printed.
 - A time is 0 to 1,000,000,000, a carbon number is 1 to 1,000, and a reference index is 0 to 100,000.
 - A ladder needs two alkanes or more, with no carbon number twice, and a heavier one has to elute later. Its rows may be in any order, and may skip carbon numbers.
-- A column has one phase, and a phase has one polarity. Their names are compared exactly, so DB-5 and db-5 are two phases.
-- Headings may be in any order or case. Other headings, even repeated ones, and spaces around a cell are ignored. A heading that's used can't be repeated.
+- A column has one phase, and a phase has one polarity.
+- Headings may be in any order or case. Other headings, even repeated ones, and spaces around a cell are ignored, except as README.md says for `--confirm`. A heading that's used can't be repeated.
 - The spaces that are ignored, around a cell or in an empty row, are plain spaces and tabs. A no-break space counts as something. A row of commas before the header is taken for the header.
 - A CR with no LF after it is a line break in a cell, even outside quotes. A quote that's never closed is refused as that, and not as a line break.
 - Without `--confirm`, peaks are reported in the order of the files and their rows, `sample` is a heading that isn't used, a peak's name may be repeated, and a run that's named twice is reported twice.
 - Names are ordered by code point, so capitals come first. A compound that the server lists twice is a candidate twice, and at equal distances its lower index is first.
 - Peaks on one phase whose indices are in the same hundred share a request. The cache lasts for one command.
 - A request that timed out counts as ended, though the network may still deliver it later.
-- A request is tried up to three times, for 10 s each and 2 minutes in all, after a lost connection (even in the middle of a reply), a timeout, a 429, a 502, a 503 or a 504. A status from 201 to 299 isn't tried again, even if its body was cut off. Any 3xx counts as a redirect, and is only tried again if it was cut off. Retry-After is obeyed, and one that's past the 2 minutes fails the lookup at once. A reply may be up to 16 MiB, once it's decompressed.
+- A request is tried up to three times, for 10 s each, after a lost connection (even in the middle of a reply), a timeout, a 429, a 502, a 503 or a 504. A status from 201 to 299 isn't tried again, even if its body was cut off. Any 3xx counts as a redirect, and is only tried again if it was cut off. A reply may be up to 16 MiB, once it's decompressed.
 - Retry-After may be seconds or a date, and seconds are counted from the end of its reply. A 429 that asks for no pause gets one of 1 s.
 - All the files are checked before the first request. The report is held in memory until the last reply.
-- In the report, a control character in a name is replaced by U+FFFD, and a name that a spreadsheet would run as a formula gets a ' before it.
+- In the report, a control character in a name is replaced by U+FFFD.
 
 ## Other rules, with `--confirm`
 - `sample` is a heading that's used, but a run may lack it. Its sample is then the file's name as it was given, so a.csv and ./a.csv are two samples, and a `sample` cell that says a.csv is the first of them.
@@ -51,5 +47,4 @@
 ## Other rules, with `--keep-going`
 - Each message is written as its request fails, so they all come before the report.
 - A failed request is remembered for the whole command, however many there are. If a reply was dropped from a full cache and asking again fails, the peaks that it had answered keep their rows, and the message names the peak that asked again.
-- With `--confirm`, an unknown that has a failed lookup has no confirmed compound. One that's a candidate on all the phases that were answered stays `candidate`, and one that's missing from any of them is `unconfirmed`.
 - With `--confirm`, a failed measurement still counts as a row of its unknown, both for the order of the unknowns and as a repeat on its phase.

@@ -26,10 +26,14 @@ It prints CSV, with a row for each candidate, or one row for a peak that has non
 - **Empty rows** after the header are skipped in both kinds of file, however many cells they have, if those are all empty or only spaces. They still count in a message's line number.
 - **A line break (CR or LF) in any cell is refused,** in both kinds of file, even in the header or under a heading that isn't used. Otherwise two ditto marks (`"`) would make one cell of all the rows between them. So a note has to be on one line.
 - **`polarity`** sets the window: ±10 index units for `nonpolar`, ±20 for `midpolar` and ±30 for `polar`.
+- **Phases are compared exactly,** so DB-5 and db-5 are two phases. With `--confirm`, one phase under two names can confirm itself.
+- **The cache holds 4,096 replies,** and a phase needs about 40. A reply that's been dropped is asked for again.
 - **`--rate N`** is the most requests to send in a second, 5 by default. Each request waits 1/N of a second after the last one has ended. Commands that run at once each have the whole rate.
 - **An option can't be given twice,** even with the same value. That's refused before any file or REFERENCE_URL is looked at.
 
-Files have to be UTF-8, with cells separated by commas. In Excel, save them as "CSV UTF-8". The report is UTF-8 with no byte-order mark, so import it into Excel as UTF-8, or a name such as α-Pinene will be garbled.
+Files have to be UTF-8, with cells separated by commas. In Excel, save them as "CSV UTF-8". A file needn't end with a line ending, so one that was cut short may go unnoticed.
+
+The report is UTF-8 with no byte-order mark, so import it into Excel as UTF-8, or a name such as α-Pinene will be garbled. A name that a spreadsheet would run as a formula gets a ' before it. That ' may also follow a comma or semicolon inside a name, as in `2,4,'-Dimethylphenol`.
 
 The index is the linear one (van den Dool and Kratz), for temperature-programmed runs. Isothermal runs aren't supported.
 
@@ -86,7 +90,7 @@ It prints a message on standard error, and then the report:
 
     {"phase": "DB-5", "compounds": [{"name": "Limonene", "index": 1030}]}
 
-The whole range has to come in one reply. A server that pages or caps its replies isn't supported, and candidates would be left out without a warning.
+The whole range has to come in one reply. A server that pages or caps its replies isn't supported, and candidates would be left out without a warning. A reply's other fields, such as `next` or `error`, are ignored, and its range isn't checked. So a reply for another range, or an empty list with an `error`, may give `no candidates`.
 
 The JSON may begin with a byte-order mark, and the reply needn't have a Content-Length. Only a 200 is an answer. Any other 2xx, such as 206 (Partial Content), fails the lookup at once. So does a redirect, which isn't followed, so REFERENCE_URL has to be the server's own address.
 
@@ -97,6 +101,7 @@ A request gets up to three tries, and 2 minutes in all, which start when it's fi
 - **Retry-After on a 429, 502, 503 or 504 is a pause,** and the command sends nothing during it. It holds back every later request, even if it came with a last try. On other statuses it's ignored.
 - **A request that's been sent** fails at once if a pause would outlast its 2 minutes.
 - **One that hasn't been sent** waits out a pause that has 2 minutes or less left, and fails unsent if more is left.
+- **A reply whose headers are malformed or too large asks for no pause,** since they can't be read.
 - **A pause isn't remembered by the next command,** so a script that runs one for each file keeps asking.
 
 ## What's proved, and what's tested
@@ -104,6 +109,7 @@ A request gets up to three tries, and 2 minutes in all, which start when it's fi
 Proved, for every input:
 - **Columns.** Each column has the phase, polarity and alkanes that its rows in the ladders file give it, and no others. A phase has one polarity. A ladder is accepted exactly when it has two alkanes or more, and each heavier one elutes later, with no carbon number twice.
 - **Rows that are skipped.** After the header, a row is marked as empty only if its cells have nothing but spaces and tabs. Every row that's read from what's left is used.
+- **Line breaks.** In a file that's accepted, no cell has a line break, so no row swallows another line. That's proved of a first reading of the whole file. That the second, which takes the values, finds the same rows is only tested.
 - **Peaks.** Each row of each run is looked up at its own time, on its own column. It's reported once, and without `--confirm` that's in the order of the files and their rows.
 - **The index.** A peak gets one exactly when it's inside the ladder, and one outside gets no candidates. It's the linear index, to the nearest hundredth, and lies between the indices of the alkanes that bracket its time. On one column, a later peak never gets a lower index.
 - **The cache.** A peak's candidates come from what the server sent for that peak's own phase and range, whether or not that was cached. The range covers the whole window, including the indices that are rounded into it.
@@ -112,7 +118,8 @@ Proved, for every input:
 - **Rows.** Each candidate gets one row, whose cells show its peak, rank, name, index and distance. A peak with none gets one row that says why.
 - **Failures.** If a lookup fails, the exit code isn't 0, and without `--keep-going` no report is printed. A failure never becomes "no candidates".
 - **Statuses.** A reply whose status isn't 200 never gives candidates or "no candidates".
-- **The rate.** The server is never asked faster than `--rate N` allows. Only a part of that is proved: every request goes through one client that has that rate, and the code that paces a try waits at least 1/N of a second first. That every try is paced, one at a time, is only tested.
+- **The rate.** The server is never asked faster than `--rate N` allows. Only a part of that is proved: every request goes through one client, and the code that paces a try has that rate, and waits until at least 1/N of a second after the last try ended, or after it was set up. That every try is paced, one at a time, is only tested.
+- **Pauses.** The same code waits out the whole Retry-After of a 429, 502, 503 or 504 that the last try got. Again, that every try goes through it is only tested, and so is that the header reaches it whatever the body is.
 
 And with `--confirm`:
 - **Unknowns.** An unknown has just the rows with its sample and peak name, in their order. If one has two on a phase, no request is made and no report is printed.
@@ -126,7 +133,7 @@ And with `--keep-going`:
 - **Confirming.** An unknown that has a failed lookup has no confirmed compound. A candidate is `unconfirmed` only if a phase that was answered lacks it.
 
 Where the proofs stop:
-- They start at the rows that are parsed from CSV and the replies that are parsed from JSON, and end at the cells that are given to the CSV writer. Parsing, which includes ignoring spaces and other headings, finding the `sample` heading and refusing a blank under it, is only tested. So are quoting, the report's header, and that the writer still has every row at the end.
+- They start at the rows that are parsed from CSV and the replies that are parsed from JSON, and end at the cells that are given to the CSV writer. Parsing, which includes ignoring spaces and other headings, finding the `sample` heading, and refusing a blank under it or a heading like it, is only tested. So are quoting, the report's header, and that the writer still has every row at the end.
 - That every empty row is marked, and that taking those out leaves the others as they were, is only tested.
 - They take as given the windows' widths, how a number that's read is rounded, how a query is spelled as a URL and how a name is made safe to print. Those are only tested.
 - They cover the code that puts a reply in the cache and takes one out. That no other code fills the cache is only tested.
@@ -140,8 +147,8 @@ Checked at run time: that the server labels each reply with the phase that was a
 Also only tested:
 - The command line, with its default rate and its refusal of a repeated option.
 - What the messages say, and each failure's exit code.
-- Which failures are retried, and the limits of 10 s, 2 minutes and 16 MiB.
-- Obeying Retry-After, and that only on a 429 or a 503. REVIEWS.md has two cases where it goes wrong.
+- Which failures are retried, which replies are unpacked as gzip, and the limits of 10 s, 2 minutes and 16 MiB.
+- That Retry-After is ignored on other statuses, and when a request waits for a pause or fails unsent.
 - That the cache saves requests, and that `--confirm` makes no extra one.
 - The order of the unknowns.
 
