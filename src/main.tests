@@ -40,7 +40,7 @@ Library is Peers {
     if @fixed_response is some(response) { return response }
 
     phase = request.query["phase"]
-    @asked_for.push("{phase} {request.query["min"]}")
+    @asked_for.push("{phase} {request.query["min"]} to {request.query["max"]}")
     if @broken_phase == phase { return FakeResponse { status: 500 } }
     if @missing_phase == phase or not ["DB-5", "DB-1", "DB-17", "WAX"].has(phase) {
       return FakeResponse { status: 404 }
@@ -957,6 +957,109 @@ test "nothing is sent during a pause, whichever try it came with" (replies: [(Re
       next = Peers.asked_at.get(i + 1) else break
       if refusal.can_pause { expect next - Peers.asked_at[i] >= wait.seconds * 1s }
     }
+  })
+}
+
+// ## Orders that a change mustn't disturb
+
+const mixed_unknowns = "column,peak,time\nA,u1,6.6\nA,u2,8.9\nB,u1,4.06\n"
+
+fn serve_cineole_at_the_edges() {
+  serve([
+    ("DB-5", "Limonene", 1030),
+    ("DB-5", "Cineole", 1040),
+    ("DB-5", "Camphor", 1145),
+    ("WAX", "Limonene", 1198),
+    ("WAX", "Cineole", 1236),
+  ])
+}
+
+test "unknowns whose rows are mixed are looked up in the file's order, and reported together" {
+  with_two_peaks(() => {
+    serve_cineole_at_the_edges()
+    expect confirm_run(mixed_unknowns) == confirm_report("""
+      r.csv,r.csv,u1,DB-5,6.6,1030.00,confirmed,1,Limonene,1030.00,0.00,1,13.33
+      r.csv,r.csv,u1,WAX,4.06,1206.00,confirmed,1,Limonene,1198.00,8.00,1,13.33
+      r.csv,r.csv,u1,DB-5,6.6,1030.00,confirmed,2,Cineole,1040.00,10.00,2,100.00
+      r.csv,r.csv,u1,WAX,4.06,1206.00,confirmed,2,Cineole,1236.00,30.00,2,100.00
+      r.csv,r.csv,u2,DB-5,8.9,1145.00,candidate,1,Camphor,1145.00,0.00,,
+      """)
+    requests: List<Text> = ["DB-5 989 to 1110", "DB-5 1089 to 1210", "WAX 1169 to 1330"]
+    expect Peers.asked_for == requests
+    expect run_command("--ladders l.csv r.csv").exit_code == 0
+    expect Peers.asked_for == requests + requests
+  })
+}
+
+test "messages go by the file's order, and rows by unknown" {
+  with_two_peaks(() => {
+    serve_cineole_at_the_edges()
+    Peers.break_hundreds([("DB-5", 11), ("WAX", 12)])
+    stopped = confirm_run(mixed_unknowns)
+    expect stopped.exit_code == 3 and stopped.stdout == ""
+    expect peaks_named(stopped) == ["u2"] and Peers.asked_at.size == 2
+
+    run = run_command("--confirm {keep_going}")
+    expect run.stdout == confirm_header + """
+      r.csv,r.csv,u1,DB-5,6.6,1030.00,candidate,1,Limonene,1030.00,0.00,,
+      r.csv,r.csv,u1,DB-5,6.6,1030.00,candidate,2,Cineole,1040.00,10.00,,
+      r.csv,r.csv,u1,WAX,4.06,1206.00,lookup failed,,,,,,
+      r.csv,r.csv,u2,DB-5,8.9,1145.00,lookup failed,,,,,,
+
+      """
+    expect run.exit_code == 3 and peaks_named(run) == ["u2", "u1"] and Peers.asked_at.size == 2 + 3
+  })
+}
+
+test "of several mistakes in a run, the header's come first and a repeated measurement last" {
+  var run_file =
+    "column,peak,rt,Sample Name\nA,u1,6.6,oil\nA,u1,6.7,oil\nZ,u2,7,oil\nA,u3,8,\"a\nb\"\n"
+  with_two_peaks(() => {
+    for (message, mistake, mended) in [
+      ("a heading is missing: time", "rt", "time"),
+      ("Sample Name", "Sample Name", "sample"),
+      ("line 5: a cell has a line break", "\"a\nb\"", "oil"),
+      ("line 4: column Z has no ladder", "Z", "A"),
+      ("line 3: u1 of oil already has a row on DB-5", "u1,6.7", "u4,6.7"),
+    ] {
+      run = confirm_run(run_file)
+      expect is_refused(run, [message]) and run.stderr.lines().size == 1
+      run_file = run_file.replace(mistake, mended)
+    }
+  })
+}
+
+test "--help prints the whole usage" {
+  with_tool(() => {
+    expect run_command("--help") == CommandResult {
+      stdout: """
+        usage: peak-lookup [options] RUN...
+        Lists candidate compounds for each peak of each RUN, a CSV file with the header column,peak,time.
+        With --confirm, rows with the same sample and peak are one unknown. A row's sample is under the
+        heading sample, or is its file's name if there's no such heading.
+        Set REFERENCE_URL to the address of the reference index server.
+          --ladders FILE  the alkanes, as CSV with the header column,phase,polarity,carbons,time (required)
+          --rate N        the most requests to send in a second (1 to 1000000) (5 by default)
+          --confirm       confirm and score the compounds that match an unknown on all its phases
+          --keep-going    report a failed lookup as "lookup failed" and go on, but still exit with 3
+          -h, --help
+
+        """,
+    }
+  })
+}
+
+test "a command line's first mistake is the one that's named" {
+  (arguments, named) = each(
+    ("--keep-going --ladders l.csv -- --keep-going", "REFERENCE_URL"),
+    ("--rate 1000001 --ladders l.csv r.csv", "--rate"),
+    ("--window 5 --ladders l.csv r.csv", "--window"),
+    ("--keep-going --keep-going --confirm --confirm --ladders l.csv r.csv", "--confirm"),
+  )
+  with_two_peaks(() => {
+    write_file("--keep-going", one_peak)
+    run = run_command("REFERENCE_URL= {arguments}")
+    expect run.exit_code == 2 and run.stdout == "" and run.stderr.contains(named)
   })
 }
 

@@ -465,6 +465,16 @@ test "an answer whose gzip is cut off or mislabelled is never read, but is asked
   })
 }
 
+test "whole gzip around JSON that's cut off is asked for again" {
+  whole = "\u{feff}{limonene}"
+  script = [whole.first_bytes(whole.size - 5), whole].map(body => {
+    (head, rest) = labelled_gzip(200, gzip.compress(body), :by_closing)
+    send_and_close(concat([head, rest]))
+  })
+
+  _ = with_server(script, server => { expect outcome(edit server, db5) == "Limonene 1030.00" })
+}
+
 test "a 410 isn't reported as a 404" {
   _ = with_server([respond(410)], server => { expect not outcome(edit server).contains("404") })
 }
