@@ -32,14 +32,13 @@ Options is cli.Cli { runs as "RUN", ladders as "--ladders FILE" }
 
 type RunFiles = List<cli.File> where it.size > 0
 
-const flags: List<Text> = ["--confirm", "--keep-going"]
-
-// `reject_repeats` lets a flag be given twice. In a command line that's accepted, a flag can't be
-// an option's value, and is only a file's name after "--".
+// `reject_repeats` lets a flag be given twice. In a command line that's accepted, an argument that
+// starts with "--" can't be an option's value, and is only a file's name after "--".
 fn repeated_flag() -> Text? {
   arguments = Env.args()
   end = arguments.find_where(argument => argument == "--") else arguments.size
-  flags.first_where(flag => arguments[..end].count(argument => argument == flag) > 1)
+  options = arguments[..end].map(argument => "{argument}").filter(word => word.starts_with("--"))
+  options.sorted().first_where(option => options.count(other => other == option) > 1)
 }
 
 // The ways that the command can fail. Each one holds the message for the user.
