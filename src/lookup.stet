@@ -1,8 +1,9 @@
-// Looks up one peak, from its time to its ranked candidates.
+// Looks up a peak, from its time to its ranked candidates, and decides what a failure leads to.
 import ./cache { Cache }
-import ./inputs { Column }
+import ./failure { Failure }
+import ./inputs { Column, Peak }
 import ./ranking { Compound }
-import ./reference { LookupFailure }
+import ./reference { LookupFailure, Server }
 import ./retention { Index, Time }
 
 // A peak outside the ladder has nowhere to keep an index or a candidate. One whose lookup failed
@@ -26,7 +27,7 @@ pub fn identify(column: Column, time: Time, edit replies: Cache) -> Finding {
   claim fails == (Cache.reply_to failed _)
   claim if fails Unanswered(unanswered) {
     column.ladder.index_at(time) == unanswered.index
-      and (unanswered.reason is not none) == (reference.Server.ask failed _)
+      and (unanswered.reason is not none) == (Server.ask failed _)
   }
 
   claim if succeeds { result is not :lookup_failed(_) }
@@ -61,4 +62,50 @@ pub fn identify(column: Column, time: Time, edit replies: Cache) -> Finding {
   }
 
   :indexed(index, ranking.rank(reply.compounds, index, column.polarity))
+}
+
+// One command's lookups. The first that fails ends the command, unless it's to keep going.
+pub type Lookups { pub readonly replies: Cache, pub readonly keep_going: Bool }
+
+pub fn Lookups.new(take replies: Cache, keep_going: Bool) -> Lookups {
+  Lookups { replies, keep_going }
+}
+
+pub fn Lookups.all_answered(self) -> Bool { @replies.failed.is_empty() }
+
+pub fn Lookups.look_up(edit self, run: Text, peak: Peak, column: Column) -> Finding {
+  // The finding is what was found at the peak's own time, or says that this lookup failed.
+  claim identify.calls.size == 1
+  claim before identify(on, time, _) { on == column and time == peak.time }
+  claim if succeeds {
+    if result is :lookup_failed(index) {
+      identify failed _ and column.ladder.index_at(peak.time) == index
+    } else {
+      identify returned result
+    }
+  }
+
+  // It says so exactly when the request for its own phase and range has failed.
+  claim if succeeds and column.ladder.index_at(peak.time) is some(index) {
+    (result is :lookup_failed(_))
+      == @replies.failed.has(cache.query_for(column.phase, column.polarity, index))
+  }
+
+  // Only a request that fails is kept as failed. It isn't made again, and may end the command.
+  claim @replies.keeps_failures(old @replies.failed) and @keep_going == old @keep_going
+  claim before Server.ask(_, query) { cache.has_not_failed(query, old @replies.failed) }
+  claim fails == (not @keep_going and Server.ask failed _)
+
+  // There's a message for a request that fails, and none for the later peaks that share it.
+  claim Log.line.calls.size == if @keep_going and Server.ask failed _ { 1 } else { 0 }
+
+  identify(column, peak.time, edit @replies) catch unanswered {
+    if unanswered.reason is some(reason) {
+      message: LogLine = "can't look up {peak.name} of {run} on {column.phase}: {reason}"
+      if not @keep_going { fail Failure.lookup_failed(message) }
+      Log.line("peak-lookup: {message}")
+    }
+
+    :lookup_failed(unanswered.index)
+  }
 }

@@ -9,8 +9,9 @@ import settings
 import system
 import ./cache { Cache }
 import ./confirming { Outcome }
-import ./inputs { Column, Peak, Run }
-import ./lookup { Finding }
+import ./failure { Failure }
+import ./inputs { Column, Run }
+import ./lookup { Lookups }
 import ./reference { Server }
 import ./report { Report }
 import ./tries { RequestsPerSecond }
@@ -41,17 +42,6 @@ fn repeated_flag() -> Text? {
   options.sorted().first_where(option => options.count(other => other == option) > 1)
 }
 
-// The ways that the command can fail. Each one holds the message for the user.
-type Failure = bad_input(LogLine) | bad_setting(LogLine) | lookup_failed(LogLine)
-
-const lookup_failed_code: u8 = 3
-
-table exit_code(failure: Failure) -> u8 {
-  :bad_input(_)     => 1
-  :bad_setting(_)   => 2
-  :lookup_failed(_) => lookup_failed_code
-}
-
 fn connect(rate: RequestsPerSecond) -> Server {
   url = settings.url("REFERENCE_URL") catch e { fail Failure.bad_setting("{e}") }
   Server.new(url else fail Failure.bad_setting("REFERENCE_URL isn't set"), rate) catch e {
@@ -68,56 +58,7 @@ spec fn was_read_from(file: cli.File, text: Str) -> Bool {
   any io.read_text(path, _) returned contents { path == file.path() and contents == text }
 }
 
-fn look_up_peak(
-  run: Text,
-  peak: Peak,
-  column: Column,
-  keep_going: Bool,
-  edit replies: Cache,
-) -> Finding {
-  // The finding is what was found at the peak's own time, or says that this lookup failed.
-  claim lookup.identify.calls.size == 1
-  claim before lookup.identify(on, time, _) { on == column and time == peak.time }
-  claim if succeeds {
-    if result is :lookup_failed(index) {
-      lookup.identify failed _ and column.ladder.index_at(peak.time) == index
-    } else {
-      lookup.identify returned result
-    }
-  }
-
-  // It says so exactly when the request for its own phase and range has failed.
-  claim if succeeds and column.ladder.index_at(peak.time) is some(index) {
-    (result is :lookup_failed(_))
-      == replies.failed.has(cache.query_for(column.phase, column.polarity, index))
-  }
-
-  // Only a request that fails is kept as failed. It isn't made again, and may end the command.
-  claim replies.keeps_failures(old replies.failed)
-  claim before Server.ask(_, query) { cache.has_not_failed(query, old replies.failed) }
-  claim fails == (not keep_going and Server.ask failed _)
-
-  // There's a message for a request that fails, and none for the later peaks that share it.
-  claim Log.line.calls.size == if keep_going and Server.ask failed _ { 1 } else { 0 }
-
-  lookup.identify(column, peak.time, edit replies) catch unanswered {
-    if unanswered.reason is some(reason) {
-      message: LogLine = "can't look up {peak.name} of {run} on {column.phase}: {reason}"
-      if not keep_going { fail Failure.lookup_failed(message) }
-      Log.line("peak-lookup: {message}")
-    }
-
-    :lookup_failed(unanswered.index)
-  }
-}
-
-fn report_run(
-  run: Run,
-  columns: Map<Text, Column>,
-  keep_going: Bool,
-  edit replies: Cache,
-  edit findings: Report,
-) {
+fn report_run(run: Run, columns: Map<Text, Column>, edit lookups: Lookups, edit findings: Report) {
   // Each peak is reported once, in the file's order.
   claim if succeeds { Report.add.calls.size == run.peaks.size }
   claim before Report.add(_, name, peak, _, _) {
@@ -128,30 +69,31 @@ fn report_run(
   claim before Report.add(_, _, peak, phase, finding) {
     columns.get(peak.column) is some(column)
       and phase == column.phase
-      and last look_up_peak(_, asked, on, _, _) returned found
+      and last Lookups.look_up(_, _, asked, on) returned found
       and on == column
       and asked == peak
       and found == finding
   }
 
-  // Failures are handled as in `look_up_peak`.
-  claim replies.keeps_failures(old replies.failed)
-  claim before Server.ask(_, query) { cache.has_not_failed(query, old replies.failed) }
-  claim fails == (not keep_going and Server.ask failed _)
+  // Failures are handled as in `Lookups.look_up`.
+  claim lookups.replies.keeps_failures(old lookups.replies.failed)
+  claim before Server.ask(_, query) { cache.has_not_failed(query, old lookups.replies.failed) }
+  claim fails == (not lookups.keep_going and Server.ask failed _)
 
   for peak in run.peaks {
-    invariant replies.keeps_failures(old replies.failed) and (keep_going or Server.ask never failed)
+    invariant lookups.replies.keeps_failures(old lookups.replies.failed)
+    invariant lookups.keep_going or Server.ask never failed
 
     column = peak.column_in(columns)
-    finding = look_up_peak(run.name, peak, column, keep_going, edit replies)
+    finding = lookups.look_up(run.name, peak, column)
     findings.add(run.name, peak, column.phase, finding)
   }
 }
 
-fn look_up(runs: [Run], columns: Map<Text, Column>, keep_going: Bool, edit replies: Cache) -> Text {
+fn look_up(runs: [Run], columns: Map<Text, Column>, edit lookups: Lookups) -> Text {
   // Each run is reported once, in the order given.
   claim if succeeds { report_run.calls.size == runs.size }
-  claim before report_run(run, given, _, _, _) {
+  claim before report_run(run, given, _, _) {
     runs.get(report_run.calls.size) == run and identical(given, columns)
   }
 
@@ -161,16 +103,17 @@ fn look_up(runs: [Run], columns: Map<Text, Column>, keep_going: Bool, edit repli
   claim if succeeds { Report.take_text returned result }
   claim never uses Report.add except [report_run]
 
-  // Failures are handled as in `look_up_peak`.
-  claim replies.keeps_failures(old replies.failed)
-  claim before Server.ask(_, query) { cache.has_not_failed(query, old replies.failed) }
-  claim fails == (not keep_going and Server.ask failed _)
+  // Failures are handled as in `Lookups.look_up`.
+  claim lookups.replies.keeps_failures(old lookups.replies.failed)
+  claim before Server.ask(_, query) { cache.has_not_failed(query, old lookups.replies.failed) }
+  claim fails == (not lookups.keep_going and Server.ask failed _)
 
   var findings = Report.new(report.peak_header)
   for run in runs {
-    invariant replies.keeps_failures(old replies.failed) and (keep_going or Server.ask never failed)
+    invariant lookups.replies.keeps_failures(old lookups.replies.failed)
+    invariant lookups.keep_going or Server.ask never failed
 
-    report_run(run, columns, keep_going, edit replies, edit findings)
+    report_run(run, columns, edit lookups, edit findings)
   }
 
   findings.take_text()
@@ -181,36 +124,36 @@ fn look_up(runs: [Run], columns: Map<Text, Column>, keep_going: Bool, edit repli
 fn outcomes_of(
   measurements: [Measurement],
   columns: Map<Text, Column>,
-  keep_going: Bool,
-  edit replies: Cache,
+  edit lookups: Lookups,
 ) -> List<Outcome> {
   // Each measurement is looked up once, in order, at its own time and on its own column.
-  claim before look_up_peak(_, peak, column, _, _) {
-    measurements.get(look_up_peak.calls.size) is some(measurement)
+  claim before Lookups.look_up(_, _, peak, column) {
+    measurements.get(Lookups.look_up.calls.size) is some(measurement)
       and columns.get(measurement.peak.column) == column
       and peak == measurement.peak
   }
 
   claim if succeeds {
-    lookups = look_up_peak.calls
+    calls = Lookups.look_up.calls
     result.size == measurements.size
-      and lookups.size == measurements.size
+      and calls.size == measurements.size
       and every i, outcome in result {
-        outcome.measurement == measurements[i] and lookups[i].result == outcome.finding
+        outcome.measurement == measurements[i] and calls[i].result == outcome.finding
       }
   }
 
-  // Failures are handled as in `look_up_peak`.
-  claim replies.keeps_failures(old replies.failed)
-  claim before Server.ask(_, query) { cache.has_not_failed(query, old replies.failed) }
-  claim fails == (not keep_going and Server.ask failed _)
+  // Failures are handled as in `Lookups.look_up`.
+  claim lookups.replies.keeps_failures(old lookups.replies.failed)
+  claim before Server.ask(_, query) { cache.has_not_failed(query, old lookups.replies.failed) }
+  claim fails == (not lookups.keep_going and Server.ask failed _)
 
   var outcomes = List<Outcome>()
   for measurement in measurements {
-    invariant replies.keeps_failures(old replies.failed) and (keep_going or Server.ask never failed)
+    invariant lookups.replies.keeps_failures(old lookups.replies.failed)
+    invariant lookups.keep_going or Server.ask never failed
 
     column = measurement.peak.column_in(columns)
-    finding = look_up_peak(measurement.run, measurement.peak, column, keep_going, edit replies)
+    finding = lookups.look_up(measurement.run, measurement.peak, column)
     outcomes.push(Outcome { measurement, finding })
   }
 
@@ -236,14 +179,9 @@ fn report_unknowns(groups: Map<Unknown, List<Outcome>>) -> Text {
   findings.take_text()
 }
 
-fn look_up_and_confirm(
-  runs: [Run],
-  columns: Map<Text, Column>,
-  keep_going: Bool,
-  edit replies: Cache,
-) -> Text {
+fn look_up_and_confirm(runs: [Run], columns: Map<Text, Column>, edit lookups: Lookups) -> Text {
   // Every peak is looked up, but only if no unknown is on a phase twice.
-  claim before outcomes_of(measurements, given, _, _) {
+  claim before outcomes_of(measurements, given, _) {
     unknowns.are_measurements_of(measurements, runs, columns)
       and unknowns.has_no_repeat(measurements)
       and identical(given, columns)
@@ -268,9 +206,7 @@ fn look_up_and_confirm(
     )
   }
 
-  report_unknowns(
-    confirming.by_unknown(outcomes_of(measurements, columns, keep_going, edit replies))
-  )
+  report_unknowns(confirming.by_unknown(outcomes_of(measurements, columns, edit lookups)))
 }
 
 // Whether the columns are those of the ladders file, and each run has the peaks of its own file.
@@ -292,8 +228,8 @@ spec fn were_read(options: Options, runs: [Run], columns: Map<Text, Column>) -> 
 // Every file is checked before the first request, and nothing is printed until the last reply, so
 // a report has every peak. Returns false if it says that a lookup failed.
 fn run_lookup(options: Options) -> Bool {
-  claim before look_up(runs, columns, _, _) { were_read(options, runs, columns) }
-  claim before look_up_and_confirm(runs, columns, _, _) { were_read(options, runs, columns) }
+  claim before look_up(runs, columns, _) { were_read(options, runs, columns) }
+  claim before look_up_and_confirm(runs, columns, _) { were_read(options, runs, columns) }
 
   claim if succeeds { result == (Server.ask never failed) }
 
@@ -318,7 +254,7 @@ fn run_lookup(options: Options) -> Bool {
 
   claim never uses Stdout except [Console.print]
 
-  var replies = Cache.new(connect(options.rate))
+  var lookups = Lookups.new(Cache.new(connect(options.rate)), options.keep_going)
   columns = read_file(options.ladders, text => inputs.read_columns(text))
   runs = options.runs.map(file => Run {
     name: file.text(),
@@ -326,20 +262,20 @@ fn run_lookup(options: Options) -> Bool {
   })
 
   text = if options.confirm {
-    look_up_and_confirm(runs, columns, options.keep_going, edit replies)
+    look_up_and_confirm(runs, columns, edit lookups)
   } else {
-    look_up(runs, columns, options.keep_going, edit replies)
+    look_up(runs, columns, edit lookups)
   }
 
   Console.print(text.trim_suffix("\n"))
-  replies.failed.is_empty()
+  lookups.all_answered()
 }
 
 // The runtime exits with 101 for lost output only if main returns 0, so that's checked here.
 fn end_with_failed_lookups() -> u8 {
   claim result == if Stdout.flush returned :done { 3 } else { 101 }
 
-  if Stdout.flush() is :done { return lookup_failed_code }
+  if Stdout.flush() is :done { return failure.lookup_failed_code }
   io.report(101, "peak-lookup: couldn't write the report to standard output")
 }
 
@@ -373,12 +309,12 @@ fn main() -> u8 {
 
   // A failed call is reported below, so the client needn't log it as well.
   with Http = client.new_pool(quiet: true) {
-    all_answered = run_lookup(options) catch failure {
-      message = match failure {
+    all_answered = run_lookup(options) catch e {
+      message = match e {
         :bad_input(line) | :bad_setting(line) | :lookup_failed(line) => line
       }
 
-      return io.report(exit_code(failure), "peak-lookup: {message}")
+      return io.report(failure.exit_code(e), "peak-lookup: {message}")
     }
 
     if not all_answered { return end_with_failed_lookups() }
