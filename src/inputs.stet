@@ -17,6 +17,15 @@ pub fn Peak.column_in(self, columns: Map<Text, Column>) -> read Column {
 
 pub data Run { name: Text, peaks: List<Peak> }
 
+pub spec fn peak_count(runs: [Run]) -> Int { runs.sum(run => run.peaks.size) }
+
+// Whether `peak`, of the run `name`, is at `position` among all the peaks of `runs`.
+pub spec fn is_peak_at(position: Int, runs: [Run], name: Str, peak: Peak) -> Bool {
+  any i, run in runs {
+    run.name == name and run.peaks.get(position - peak_count(runs[..i])) == peak
+  }
+}
+
 pub type BadInput =
   | missing_heading(Text)
   | misnamed_sample(heading: Text)

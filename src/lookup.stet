@@ -65,7 +65,7 @@ pub fn identify(column: Column, time: Time, edit replies: Cache) -> Finding {
 }
 
 // One command's lookups. The first that fails ends the command, unless it's to keep going.
-pub type Lookups { pub readonly replies: Cache, pub readonly keep_going: Bool }
+pub type Lookups { replies: Cache, keep_going: Bool }
 
 pub fn Lookups.new(take replies: Cache, keep_going: Bool) -> Lookups {
   Lookups { replies, keep_going }
@@ -73,6 +73,17 @@ pub fn Lookups.new(take replies: Cache, keep_going: Bool) -> Lookups {
 
 pub fn Lookups.all_answered(self) -> Bool { @replies.failed.is_empty() }
 
+// Whether the requests that are kept as failed are those of `earlier`, and those that have failed
+// since.
+pub spec fn Lookups.follows_from(self, earlier: Lookups) -> Bool {
+  @keep_going == earlier.keep_going
+    and @replies.keeps_failures(earlier.replies.failed)
+    and @all_answered() == (earlier.all_answered() and Server.ask never failed)
+}
+
+pub spec fn Lookups.must_stop(self) -> Bool { not @keep_going and Server.ask failed _ }
+
+// Returns what a report says of one peak of `run`.
 pub fn Lookups.look_up(edit self, run: Text, peak: Peak, column: Column) -> Finding {
   // The finding is what was found at the peak's own time, or says that this lookup failed.
   claim identify.calls.size == 1
@@ -92,9 +103,9 @@ pub fn Lookups.look_up(edit self, run: Text, peak: Peak, column: Column) -> Find
   }
 
   // Only a request that fails is kept as failed. It isn't made again, and may end the command.
-  claim @replies.keeps_failures(old @replies.failed) and @keep_going == old @keep_going
+  claim @follows_from(old self)
   claim before Server.ask(_, query) { cache.has_not_failed(query, old @replies.failed) }
-  claim fails == (not @keep_going and Server.ask failed _)
+  claim fails == @must_stop()
 
   // There's a message for a request that fails, and none for the later peaks that share it.
   claim Log.line.calls.size == if @keep_going and Server.ask failed _ { 1 } else { 0 }

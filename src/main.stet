@@ -7,15 +7,13 @@ import client
 import io
 import settings
 import system
+import ./batch
 import ./cache { Cache }
-import ./confirming { Outcome }
 import ./failure { Failure }
 import ./inputs { Column, Run }
 import ./lookup { Lookups }
 import ./reference { Server }
-import ./report { Report }
 import ./tries { RequestsPerSecond }
-import ./unknowns { Measurement, Unknown }
 
 // Lists candidate compounds for each peak of each RUN, a CSV file with the header column,peak,time.
 // With --confirm, rows with the same sample and peak are one unknown. A row's sample is under the
@@ -58,157 +56,6 @@ spec fn was_read_from(file: cli.File, text: Str) -> Bool {
   any io.read_text(path, _) returned contents { path == file.path() and contents == text }
 }
 
-fn report_run(run: Run, columns: Map<Text, Column>, edit lookups: Lookups, edit findings: Report) {
-  // Each peak is reported once, in the file's order.
-  claim if succeeds { Report.add.calls.size == run.peaks.size }
-  claim before Report.add(_, name, peak, _, _) {
-    name == run.name and run.peaks.get(Report.add.calls.size) == peak
-  }
-
-  // What's reported is what was found at the peak's own time, on its own column.
-  claim before Report.add(_, _, peak, phase, finding) {
-    columns.get(peak.column) is some(column)
-      and phase == column.phase
-      and last Lookups.look_up(_, _, asked, on) returned found
-      and on == column
-      and asked == peak
-      and found == finding
-  }
-
-  // Failures are handled as in `Lookups.look_up`.
-  claim lookups.replies.keeps_failures(old lookups.replies.failed)
-  claim before Server.ask(_, query) { cache.has_not_failed(query, old lookups.replies.failed) }
-  claim fails == (not lookups.keep_going and Server.ask failed _)
-
-  for peak in run.peaks {
-    invariant lookups.replies.keeps_failures(old lookups.replies.failed)
-    invariant lookups.keep_going or Server.ask never failed
-
-    column = peak.column_in(columns)
-    finding = lookups.look_up(run.name, peak, column)
-    findings.add(run.name, peak, column.phase, finding)
-  }
-}
-
-fn look_up(runs: [Run], columns: Map<Text, Column>, edit lookups: Lookups) -> Text {
-  // Each run is reported once, in the order given.
-  claim if succeeds { report_run.calls.size == runs.size }
-  claim before report_run(run, given, _, _) {
-    runs.get(report_run.calls.size) == run and identical(given, columns)
-  }
-
-  // They all go into one report, which is returned whole.
-  claim Report.new.calls.size <= 1 and Report.take_text.calls.size <= 1
-  claim before Report.take_text(_) { report_run.calls.size == runs.size }
-  claim if succeeds { Report.take_text returned result }
-  claim never uses Report.add except [report_run]
-
-  // Failures are handled as in `Lookups.look_up`.
-  claim lookups.replies.keeps_failures(old lookups.replies.failed)
-  claim before Server.ask(_, query) { cache.has_not_failed(query, old lookups.replies.failed) }
-  claim fails == (not lookups.keep_going and Server.ask failed _)
-
-  var findings = Report.new(report.peak_header)
-  for run in runs {
-    invariant lookups.replies.keeps_failures(old lookups.replies.failed)
-    invariant lookups.keep_going or Server.ask never failed
-
-    report_run(run, columns, edit lookups, edit findings)
-  }
-
-  findings.take_text()
-}
-
-// This goes by the files' order and not by unknown, so that it makes just the requests that
-// `look_up` would, even if the cache is full.
-fn outcomes_of(
-  measurements: [Measurement],
-  columns: Map<Text, Column>,
-  edit lookups: Lookups,
-) -> List<Outcome> {
-  // Each measurement is looked up once, in order, at its own time and on its own column.
-  claim before Lookups.look_up(_, _, peak, column) {
-    measurements.get(Lookups.look_up.calls.size) is some(measurement)
-      and columns.get(measurement.peak.column) == column
-      and peak == measurement.peak
-  }
-
-  claim if succeeds {
-    calls = Lookups.look_up.calls
-    result.size == measurements.size
-      and calls.size == measurements.size
-      and every i, outcome in result {
-        outcome.measurement == measurements[i] and calls[i].result == outcome.finding
-      }
-  }
-
-  // Failures are handled as in `Lookups.look_up`.
-  claim lookups.replies.keeps_failures(old lookups.replies.failed)
-  claim before Server.ask(_, query) { cache.has_not_failed(query, old lookups.replies.failed) }
-  claim fails == (not lookups.keep_going and Server.ask failed _)
-
-  var outcomes = List<Outcome>()
-  for measurement in measurements {
-    invariant lookups.replies.keeps_failures(old lookups.replies.failed)
-    invariant lookups.keep_going or Server.ask never failed
-
-    column = measurement.peak.column_in(columns)
-    finding = lookups.look_up(measurement.run, measurement.peak, column)
-    outcomes.push(Outcome { measurement, finding })
-  }
-
-  outcomes
-}
-
-fn report_unknowns(groups: Map<Unknown, List<Outcome>>) -> Text {
-  // Each unknown is reported once, in the order given.
-  claim Report.add_unknown.calls.size == groups.size
-  claim before Report.add_unknown(_, group) {
-    groups.entry_list().get(Report.add_unknown.calls.size) is some(entry) and group == entry.value
-  }
-
-  // They all go into one report, which is returned whole.
-  claim Report.new.calls.size <= 1 and Report.take_text.calls.size <= 1
-  claim before Report.add_unknown(_, _) { Report.take_text never called }
-  claim Report.take_text returned result
-  claim Report.add never called
-
-  var findings = Report.new(report.unknown_header)
-  for _, group in groups { findings.add_unknown(group) }
-
-  findings.take_text()
-}
-
-fn look_up_and_confirm(runs: [Run], columns: Map<Text, Column>, edit lookups: Lookups) -> Text {
-  // Every peak is looked up, but only if no unknown is on a phase twice.
-  claim before outcomes_of(measurements, given, _) {
-    unknowns.are_measurements_of(measurements, runs, columns)
-      and unknowns.has_no_repeat(measurements)
-      and identical(given, columns)
-  }
-
-  claim outcomes_of.calls.size <= 1
-  claim never uses network except [outcomes_of]
-
-  // What was found is what's reported.
-  claim before report_unknowns(groups) {
-    any outcomes_of returned outcomes { identical(groups, confirming.by_unknown(outcomes)) }
-  }
-
-  claim if succeeds { report_unknowns returned result }
-
-  measurements = unknowns.measurements_of(runs, columns)
-  if unknowns.first_repeat(measurements) is some(repeat) {
-    Measurement { unknown, run, peak, phase, .. } = repeat
-    file = system.unquoted_line(run)
-    fail Failure.bad_input(
-      "{file}: line {peak.line}: {peak.name} of {unknown.sample} already has a row on {phase}"
-    )
-  }
-
-  report_unknowns(confirming.by_unknown(outcomes_of(measurements, columns, edit lookups)))
-}
-
 // Whether the columns are those of the ladders file, and each run has the peaks of its own file.
 spec fn were_read(options: Options, runs: [Run], columns: Map<Text, Column>) -> Bool {
   (any inputs.read_columns(text) returned parsed {
@@ -227,9 +74,10 @@ spec fn were_read(options: Options, runs: [Run], columns: Map<Text, Column>) -> 
 
 // Every file is checked before the first request, and nothing is printed until the last reply, so
 // a report has every peak. Returns false if it says that a lookup failed.
-fn run_lookup(options: Options) -> Bool {
-  claim before look_up(runs, columns, _) { were_read(options, runs, columns) }
-  claim before look_up_and_confirm(runs, columns, _) { were_read(options, runs, columns) }
+fn print_report(options: Options) -> Bool {
+  claim before batch.report_on(runs, columns, confirm, _) {
+    were_read(options, runs, columns) and confirm == options.confirm
+  }
 
   claim if succeeds { result == (Server.ask never failed) }
 
@@ -245,11 +93,8 @@ fn run_lookup(options: Options) -> Bool {
   claim Console.print.calls.size == if succeeds { 1 } else { 0 }
   claim before Console.print(line) {
     (options.keep_going or Server.ask never failed)
-      and if options.confirm {
-        last look_up_and_confirm returned text and line == text.trim_suffix("\n")
-      } else {
-        last look_up returned text and line == text.trim_suffix("\n")
-      }
+      and last batch.report_on returned text
+      and line == text.trim_suffix("\n")
   }
 
   claim never uses Stdout except [Console.print]
@@ -261,12 +106,7 @@ fn run_lookup(options: Options) -> Bool {
     peaks: read_file(file, text => inputs.read_peaks(text, columns, options.confirm)),
   })
 
-  text = if options.confirm {
-    look_up_and_confirm(runs, columns, edit lookups)
-  } else {
-    look_up(runs, columns, edit lookups)
-  }
-
+  text = batch.report_on(runs, columns, options.confirm, edit lookups)
   Console.print(text.trim_suffix("\n"))
   lookups.all_answered()
 }
@@ -290,17 +130,17 @@ fn main() -> u8 {
   claim never uses network except [Server.ask]
 
   // A failure never exits with 0.
-  claim if result == 0 { run_lookup never failed and Server.ask never failed }
+  claim if result == 0 { print_report never failed and Server.ask never failed }
 
   // A command line that's accepted is carried out once, as it was given.
-  claim run_lookup.calls.size
+  claim print_report.calls.size
     == if cli.read<Options> returned _ and not (repeated_flag returned some(_)) { 1 } else { 0 }
-  claim before run_lookup(given) {
+  claim before print_report(given) {
     any cli.read<Options>(_, _, _, _, _) returned options { options == given }
   }
 
   // Nothing is printed but the report, or the help.
-  claim never uses Stdout except [run_lookup, cli.read, cli.report, Stdout.flush]
+  claim never uses Stdout except [print_report, cli.read, cli.report, Stdout.flush]
 
   options = cli.read<Options>("peak-lookup", reject_repeats: true) catch e { return cli.report(e) }
   if repeated_flag() is some(flag) {
@@ -309,7 +149,7 @@ fn main() -> u8 {
 
   // A failed call is reported below, so the client needn't log it as well.
   with Http = client.new_pool(quiet: true) {
-    all_answered = run_lookup(options) catch e {
+    all_answered = print_report(options) catch e {
       message = match e {
         :bad_input(line) | :bad_setting(line) | :lookup_failed(line) => line
       }

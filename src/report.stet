@@ -2,24 +2,80 @@
 import csv
 import printf
 import ./confirming { Outcome, Row, Standing }
-import ./inputs { Peak }
+import ./inputs { Column, Peak }
 import ./lookup { Finding }
+import ./unknowns { Measurement }
 
-pub type Report { writer: csv.Writer }
+// The plain report writes a peak's rows as it's added. With `confirm`, an unknown's rows depend on
+// all its peaks, so they're `held` until the end.
+pub type Report {
+  writer: csv.Writer,
+  pub readonly confirm: Bool,
+  pub readonly held: List<Outcome> = [],
+}
 
-// The header of a report that's filled by `add`.
-pub const peak_header: List<Text> = [
+const plain_header: List<Text> = [
   "run", "peak", "phase", "time", "index", "result", "rank", "candidate", "reference", "distance",
 ]
 
-// The header of one that's filled by `add_unknown`.
-pub const unknown_header: List<Text> = ["sample"] + peak_header + ["overall", "score"]
+const confirm_header: List<Text> = ["sample"] + plain_header + ["overall", "score"]
 
-pub fn Report.new(header: [Text]) -> Report {
+pub fn Report.new(confirm: Bool) -> Report {
+  claim result.confirm == confirm and result.held.is_empty()
+
   // Names come from the server, so a spreadsheet mustn't run one as a formula.
   var writer = csv.Writer.for_people(',', line_ending: :lf)
-  writer.write_row(header)
-  Report { writer }
+  writer.write_row(if confirm { confirm_header } else { plain_header })
+  Report { writer, confirm }
+}
+
+pub fn Report.add(edit self, run: Str, peak: Peak, column: Column, take finding: Finding) {
+  // The peak is either held or written, just as it's given.
+  claim @confirm == old @confirm
+  claim @held
+    == if @confirm {
+      old @held + [Outcome { measurement: Measurement.new(run, peak, column), finding }]
+    } else {
+      old @held
+    }
+
+  claim Report.write_peak.calls.size == if @confirm { 0 } else { 1 }
+  claim before Report.write_peak(_, name, given, phase, found) {
+    name == run and given == peak and phase == column.phase and found == finding
+  }
+
+  // No other row is written, and none is taken out.
+  claim csv.Writer.write_row never called and csv.Writer.take_text never called
+  claim never uses csv.Writer.write_cell except [Report.write_peak]
+
+  if @confirm {
+    @held.push(Outcome { measurement: Measurement.new(run, peak, column), finding })
+  } else {
+    @write_peak(run, peak, column.phase, finding)
+  }
+}
+
+// Writes the unknowns that were held, if any, and returns the whole report.
+pub fn Report.finish(edit self) -> Text {
+  // Each unknown is written once, with all its outcomes.
+  claim Report.write_unknown.calls.size == confirming.by_unknown(old @held).size
+  claim before Report.write_unknown(_, group) {
+    confirming.by_unknown(old @held).entry_list().get(Report.write_unknown.calls.size)
+        is some(entry)
+      and group == entry.value
+  }
+
+  // Nothing else is written, and the text is taken once, at the end.
+  claim never uses csv.Writer.write_cell except [Report.write_unknown]
+  claim before Report.write_unknown(_, _) { Report.take_text never called }
+  claim Report.take_text.calls.size == 1 and Report.take_text returned result
+
+  // The groups are copies, so the list is freed before the text grows.
+  groups = confirming.by_unknown(@held)
+  @held = []
+  for _, group in groups { @write_unknown(group) }
+
+  @take_text()
 }
 
 // Whether `cells` are those from "index" to "distance" for a finding's row, counting from 0.
@@ -39,29 +95,29 @@ spec fn shows(cells: [Text], finding: Finding, row: Int, verdict: Str) -> Bool {
   }
 }
 
-pub fn Report.add(edit self, run: Str, peak: Peak, phase: Str, finding: Finding) {
+fn Report.write_peak(edit self, run: Str, peak: Peak, phase: Str, finding: Finding) {
   // Each candidate gets one row, in the order of its rank, and no peak goes without.
-  claim Report.add_row.calls.size
+  claim Report.write_row.calls.size
     == if finding is :indexed(_, candidates) { max(candidates.size, 1) } else { 1 }
-  claim before Report.add_row(_, about_peak, rest) {
+  claim before Report.write_row(_, about_peak, rest) {
     about_peak == [
       printable(run),
       printable(peak.name),
       printable(phase),
       peak.time.text().without_trailing_zeros(),
-    ] and shows(rest, finding, Report.add_row.calls.size, "candidate")
+    ] and shows(rest, finding, Report.write_row.calls.size, "candidate")
   }
 
   // No other row is written, and none is taken out.
   claim csv.Writer.write_row never called and csv.Writer.take_text never called
-  claim never uses csv.Writer.write_cell except [Report.add_row]
+  claim never uses csv.Writer.write_cell except [Report.write_row]
 
   about = peak_cells(run, peak, phase)
-  for row in 0..finding.row_count() { @add_row(about, finding_cells(finding, row, "candidate")) }
+  for row in 0..finding.row_count() { @write_row(about, finding_cells(finding, row, "candidate")) }
 }
 
-// Whether these are the cells that `add` would write, with the sample before and the standing
-// after.
+// Whether these are the cells that `write_peak` would write, with the sample before and the
+// standing after.
 spec fn shows_row(about_peak: [Text], rest: [Text], outcome: Outcome, row: Row) -> Bool {
   Outcome { measurement, finding } = outcome
   about_peak == [
@@ -83,24 +139,24 @@ spec fn shows_row(about_peak: [Text], rest: [Text], outcome: Outcome, row: Row) 
     }
 }
 
-// Adds the rows of all of one unknown's measurements.
-pub fn Report.add_unknown(edit self, outcomes: [Outcome]) {
+// Writes the rows of all of one unknown's measurements.
+fn Report.write_unknown(edit self, outcomes: [Outcome]) {
   // Each row is written once, and in order.
-  claim Report.add_row.calls.size == confirming.rows_of(outcomes).size
-  claim before Report.add_row(_, about_peak, rest) {
-    confirming.rows_of(outcomes).get(Report.add_row.calls.size) is some(row)
+  claim Report.write_row.calls.size == confirming.rows_of(outcomes).size
+  claim before Report.write_row(_, about_peak, rest) {
+    confirming.rows_of(outcomes).get(Report.write_row.calls.size) is some(row)
       and shows_row(about_peak, rest, outcomes[row.outcome], row)
   }
 
   // No other row is written, and none is taken out.
   claim csv.Writer.write_row never called and csv.Writer.take_text never called
-  claim never uses csv.Writer.write_cell except [Report.add_row]
+  claim never uses csv.Writer.write_cell except [Report.write_row]
 
   for row in confirming.rows_of(outcomes) {
     Outcome { measurement, finding } = outcomes[row.outcome]
     about = peak_cells(measurement.run, measurement.peak, measurement.phase)
     found = finding_cells(finding, row.position, verdict_of(row.standing))
-    @add_row(
+    @write_row(
       [printable(measurement.unknown.sample)] + about[..],
       found[..] + standing_cells(row.standing),
     )
@@ -148,7 +204,7 @@ fn finding_cells(finding: Finding, row: Int, verdict: Str) -> [Text; 6] {
   }
 }
 
-fn Report.add_row(edit self, about_peak: [Text], rest: [Text]) {
+fn Report.write_row(edit self, about_peak: [Text], rest: [Text]) {
   // Each cell is written once and in order, and then the row is ended.
   claim before csv.Writer.write_cell(_, cell) {
     (about_peak + rest).get(csv.Writer.write_cell.calls.size) == cell
@@ -165,7 +221,7 @@ fn Report.add_row(edit self, about_peak: [Text], rest: [Text]) {
   @writer.end_row()
 }
 
-pub fn Report.take_text(edit self) -> Text {
+fn Report.take_text(edit self) -> Text {
   claim result.bytes == (old @writer).pending_text()
 
   @writer.take_text()

@@ -1,5 +1,5 @@
 // Decides which rows of the runs are measurements of the same unknown.
-import ./inputs { Column, Peak, Run }
+import ./inputs { Column, Peak, Run, peak_count }
 import ./ranking { Polarity }
 
 pub data Unknown { sample: Text, peak: Text }
@@ -7,25 +7,34 @@ pub data Unknown { sample: Text, peak: Text }
 // One row of a run, with the phase and polarity of its column.
 pub data Measurement { unknown: Unknown, run: Text, peak: Peak, phase: Text, polarity: Polarity }
 
-spec fn Measurement.is_of(self, run: Run, peak: Peak, columns: Map<Text, Column>) -> Bool {
-  @run == run.name
+pub spec fn Measurement.is_of(self, run: Str, peak: Peak, column: Column) -> Bool {
+  @run == run
     and @peak == peak
     and @unknown.peak == peak.name
     and (if peak.sample is some(sample) {
       @unknown.sample == sample
     } else {
-      @unknown.sample == run.name
+      @unknown.sample == run
     })
-    and columns.get(peak.column) is some(column)
     and @phase == column.phase
     and @polarity == column.polarity
 }
 
-spec fn peak_count(runs: [Run]) -> Int { runs.sum(run => run.peaks.size) }
+pub fn Measurement.new(run: Str, peak: Peak, column: Column) -> Measurement {
+  claim result.is_of(run, peak, column)
+
+  Measurement {
+    unknown: Unknown { sample: peak.sample else run, peak: peak.name },
+    run,
+    peak,
+    phase: column.phase,
+    polarity: column.polarity,
+  }
+}
 
 // Whether there's a measurement for each peak and no other, in the order of the runs and their
 // rows.
-pub spec fn are_measurements_of(
+spec fn are_measurements_of(
   measurements: [Measurement],
   runs: [Run],
   columns: Map<Text, Column>,
@@ -33,21 +42,9 @@ pub spec fn are_measurements_of(
   measurements.size == peak_count(runs) and every i, run in runs {
     every j, peak in run.peaks {
       measurements.get(peak_count(runs[..i]) + j) is some(measurement)
-        and measurement.is_of(run, peak, columns)
+        and columns.get(peak.column) is some(column)
+        and measurement.is_of(run.name, peak, column)
     }
-  }
-}
-
-fn measurement_of(run: Run, peak: Peak, columns: Map<Text, Column>) -> Measurement {
-  claim result.is_of(run, peak, columns)
-
-  column = peak.column_in(columns)
-  Measurement {
-    unknown: Unknown { sample: peak.sample else run.name, peak: peak.name },
-    run: run.name,
-    peak,
-    phase: column.phase,
-    polarity: column.polarity,
   }
 }
 
@@ -57,7 +54,9 @@ pub fn measurements_of(runs: [Run], columns: Map<Text, Column>) -> List<Measurem
 
   var measurements = List<Measurement>()
   for run in runs {
-    measurements.append(run.peaks.map(peak => measurement_of(run, peak, columns)))
+    measurements.append(
+      run.peaks.map(peak => Measurement.new(run.name, peak, peak.column_in(columns)))
+    )
   }
 
   measurements
