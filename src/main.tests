@@ -1,88 +1,10 @@
 // These tests run the real main against a fake reference server, on a simulated network and clock.
-import json
 import server/scenarios {
-  CommandResult, FakeResponse, PeerRequest, Peers, peer_address, run_command, set_peer, write_file,
+  CommandResult, FakeResponse, Peers, peer_address, run_command, set_peer, write_file,
 }
+import ./scenes/fake_server { Entry, Library }
 
-with scenarios
-
-// ## The fake server
-
-data Entry { phase: Text, name: Text, thousandths: Int }
-
-fn usual_entries() -> List<Entry> {
-  [
-    Entry { phase: "DB-5", name: "Limonene", thousandths: 1_030_000 },
-    Entry { phase: "DB-5", name: "1,8-Cineole", thousandths: 1_032_000 },
-    Entry { phase: "DB-5", name: "p-Cymene", thousandths: 1_025_000 },
-    Entry { phase: "DB-5", name: "Linalool", thousandths: 1_099_000 },
-    Entry { phase: "WAX", name: "alpha-Pinene", thousandths: 1_025_000 },
-    Entry { phase: "WAX", name: "Camphene", thousandths: 1_069_000 },
-  ]
-}
-
-shared type Library {
-  entries: List<Entry> = usual_entries(),
-  fixed_response: FakeResponse? = none,
-  broken_phase: Text? = none,
-  broken_ranges: List<(Text, Int)> = [],  // Each is a phase, and an index that its range covers.
-  missing_phase: Text? = none,
-  first_responses: Deque<FakeResponse> = Deque(),
-  asked_at: List<Moment> = [],
-  asked_for: List<Text> = [],
-}
-
-Library is Peers {
-  fn respond(edit self, request: PeerRequest) -> FakeResponse {
-    expect request.route == ["GET", "compounds"]
-    @asked_at.push(request.at)
-    if @first_responses.pop_front() is some(response) { return response }
-    if @fixed_response is some(response) { return response }
-
-    phase = request.query["phase"]
-    @asked_for.push("{phase} {request.query["min"]} to {request.query["max"]}")
-    if @broken_phase == phase { return FakeResponse { status: 500 } }
-    if @missing_phase == phase or not ["DB-5", "DB-1", "DB-17", "WAX"].has(phase) {
-      return FakeResponse { status: 404 }
-    }
-
-    low = request.query["min"].to_int() else panic("min is a number")
-    high = request.query["max"].to_int() else panic("max is a number")
-    if @broken_ranges.any(((broken, index)) => broken == phase and low <= index <= high) {
-      return FakeResponse { status: 500 }
-    }
-
-    compounds = @entries
-      .filter(entry => entry.phase == phase and low * 1000 <= entry.thousandths <= high * 1000)
-      .map(entry => "\{\"name\":{json.quote(entry.name)},\"index\":{decimal(entry.thousandths)}\}")
-    FakeResponse {
-      body: json.object().put("phase", phase).raw_list("compounds", compounds).finish(),
-    }
-  }
-}
-
-fn Library.replace_entries(edit self, take entries: List<Entry>) { @entries = entries }
-
-fn Library.always_answer(edit self, status: Int, body: Str) {
-  @fixed_response = FakeResponse { status, body }
-}
-
-fn Library.break_phase(edit self, phase: Str) { @broken_phase = phase }
-
-// Fails the requests for these hundreds, where 10 stands for the indices from 1000 to 1099.99.
-fn Library.break_hundreds(edit self, hundreds: [(Text, Int)]) {
-  @broken_ranges = hundreds.map(((phase, hundred)) => (phase, hundred * 100 + 50))
-}
-
-fn Library.forget_phase(edit self, phase: Str) { @missing_phase = phase }
-
-fn Library.answer_first(edit self, responses: [FakeResponse]) {
-  for response in responses { @first_responses.push_back(response) }
-}
-
-with Peers = Library {}
-
-fn decimal(thousandths: Int) -> Text { "{thousandths / 1000}.{(thousandths % 1000).zero_pad(3)}" }
+with scenarios, Peers = Library {}
 
 // ## Running the tool
 
@@ -114,7 +36,17 @@ const both_reports = """
 
   """
 
+const terpenes: List<Entry> = [
+  Entry("DB-5", "Limonene", 1030),
+  Entry("DB-5", "1,8-Cineole", 1032),
+  Entry("DB-5", "p-Cymene", 1025),
+  Entry("DB-5", "Linalool", 1099),
+  Entry("WAX", "alpha-Pinene", 1025),
+  Entry("WAX", "Camphene", 1069),
+]
+
 fn with_tool(scene: fn()) {
+  Peers.serve(terpenes)
   scenarios.run(
     main,
     autostart: false,
@@ -166,7 +98,7 @@ test "two columns of one phase share a request, but each has its own ladder" {
 
 test "a compound that's rounded into the window is listed, even at the edge of a band" {
   with_tool(() => {
-    Peers.replace_entries([
+    Peers.serve([
       Entry { phase: "DB-5", name: "too low", thousandths: 989_994 },
       Entry { phase: "DB-5", name: "low", thousandths: 989_995 },
       Entry { phase: "DB-5", name: "high", thousandths: 1_109_994 },
@@ -195,7 +127,7 @@ test "empty rows are skipped in both kinds of file, but still count as lines" {
   ladder_file = january.replace(",6\n", ",6\n,,,,\n")
   run_file = "column,peak,time\n,,\nA,u1,6.6\n  \n\"\", ,,,\n"
   with_tool(() => {
-    Peers.replace_entries([Entry { phase: "DB-5", name: "Limonene", thousandths: 1_030_000 }])
+    Peers.serve([Entry("DB-5", "Limonene", 1030)])
     expect run_one_peak(ladder_file, run_file) == CommandResult { stdout: header + limonene_row }
     expect run_one_peak(ladder_file, run_file + "A,,\n")
       == failure(1, `r.csv: "peak: can't be blank, on line 6"`)
@@ -266,7 +198,8 @@ test "a partial or unfinished reply fails the lookup at once" {
   status = each(206, 202, 203)
   compounds = each("", `{"name":"Limonene","index":1030}`)
   with_tool(() => {
-    Peers.always_answer(status, `{"phase":"DB-5","compounds":[` + compounds + "]\}")
+    body = `{"phase":"DB-5","compounds":[` + compounds + "]\}"
+    Peers.misbehave(:all, FakeResponse { status, body })
     run = run_one_peak()
     expect run.exit_code == 3 and run.stdout == "" and run.stderr.contains("{status}")
     expect Peers.asked_at.size == 1
@@ -275,7 +208,7 @@ test "a partial or unfinished reply fails the lookup at once" {
 
 test "a redirect says to check REFERENCE_URL" {
   with_tool(() => {
-    Peers.always_answer(301, "")
+    Peers.misbehave(:all, FakeResponse { status: 301, body: "" })
     run = run_one_peak()
     expect run.exit_code == 3 and run.stdout == "" and Peers.asked_at.size == 1
     expect run.stderr.contains("301") and run.stderr.contains("REFERENCE_URL")
@@ -285,7 +218,7 @@ test "a redirect says to check REFERENCE_URL" {
 
 test "a null list of compounds is said not to be in README.md's form" {
   with_tool(() => {
-    Peers.always_answer(200, `{"phase":"DB-5","compounds":null}`)
+    Peers.misbehave(:all, FakeResponse { body: `{"phase":"DB-5","compounds":null}` })
     run = run_one_peak()
     expect run.exit_code == 3 and run.stdout == ""
     expect run.stderr.contains("README.md") and not run.stderr.contains("default")
@@ -324,7 +257,7 @@ test "commands that run one after another keep to the rate between them" {
 
 test "a name from the server can't run in a spreadsheet or a terminal" {
   with_tool(() => {
-    Peers.replace_entries([Entry { phase: "WAX", name: "=1+1\u{1b}[2J\n", thousandths: 1_050_000 }])
+    Peers.serve([Entry("WAX", "=1+1\u{1b}[2J\n", 1050)])
     expect run_command("--ladders ladders.csv b.csv").stdout
       == header
         + "b.csv,u1,WAX,2.5,1050.00,candidate,1,\"'=1+1\u{fffd}[2J\u{fffd}\",\"1050.00\",\"0.00\"\n"
@@ -365,26 +298,17 @@ const confirm = "--confirm --ladders l.csv"
 const confirm_header =
   "sample,run,peak,phase,time,index,result,rank,candidate,reference,distance,overall,score\n"
 
-// Each entry is a phase, a compound and its index.
-fn serve(entries: [(Str, Str, Int)]) {
-  Peers.replace_entries(entries.map(((phase, name, index)) => Entry {
-    phase,
-    name,
-    thousandths: index * 1000,
-  }))
-}
-
 fn with_two_samples(scene: fn()) {
   with_tool(() => {
-    serve([
-      ("DB-5", "Cymene", 1025),
-      ("DB-5", "Limonene", 1030),
-      ("DB-5", "Cineole", 1032),
-      ("WAX", "Myrcene", 1180),
-      ("WAX", "Limonene", 1198),
-      ("WAX", "Cineole", 1211),
-      ("WAX", "Cymene", 1270),
-      ("DB-17", "Cineole", 1120),
+    Peers.serve([
+      Entry("DB-5", "Cymene", 1025),
+      Entry("DB-5", "Limonene", 1030),
+      Entry("DB-5", "Cineole", 1032),
+      Entry("WAX", "Myrcene", 1180),
+      Entry("WAX", "Limonene", 1198),
+      Entry("WAX", "Cineole", 1211),
+      Entry("WAX", "Cymene", 1270),
+      Entry("DB-17", "Cineole", 1120),
     ])
     write_file("l.csv", four_ladders)
     write_file("a.csv", "sample,column,peak,time\noil,A,u1,6.6\noil,A,u2,7.3\n")
@@ -462,14 +386,14 @@ test "a measurement outside its ladder keeps its row, but takes no part in confi
 
 test "a tie goes by name, a repeated listing is kept, and two spellings don't match" {
   with_two_samples(() => {
-    serve([
-      ("DB-5", "Y", 1030),
-      ("DB-5", "z", 1030),
-      ("DB-5", "X", 1031),
-      ("DB-5", "X", 1026),
-      ("WAX", "Y", 1206),
-      ("WAX", "X", 1197),
-      ("WAX", "Z", 1200),
+    Peers.serve([
+      Entry("DB-5", "Y", 1030),
+      Entry("DB-5", "z", 1030),
+      Entry("DB-5", "X", 1031),
+      Entry("DB-5", "X", 1026),
+      Entry("WAX", "Y", 1206),
+      Entry("WAX", "X", 1197),
+      Entry("WAX", "Z", 1200),
     ])
     expect confirm_run("column,peak,time\nA,u1,6.6\nB,u1,4\n") == confirm_report("""
       r.csv,r.csv,u1,DB-5,6.6,1030.00,confirmed,3,X,1031.00,1.00,1,10.00
@@ -514,7 +438,7 @@ test "if one phase's lookup fails there's no report, even if the others agree" {
   (files, phase) = each(("a.csv b.csv", "WAX"), ("r.csv", "DB-17"))
   with_two_samples(() => {
     write_file("r.csv", "column,peak,time\nA,u1,6.6\nB,u1,4.06\nC,u1,2.1\n")
-    Peers.break_phase(phase)
+    Peers.misbehave(:on_phase(phase), FakeResponse { status: 500 })
     run = run_command("{confirm} {files}")
     expect run.exit_code == 3 and run.stdout == ""
     expect run == run_command("--ladders l.csv {files}")
@@ -532,7 +456,7 @@ test "whatever fails, the report of unknowns is whole or isn't printed" {
 
 test "names that are printed alike aren't matched, and a sample's name is made safe" {
   with_two_samples(() => {
-    serve([("DB-5", "x\u{1}", 1030), ("WAX", "x\u{2}", 1200)])
+    Peers.serve([Entry("DB-5", "x\u{1}", 1030), Entry("WAX", "x\u{2}", 1200)])
     expect confirm_run(
       "sample,column,peak,time\no\u{1},A,u1,6.6\no\u{2},A,u1,9\no\u{1},B,u1,4\n=1,A,u1,9\n"
     ).stdout
@@ -596,13 +520,13 @@ const not_known = "the server doesn't know that phase, or its URL is wrong (404)
 // r.csv has `rows`, and the server doesn't know column C's phase.
 fn with_batch(rows: Str, scene: fn()) {
   with_tool(() => {
-    serve([
-      ("DB-5", "Limonene", 1030),
-      ("DB-5", "Cineole", 1032),
-      ("DB-5", "Camphor", 1145),
-      ("WAX", "Limonene", 1198),
+    Peers.serve([
+      Entry("DB-5", "Limonene", 1030),
+      Entry("DB-5", "Cineole", 1032),
+      Entry("DB-5", "Camphor", 1145),
+      Entry("WAX", "Limonene", 1198),
     ])
-    Peers.forget_phase("DB-17")
+    Peers.misbehave(:on_phase("DB-17"), FakeResponse { status: 404 })
     write_file("l.csv", three_ladders)
     write_file("r.csv", "column,peak,time\n{rows}")
     scene()
@@ -789,7 +713,11 @@ const two_ladders = """
 // Unless a test writes another, r.csv has a peak at limonene's index and one at camphor's.
 fn with_two_peaks(scene: fn()) {
   with_tool(() => {
-    serve([("DB-5", "Limonene", 1030), ("DB-5", "Camphor", 1145), ("WAX", "Limonene", 1198)])
+    Peers.serve([
+      Entry("DB-5", "Limonene", 1030),
+      Entry("DB-5", "Camphor", 1145),
+      Entry("WAX", "Limonene", 1198),
+    ])
     write_file("l.csv", two_ladders)
     write_file("r.csv", "column,peak,time\nA,u1,6.6\nA,u2,8.9\n")
     scene()
@@ -965,12 +893,12 @@ test "nothing is sent during a pause, whichever try it came with" (replies: [(Re
 const mixed_unknowns = "column,peak,time\nA,u1,6.6\nA,u2,8.9\nB,u1,4.06\n"
 
 fn serve_cineole_at_the_edges() {
-  serve([
-    ("DB-5", "Limonene", 1030),
-    ("DB-5", "Cineole", 1040),
-    ("DB-5", "Camphor", 1145),
-    ("WAX", "Limonene", 1198),
-    ("WAX", "Cineole", 1236),
+  Peers.serve([
+    Entry("DB-5", "Limonene", 1030),
+    Entry("DB-5", "Cineole", 1040),
+    Entry("DB-5", "Camphor", 1145),
+    Entry("WAX", "Limonene", 1198),
+    Entry("WAX", "Cineole", 1236),
   ])
 }
 
@@ -994,7 +922,8 @@ test "unknowns whose rows are mixed are looked up in the file's order, and repor
 test "messages go by the file's order, and rows by unknown" {
   with_two_peaks(() => {
     serve_cineole_at_the_edges()
-    Peers.break_hundreds([("DB-5", 11), ("WAX", 12)])
+    Peers.misbehave(:in_hundred("DB-5", 11), FakeResponse { status: 500 })
+    Peers.misbehave(:on_phase("WAX"), FakeResponse { status: 500 })
     stopped = confirm_run(mixed_unknowns)
     expect stopped.exit_code == 3 and stopped.stdout == ""
     expect peaks_named(stopped) == ["u2"] and Peers.asked_at.size == 2
@@ -1147,7 +1076,7 @@ test "matches a simple model" (
   }
 
   with_tool(() => {
-    Peers.replace_entries(entries)
+    Peers.serve(entries)
     write_file("ladders.csv", model_ladders())
     write_file("run.csv", run_file)
     expect run_command("--ladders ladders.csv run.csv") == CommandResult { stdout: expected }
@@ -1182,8 +1111,11 @@ test "--keep-going matches the model, whichever requests fail" (
   }
 
   with_tool(() => {
-    Peers.replace_entries(entries)
-    Peers.break_hundreds(failing)
+    Peers.serve(entries)
+    for (phase, hundred) in failing {
+      Peers.misbehave(:in_hundred(phase, hundred), FakeResponse { status: 500 })
+    }
+
     write_file("ladders.csv", model_ladders())
     write_file("run.csv", run_file)
     run = run_command("--keep-going --ladders ladders.csv run.csv")
@@ -1328,7 +1260,7 @@ fn without_repeats(rows: [Drawn]) -> List<Drawn> {
 }
 
 fn serve_near_c11(known: [(Setup, Letter, Nearby)]) {
-  Peers.replace_entries(known.map(((setup, letter, step)) => Entry {
+  Peers.serve(known.map(((setup, letter, step)) => Entry {
     phase: setup.phase,
     name: letter.name,
     thousandths: 1_100_000 + 1_510 * step,
@@ -1383,7 +1315,8 @@ test "--confirm with --keep-going matches the plain report, crossed by hand" (
   rows = without_repeats(drawn.sorted_by(row => row.source is :unnamed))
   with_tool(() => {
     serve_near_c11(known)
-    Peers.break_hundreds([("{broken.phase}", if is_below_c11 { 10 } else { 11 })])
+    hundred = if is_below_c11 { 10 } else { 11 }
+    Peers.misbehave(:in_hundred(broken.phase, hundred), FakeResponse { status: 500 })
     write_file("l.csv", model_ladders())
     write_runs(rows)
     plain = run_command("--keep-going --ladders l.csv a.csv b.csv")
