@@ -8,33 +8,66 @@ with scenarios, Peers = Library {}
 
 // ## Running the tool
 
+// Columns A and D share a phase.
 const ladders = """
   column,phase,polarity,carbons,time
   A,DB-5,nonpolar,10,6
   A,DB-5,nonpolar,11,8
-  A,DB-5,nonpolar,12,11
+  A,DB-5,nonpolar,12,10
   B,WAX,polar,10,2
-  B,WAX,polar,11,3
+  B,WAX,polar,14,6
+  C,DB-17,midpolar,10,1
+  C,DB-17,midpolar,12,3
+  D,DB-5,nonpolar,10,5
+  D,DB-5,nonpolar,11,7
+
   """
 
-const january = "column,phase,polarity,carbons,time\nA,DB-5,nonpolar,10,6\nA,DB-5,nonpolar,11,8\n"
-const one_peak = "column,peak,time\nA,u1,6.6\n"
+const usual_entries: List<Entry> = [
+  Entry("DB-5", "Limonene", 1030),
+  Entry("DB-5", "Camphor", 1145),
+  Entry("WAX", "Limonene", 1198),
+]
 
+// Runs `scene` with `ladders` in l.csv, and with a server that knows `entries`. Until a test writes
+// another, r.csv has a peak at limonene's index and one at camphor's.
+fn with_tool(entries: [Entry] = usual_entries, scene: fn()) {
+  Peers.serve(copy entries)
+  scenarios.run(
+    main,
+    autostart: false,
+    settings: ["REFERENCE_URL={peer_address("reference")}"],
+    files: [("l.csv", ladders), ("r.csv", "column,peak,time\nA,u1,6.6\nA,u2,8.9\n")],
+    scene,
+  )
+}
+
+// The three usual command lines.
+const plain = "--ladders l.csv r.csv"
+const confirm = "--confirm {plain}"
+const keep_going = "--keep-going {plain}"
+
+// Writes r.csv, and runs the command.
+fn run_on(run_file: Str, arguments: Str = plain) -> CommandResult {
+  write_file("r.csv", run_file)
+  run_command(arguments)
+}
+
+const run_header = "column,peak,time\n"
 const header = "run,peak,phase,time,index,result,rank,candidate,reference,distance\n"
+
+const confirm_header =
+  "sample,run,peak,phase,time,index,result,rank,candidate,reference,distance,overall,score\n"
+
+// The rows for the usual r.csv.
 const limonene_row = "r.csv,u1,DB-5,6.6,1030.00,candidate,1,Limonene,1030.00,0.00\n"
-const both_runs = "--ladders ladders.csv a.csv b.csv"
+const camphor_row = "r.csv,u2,DB-5,8.9,1145.00,candidate,1,Camphor,1145.00,0.00\n"
 
-const both_reports = """
-  a.csv,u1,DB-5,6.62,1031.00,candidate,1,"1,8-Cineole",1032.00,1.00
-  a.csv,u1,DB-5,6.62,1031.00,candidate,2,Limonene,1030.00,1.00
-  a.csv,u1,DB-5,6.62,1031.00,candidate,3,p-Cymene,1025.00,6.00
-  a.csv,u2,DB-5,7.3,1065.00,no candidates,,,,
-  a.csv,u3,DB-5,8.06,1102.00,candidate,1,Linalool,1099.00,3.00
-  a.csv,u4,DB-5,20,,outside ladder,,,,
-  b.csv,u1,WAX,2.5,1050.00,candidate,1,Camphene,1069.00,19.00
-  b.csv,u1,WAX,2.5,1050.00,candidate,2,alpha-Pinene,1025.00,25.00
+fn failure(exit_code: u8, message: Str) -> CommandResult {
+  CommandResult { exit_code, stderr: "peak-lookup: {message}\n" }
+}
 
-  """
+// ## Tests
 
 const terpenes: List<Entry> = [
   Entry("DB-5", "Limonene", 1030),
@@ -45,51 +78,41 @@ const terpenes: List<Entry> = [
   Entry("WAX", "Camphene", 1069),
 ]
 
-fn with_tool(scene: fn()) {
-  Peers.serve(terpenes)
-  scenarios.run(
-    main,
-    autostart: false,
-    settings: ["REFERENCE_URL={peer_address("reference")}"],
-    files: [
-      ("ladders.csv", ladders),
-      ("a.csv", "column,peak,time\nA,u1,6.62\nA,u2,7.3\nA,u3,8.06\nA,u4,20\n"),
-      ("b.csv", "column,peak,time\nB,u1,2.5\n"),
-    ],
-    scene,
-  )
+// Writes two runs that take three requests, and returns the command line for them.
+fn write_two_runs() -> Str {
+  write_file("a.csv", run_header + "A,u1,6.62\nA,u2,7.3\nA,u3,8.04\nA,u4,20\n")
+  write_file("b.csv", run_header + "B,u1,2.5\n")
+  "--ladders l.csv a.csv b.csv"
 }
 
-// By default, this looks up one peak at limonene's index.
-fn run_one_peak(ladder_file: Str = january, run_file: Str = one_peak) -> CommandResult {
-  write_file("l.csv", ladder_file)
-  write_file("r.csv", run_file)
-  run_command("--ladders l.csv r.csv")
-}
+const both_reports = """
+  a.csv,u1,DB-5,6.62,1031.00,candidate,1,"1,8-Cineole",1032.00,1.00
+  a.csv,u1,DB-5,6.62,1031.00,candidate,2,Limonene,1030.00,1.00
+  a.csv,u1,DB-5,6.62,1031.00,candidate,3,p-Cymene,1025.00,6.00
+  a.csv,u2,DB-5,7.3,1065.00,no candidates,,,,
+  a.csv,u3,DB-5,8.04,1102.00,candidate,1,Linalool,1099.00,3.00
+  a.csv,u4,DB-5,20,,outside ladder,,,,
+  b.csv,u1,WAX,2.5,1050.00,candidate,1,Camphene,1069.00,19.00
+  b.csv,u1,WAX,2.5,1050.00,candidate,2,alpha-Pinene,1025.00,25.00
 
-fn failure(exit_code: u8, message: Str) -> CommandResult {
-  CommandResult { exit_code, stderr: "peak-lookup: {message}\n" }
-}
-
-// ## Tests
+  """
 
 test "it reports each peak of each run, with a request for each phase and band" {
-  with_tool(() => {
-    expect run_command(both_runs) == CommandResult { stdout: header + both_reports }
+  with_tool(terpenes, () => {
+    expect run_command(write_two_runs()) == CommandResult { stdout: header + both_reports }
     expect Peers.asked_at.size == 3
   })
 }
 
 test "two columns of one phase share a request, but each has its own ladder" {
-  with_tool(() => {
-    write_file("ladders.csv", ladders + "\nC,DB-5,nonpolar,10,5\nC,DB-5,nonpolar,11,7\n")
-    write_file("a.csv", "column,peak,time\nA,u1,7\nC,u2,6.98\nA,u3,5.3\nC,u4,5.3\nC,u5,7.3\n")
-    expect run_command("--ladders ladders.csv a.csv").stdout == header + """
-      a.csv,u1,DB-5,7,1050.00,no candidates,,,,
-      a.csv,u2,DB-5,6.98,1099.00,candidate,1,Linalool,1099.00,0.00
-      a.csv,u3,DB-5,5.3,,outside ladder,,,,
-      a.csv,u4,DB-5,5.3,1015.00,candidate,1,p-Cymene,1025.00,10.00
-      a.csv,u5,DB-5,7.3,,outside ladder,,,,
+  with_tool(terpenes, () => {
+    run = run_on(run_header + "A,u1,7\nD,u2,6.98\nA,u3,5.3\nD,u4,5.3\nD,u5,7.3\n")
+    expect run.stdout == header + """
+      r.csv,u1,DB-5,7,1050.00,no candidates,,,,
+      r.csv,u2,DB-5,6.98,1099.00,candidate,1,Linalool,1099.00,0.00
+      r.csv,u3,DB-5,5.3,,outside ladder,,,,
+      r.csv,u4,DB-5,5.3,1015.00,candidate,1,p-Cymene,1025.00,10.00
+      r.csv,u5,DB-5,7.3,,outside ladder,,,,
 
       """
     expect Peers.asked_at.size == 1
@@ -97,77 +120,71 @@ test "two columns of one phase share a request, but each has its own ladder" {
 }
 
 test "a compound that's rounded into the window is listed, even at the edge of a band" {
-  with_tool(() => {
-    Peers.serve([
-      Entry { phase: "DB-5", name: "too low", thousandths: 989_994 },
-      Entry { phase: "DB-5", name: "low", thousandths: 989_995 },
-      Entry { phase: "DB-5", name: "high", thousandths: 1_109_994 },
-      Entry { phase: "DB-5", name: "too high", thousandths: 1_109_995 },
-    ])
-    write_file("a.csv", "column,peak,time\nA,u1,6\nA,u2,7.9998\n")
-    expect run_command("--ladders ladders.csv a.csv").stdout
+  entries = [
+    Entry { phase: "DB-5", name: "too low", thousandths: 989_994 },
+    Entry { phase: "DB-5", name: "low", thousandths: 989_995 },
+    Entry { phase: "DB-5", name: "high", thousandths: 1_109_994 },
+    Entry { phase: "DB-5", name: "too high", thousandths: 1_109_995 },
+  ]
+  with_tool(entries, () => {
+    expect run_on(run_header + "A,u1,6\nA,u2,7.9998\n").stdout
       == header
-        + "a.csv,u1,DB-5,6,1000.00,candidate,1,low,990.00,10.00\n"
-        + "a.csv,u2,DB-5,7.9998,1099.99,candidate,1,high,1109.99,10.00\n"
+        + "r.csv,u1,DB-5,6,1000.00,candidate,1,low,990.00,10.00\n"
+        + "r.csv,u2,DB-5,7.9998,1099.99,candidate,1,high,1109.99,10.00\n"
   })
 }
 
 test "a bad file stops it before any request" {
   with_tool(() => {
-    write_file("c.csv", "column,peak,time\nC,u1,2.5\n")
-    expect run_command("{both_runs} c.csv") == failure(1, "c.csv: line 2: column C has no ladder")
-    expect run_command("{both_runs} d.csv") == failure(1, "\"d.csv\": no such file or folder")
-    expect run_command("--ladders a.csv b.csv")
-      == failure(1, "a.csv: a heading is missing: phase (cells must be separated by commas)")
+    write_file("c.csv", "column,peak,time\nZ,u1,2.5\n")
+    expect run_command("{plain} c.csv") == failure(1, "c.csv: line 2: column Z has no ladder")
+    expect run_command("{plain} d.csv") == failure(1, "\"d.csv\": no such file or folder")
+    expect run_command("--ladders c.csv r.csv")
+      == failure(1, "c.csv: a heading is missing: phase (cells must be separated by commas)")
     expect Peers.asked_at.is_empty()
   })
 }
 
 test "empty rows are skipped in both kinds of file, but still count as lines" {
-  ladder_file = january.replace(",6\n", ",6\n,,,,\n")
   run_file = "column,peak,time\n,,\nA,u1,6.6\n  \n\"\", ,,,\n"
   with_tool(() => {
-    Peers.serve([Entry("DB-5", "Limonene", 1030)])
-    expect run_one_peak(ladder_file, run_file) == CommandResult { stdout: header + limonene_row }
-    expect run_one_peak(ladder_file, run_file + "A,,\n")
-      == failure(1, `r.csv: "peak: can't be blank, on line 6"`)
-    expect run_one_peak(ladder_file, "column,peak,time,area\n,,,100\n")
+    write_file("l.csv", ladders.replace(",6\n", ",6\n,,,,\n"))
+    expect run_on(run_file) == CommandResult { stdout: header + limonene_row }
+    expect run_on(run_file + "A,,\n") == failure(1, `r.csv: "peak: can't be blank, on line 6"`)
+    expect run_on("column,peak,time,area\n,,,100\n")
       == failure(1, `r.csv: "column: can't be blank, on line 2"`)
   })
 }
 
 test "a file that's separated by semicolons is told to use commas" {
   with_tool(() => {
-    run = run_one_peak(run_file: "column;peak;time\nA;u1;6,6\n")
+    run = run_on("column;peak;time\nA;u1;6,6\n")
     expect run.exit_code == 1 and run.stdout == "" and run.stderr.contains("commas")
   })
 }
 
 test "a bad command line or setting exits with 2" {
   with_tool(() => {
-    expect run_command(each("a.csv", "--ladders ladders.csv", "{both_runs} --rate 0")).exit_code
-      == 2
-    expect run_command("REFERENCE_URL= {both_runs}") == failure(2, "REFERENCE_URL isn't set")
-    expect run_command("REFERENCE_URL=ftp://x {both_runs}").exit_code == 2
+    expect run_command(each("r.csv", "--ladders l.csv", "{plain} --rate 0")).exit_code == 2
+    expect run_command("REFERENCE_URL= {plain}") == failure(2, "REFERENCE_URL isn't set")
+    expect run_command("REFERENCE_URL=ftp://x {plain}").exit_code == 2
   })
 }
 
 test "an option that's given twice is refused, before any file or setting is read" {
   (arguments, option) = each(
-    ("--ladders jan.csv --ladders feb.csv r.csv", "--ladders"),
-    ("--ladders=jan.csv r.csv --ladders jan.csv", "--ladders"),
-    ("--ladders missing.csv --ladders jan.csv r.csv", "--ladders"),
-    ("--ladders jan.csv --ladders missing.csv missing.csv", "--ladders"),
-    ("--rate 1 --ladders jan.csv --rate 100 r.csv", "--rate"),
-    ("--rate=5 --rate=5 --ladders jan.csv r.csv", "--rate"),
-    ("--confirm --ladders jan.csv --confirm r.csv", "--confirm"),
-    ("--keep-going --ladders jan.csv --keep-going r.csv", "--keep-going"),
-    ("--confirm --keep-going --ladders jan.csv --confirm r.csv", "--confirm"),
+    ("--ladders l.csv --ladders feb.csv r.csv", "--ladders"),
+    ("--ladders=l.csv r.csv --ladders l.csv", "--ladders"),
+    ("--ladders missing.csv --ladders l.csv r.csv", "--ladders"),
+    ("--ladders l.csv --ladders missing.csv missing.csv", "--ladders"),
+    ("--rate 1 --ladders l.csv --rate 100 r.csv", "--rate"),
+    ("--rate=5 --rate=5 --ladders l.csv r.csv", "--rate"),
+    ("--confirm --ladders l.csv --confirm r.csv", "--confirm"),
+    ("--keep-going --ladders l.csv --keep-going r.csv", "--keep-going"),
+    ("--confirm --keep-going --ladders l.csv --confirm r.csv", "--confirm"),
   )
   with_tool(() => {
-    write_file("jan.csv", january)
-    write_file("feb.csv", january.replace(",6\n", ",5.4\n").replace(",8\n", ",7.4\n"))
-    write_file("r.csv", one_peak)
+    write_file("feb.csv", ladders.replace(",6\n", ",5.4\n").replace(",8\n", ",7.4\n"))
     run = run_command(each("", "REFERENCE_URL= ") + arguments)
     expect run.exit_code == 2 and run.stdout == ""
     expect run.stderr.contains("{option} was given twice")
@@ -177,17 +194,17 @@ test "an option that's given twice is refused, before any file or setting is rea
 
 test "a run that's named twice is reported twice" {
   with_tool(() => {
-    rows = run_command("--ladders ladders.csv b.csv").stdout.trim_prefix(header)
+    rows = run_command(plain).stdout.trim_prefix(header)
     expect rows.lines().size == 2
-    expect run_command("--ladders ladders.csv b.csv b.csv")
-      == CommandResult { stdout: header + rows + rows }
+    expect run_command("{plain} r.csv") == CommandResult { stdout: header + rows + rows }
   })
 }
 
 test "a lookup that fails prints no report, even of the earlier peaks" {
   with_tool(() => {
-    write_file("ladders.csv", ladders.replace("WAX", "WAXX"))
-    expect run_command(both_runs) == failure(
+    write_file("l.csv", ladders.replace("WAX", "WAXX"))
+    write_file("b.csv", run_header + "B,u1,2.5\n")
+    expect run_command("{plain} b.csv") == failure(
       3,
       "can't look up u1 of b.csv on WAXX: the server doesn't know that phase, or its URL is wrong (404)",
     )
@@ -200,7 +217,7 @@ test "a partial or unfinished reply fails the lookup at once" {
   with_tool(() => {
     body = `{"phase":"DB-5","compounds":[` + compounds + "]\}"
     Peers.misbehave(:all, FakeResponse { status, body })
-    run = run_one_peak()
+    run = run_command(plain)
     expect run.exit_code == 3 and run.stdout == "" and run.stderr.contains("{status}")
     expect Peers.asked_at.size == 1
   })
@@ -209,7 +226,7 @@ test "a partial or unfinished reply fails the lookup at once" {
 test "a redirect says to check REFERENCE_URL" {
   with_tool(() => {
     Peers.misbehave(:all, FakeResponse { status: 301, body: "" })
-    run = run_one_peak()
+    run = run_command(plain)
     expect run.exit_code == 3 and run.stdout == "" and Peers.asked_at.size == 1
     expect run.stderr.contains("301") and run.stderr.contains("REFERENCE_URL")
     expect not run.stderr.contains("max_redirects")
@@ -219,7 +236,7 @@ test "a redirect says to check REFERENCE_URL" {
 test "a null list of compounds is said not to be in README.md's form" {
   with_tool(() => {
     Peers.misbehave(:all, FakeResponse { body: `{"phase":"DB-5","compounds":null}` })
-    run = run_one_peak()
+    run = run_command(plain)
     expect run.exit_code == 3 and run.stdout == ""
     expect run.stderr.contains("README.md") and not run.stderr.contains("default")
   })
@@ -227,10 +244,9 @@ test "a null list of compounds is said not to be in README.md's form" {
 
 test "it sends five requests a second by default" {
   with_tool(() => {
-    write_file("ladders.csv", ladders + "\nA,DB-5,nonpolar,30,29\n")
-    peaks = List.filled_by(12, i => "A,u,{11 + i}\n")
-    write_file("a.csv", "column,peak,time\n" + peaks.join(""))
-    expect run_command("--ladders ladders.csv a.csv").exit_code == 0
+    write_file("l.csv", ladders + "A,DB-5,nonpolar,30,28\n")
+    peaks = List.filled_by(12, i => "A,u,{10 + i}\n")
+    expect run_on(run_header + peaks.join("")).exit_code == 0
     times = Peers.asked_at
     expect times.size == 12 and times[4] - times[0] < 1s
     for i in 5..12 { expect times[i] - times[i - 5] >= 1s }
@@ -239,7 +255,7 @@ test "it sends five requests a second by default" {
 
 test "--rate spaces the requests" {
   with_tool(() => {
-    expect run_command("{both_runs} --rate 1").exit_code == 0
+    expect run_on(run_header + "A,u1,6.6\nA,u2,8.9\nB,u3,2.5\n", "{plain} --rate 1").exit_code == 0
     times = Peers.asked_at
     expect times[1] - times[0] >= 1s and times[2] - times[1] >= 1s
   })
@@ -248,7 +264,7 @@ test "--rate spaces the requests" {
 test "commands that run one after another keep to the rate between them" {
   with_tool(() => {
     for _ in 0..2 {
-      expect run_command("--ladders ladders.csv b.csv --rate 1").exit_code == 0
+      expect run_on(run_header + "B,u1,2.5\n", "{plain} --rate 1").exit_code == 0
     }
 
     expect Peers.asked_at[1] - Peers.asked_at[0] >= 1s
@@ -256,16 +272,16 @@ test "commands that run one after another keep to the rate between them" {
 }
 
 test "a name from the server can't run in a spreadsheet or a terminal" {
-  with_tool(() => {
-    Peers.serve([Entry("WAX", "=1+1\u{1b}[2J\n", 1050)])
-    expect run_command("--ladders ladders.csv b.csv").stdout
+  with_tool([Entry("WAX", "=1+1\u{1b}[2J\n", 1050)], () => {
+    expect run_on(run_header + "B,u1,2.5\n").stdout
       == header
-        + "b.csv,u1,WAX,2.5,1050.00,candidate,1,\"'=1+1\u{fffd}[2J\u{fffd}\",\"1050.00\",\"0.00\"\n"
+        + "r.csv,u1,WAX,2.5,1050.00,candidate,1,\"'=1+1\u{fffd}[2J\u{fffd}\",\"1050.00\",\"0.00\"\n"
   })
 }
 
 test "whatever fails, the report is whole or isn't printed" {
-  with_tool(() => {
+  with_tool(terpenes, () => {
+    both_runs = write_two_runs()
     set_peer("reference", :flaky(30))
     run = simulate(() => run_command(both_runs))
     if run.exit_code == 0 {
@@ -281,54 +297,34 @@ test "whatever fails, the report is whole or isn't printed" {
 
 // ## Confirming
 
-const four_ladders = """
-  column,phase,polarity,carbons,time
-  A,DB-5,nonpolar,10,6
-  A,DB-5,nonpolar,11,8
-  B,WAX,polar,10,2
-  B,WAX,polar,14,6
-  C,DB-17,midpolar,10,1
-  C,DB-17,midpolar,12,3
-  D,DB-5,nonpolar,10,5
-  D,DB-5,nonpolar,11,7
-  """
+const on_three_phases: List<Entry> = [
+  Entry("DB-5", "Cymene", 1025),
+  Entry("DB-5", "Limonene", 1030),
+  Entry("DB-5", "Cineole", 1032),
+  Entry("WAX", "Myrcene", 1180),
+  Entry("WAX", "Limonene", 1198),
+  Entry("WAX", "Cineole", 1211),
+  Entry("WAX", "Cymene", 1270),
+  Entry("DB-17", "Cineole", 1120),
+]
 
-const confirm = "--confirm --ladders l.csv"
+const two_samples = "--confirm --ladders l.csv a.csv b.csv"
 
-const confirm_header =
-  "sample,run,peak,phase,time,index,result,rank,candidate,reference,distance,overall,score\n"
-
-fn with_two_samples(scene: fn()) {
-  with_tool(() => {
-    Peers.serve([
-      Entry("DB-5", "Cymene", 1025),
-      Entry("DB-5", "Limonene", 1030),
-      Entry("DB-5", "Cineole", 1032),
-      Entry("WAX", "Myrcene", 1180),
-      Entry("WAX", "Limonene", 1198),
-      Entry("WAX", "Cineole", 1211),
-      Entry("WAX", "Cymene", 1270),
-      Entry("DB-17", "Cineole", 1120),
-    ])
-    write_file("l.csv", four_ladders)
-    write_file("a.csv", "sample,column,peak,time\noil,A,u1,6.6\noil,A,u2,7.3\n")
-    write_file("b.csv", "sample,column,peak,time\nmint,B,u1,4.7\noil,B,u1,4.06\n")
-    scene()
-  })
+fn write_two_samples() {
+  write_file("a.csv", "sample,column,peak,time\noil,A,u1,6.6\noil,A,u2,7.3\n")
+  write_file("b.csv", "sample,column,peak,time\nmint,B,u1,4.7\noil,B,u1,4.06\n")
 }
 
-fn confirm_run(run_file: Str) -> CommandResult {
-  write_file("r.csv", run_file)
-  run_command("{confirm} r.csv")
-}
+fn confirm_run(run_file: Str) -> CommandResult { run_on(run_file, confirm) }
 
 fn confirm_report(rows: Str) -> CommandResult {
   CommandResult { stdout: "{confirm_header}{rows}\n" }
 }
 
 test "--confirm pairs a sample's peaks across files, with no extra request" {
-  with_two_samples(() => {
-    expect run_command("{confirm} a.csv b.csv") == confirm_report("""
+  with_tool(on_three_phases, () => {
+    write_two_samples()
+    expect run_command(two_samples) == confirm_report("""
       oil,a.csv,u1,DB-5,6.6,1030.00,confirmed,1,Limonene,1030.00,0.00,1,13.33
       oil,b.csv,u1,WAX,4.06,1206.00,confirmed,2,Limonene,1198.00,8.00,1,13.33
       oil,a.csv,u1,DB-5,6.6,1030.00,confirmed,2,Cineole,1032.00,2.00,2,18.33
@@ -343,8 +339,8 @@ test "--confirm pairs a sample's peaks across files, with no extra request" {
 }
 
 test "a compound has to be on all three phases to be confirmed" {
-  with_two_samples(() => {
-    expect confirm_run("column,peak,time\nB,u1,4.06\nC,u1,2.1\nA,u1,6.6\n") == confirm_report("""
+  with_tool(on_three_phases, () => {
+    expect confirm_run(run_header + "B,u1,4.06\nC,u1,2.1\nA,u1,6.6\n") == confirm_report("""
       r.csv,r.csv,u1,WAX,4.06,1206.00,confirmed,1,Cineole,1211.00,5.00,1,28.89
       r.csv,r.csv,u1,DB-17,2.1,1110.00,confirmed,1,Cineole,1120.00,10.00,1,28.89
       r.csv,r.csv,u1,DB-5,6.6,1030.00,confirmed,2,Cineole,1032.00,2.00,1,28.89
@@ -357,8 +353,8 @@ test "a compound has to be on all three phases to be confirmed" {
 }
 
 test "a phase with no candidates leaves all the others unconfirmed" {
-  with_two_samples(() => {
-    expect confirm_run("column,peak,time\nB,u1,4.06\nC,u1,1.1\nA,u1,6.6\n") == confirm_report("""
+  with_tool(on_three_phases, () => {
+    expect confirm_run(run_header + "B,u1,4.06\nC,u1,1.1\nA,u1,6.6\n") == confirm_report("""
       r.csv,r.csv,u1,WAX,4.06,1206.00,unconfirmed,1,Cineole,1211.00,5.00,,
       r.csv,r.csv,u1,WAX,4.06,1206.00,unconfirmed,2,Limonene,1198.00,8.00,,
       r.csv,r.csv,u1,WAX,4.06,1206.00,unconfirmed,3,Myrcene,1180.00,26.00,,
@@ -371,8 +367,8 @@ test "a phase with no candidates leaves all the others unconfirmed" {
 }
 
 test "a measurement outside its ladder keeps its row, but takes no part in confirming" {
-  with_two_samples(() => {
-    expect confirm_run("column,peak,time\nB,u1,4.06\nC,u1,9\nA,u1,6.6\n") == confirm_report("""
+  with_tool(on_three_phases, () => {
+    expect confirm_run(run_header + "B,u1,4.06\nC,u1,9\nA,u1,6.6\n") == confirm_report("""
       r.csv,r.csv,u1,WAX,4.06,1206.00,confirmed,2,Limonene,1198.00,8.00,1,13.33
       r.csv,r.csv,u1,DB-5,6.6,1030.00,confirmed,1,Limonene,1030.00,0.00,1,13.33
       r.csv,r.csv,u1,WAX,4.06,1206.00,confirmed,1,Cineole,1211.00,5.00,2,18.33
@@ -385,17 +381,17 @@ test "a measurement outside its ladder keeps its row, but takes no part in confi
 }
 
 test "a tie goes by name, a repeated listing is kept, and two spellings don't match" {
-  with_two_samples(() => {
-    Peers.serve([
-      Entry("DB-5", "Y", 1030),
-      Entry("DB-5", "z", 1030),
-      Entry("DB-5", "X", 1031),
-      Entry("DB-5", "X", 1026),
-      Entry("WAX", "Y", 1206),
-      Entry("WAX", "X", 1197),
-      Entry("WAX", "Z", 1200),
-    ])
-    expect confirm_run("column,peak,time\nA,u1,6.6\nB,u1,4\n") == confirm_report("""
+  entries = [
+    Entry("DB-5", "Y", 1030),
+    Entry("DB-5", "z", 1030),
+    Entry("DB-5", "X", 1031),
+    Entry("DB-5", "X", 1026),
+    Entry("WAX", "Y", 1206),
+    Entry("WAX", "X", 1197),
+    Entry("WAX", "Z", 1200),
+  ]
+  with_tool(entries, () => {
+    expect confirm_run(run_header + "A,u1,6.6\nB,u1,4\n") == confirm_report("""
       r.csv,r.csv,u1,DB-5,6.6,1030.00,confirmed,3,X,1031.00,1.00,1,10.00
       r.csv,r.csv,u1,DB-5,6.6,1030.00,confirmed,4,X,1026.00,4.00,1,10.00
       r.csv,r.csv,u1,WAX,4,1200.00,confirmed,2,X,1197.00,3.00,1,10.00
@@ -426,9 +422,10 @@ test "--confirm refuses a repeated measurement or a bad sample, before any reque
       `r.csv: "two columns have the same name, on line 1"`,
     ),
   )
-  with_two_samples(() => {
+  with_tool(on_three_phases, () => {
+    write_two_samples()
     write_file("r.csv", run_file)
-    expect run_command("{confirm} {files}") == failure(1, message)
+    expect run_command("--confirm --ladders l.csv {files}") == failure(1, message)
     expect Peers.asked_at.is_empty()
     expect run_command("--ladders l.csv {files}").exit_code == 0
   })
@@ -436,37 +433,38 @@ test "--confirm refuses a repeated measurement or a bad sample, before any reque
 
 test "if one phase's lookup fails there's no report, even if the others agree" {
   (files, phase) = each(("a.csv b.csv", "WAX"), ("r.csv", "DB-17"))
-  with_two_samples(() => {
+  with_tool(on_three_phases, () => {
+    write_two_samples()
     write_file("r.csv", "column,peak,time\nA,u1,6.6\nB,u1,4.06\nC,u1,2.1\n")
     Peers.misbehave(:on_phase(phase), FakeResponse { status: 500 })
-    run = run_command("{confirm} {files}")
+    run = run_command("--confirm --ladders l.csv {files}")
     expect run.exit_code == 3 and run.stdout == ""
     expect run == run_command("--ladders l.csv {files}")
   })
 }
 
 test "whatever fails, the report of unknowns is whole or isn't printed" {
-  with_two_samples(() => {
-    whole = run_command("{confirm} a.csv b.csv").stdout
+  with_tool(on_three_phases, () => {
+    write_two_samples()
+    whole = run_command(two_samples).stdout
     set_peer("reference", :flaky(30))
-    run = simulate(() => run_command("{confirm} a.csv b.csv"))
+    run = simulate(() => run_command(two_samples))
     expect run.stdout == if run.exit_code == 0 { whole } else { "" }
   })
 }
 
 test "names that are printed alike aren't matched, and a sample's name is made safe" {
-  with_two_samples(() => {
-    Peers.serve([Entry("DB-5", "x\u{1}", 1030), Entry("WAX", "x\u{2}", 1200)])
+  with_tool([Entry("DB-5", "x\u{1}", 1030), Entry("WAX", "x\u{2}", 1200)], () => {
     expect confirm_run(
-      "sample,column,peak,time\no\u{1},A,u1,6.6\no\u{2},A,u1,9\no\u{1},B,u1,4\n=1,A,u1,9\n"
+      "sample,column,peak,time\no\u{1},A,u1,6.6\no\u{2},A,u1,20\no\u{1},B,u1,4\n=1,A,u1,20\n"
     ).stdout
         .replace("\u{fffd}", "?")
         .replace("\"", "")
       == confirm_header + """
         o?,r.csv,u1,DB-5,6.6,1030.00,unconfirmed,1,x?,1030.00,0.00,,
         o?,r.csv,u1,WAX,4,1200.00,unconfirmed,1,x?,1200.00,0.00,,
-        o?,r.csv,u1,DB-5,9,,outside ladder,,,,,,
-        '=1,r.csv,u1,DB-5,9,,outside ladder,,,,,,
+        o?,r.csv,u1,DB-5,20,,outside ladder,,,,,,
+        '=1,r.csv,u1,DB-5,20,,outside ladder,,,,,,
 
         """
   })
@@ -474,21 +472,21 @@ test "names that are printed alike aren't matched, and a sample's name is made s
 
 test "--confirm still needs the rest of the command line" {
   (arguments, named) = each(
-    ("--confirm a.csv", "--ladders"),
+    ("--confirm r.csv", "--ladders"),
     ("--confirm --ladders l.csv", "RUN"),
-    ("--ladders l.csv a.csv --confirm --rate 0", "--rate"),
+    ("--ladders l.csv r.csv --confirm --rate 0", "--rate"),
   )
-  with_two_samples(() => {
+  with_tool(() => {
     run = run_command(arguments)
     expect run.exit_code == 2 and run.stdout == "" and run.stderr.contains(named)
   })
 }
 
 test "a run may be named --confirm, after --" {
-  with_two_samples(() => {
-    write_file("--confirm", "column,peak,time\nA,u1,9\n")
-    expect run_command("{confirm} -- --confirm").exit_code == 0
-    expect run_command("--confirm {confirm} -- a.csv")
+  with_tool(() => {
+    write_file("--confirm", "column,peak,time\nA,u1,20\n")
+    expect run_command("--confirm --ladders l.csv -- --confirm").exit_code == 0
+    expect run_command("--confirm --confirm --ladders l.csv -- r.csv")
       == failure(2, "--confirm was given twice (see --help)")
   })
 }
@@ -503,34 +501,13 @@ test "--help describes --confirm" {
 
 // ## Keeping going
 
-const three_ladders = """
-  column,phase,polarity,carbons,time
-  A,DB-5,nonpolar,10,6
-  A,DB-5,nonpolar,12,10
-  B,WAX,polar,10,2
-  B,WAX,polar,14,6
-  C,DB-17,midpolar,10,1
-  C,DB-17,midpolar,12,3
-  """
-
-const keep_going = "--keep-going --ladders l.csv r.csv"
-const two_ranges = "A,u1,6.6\nA,u2,8.9\nA,u3,7.3\n"
+const with_cineole: List<Entry> = usual_entries + [Entry("DB-5", "Cineole", 1032)]
+const two_ranges = run_header + "A,u1,6.6\nA,u2,8.9\nA,u3,7.3\n"
 const not_known = "the server doesn't know that phase, or its URL is wrong (404)"
 
-// r.csv has `rows`, and the server doesn't know column C's phase.
-fn with_batch(rows: Str, scene: fn()) {
-  with_tool(() => {
-    Peers.serve([
-      Entry("DB-5", "Limonene", 1030),
-      Entry("DB-5", "Cineole", 1032),
-      Entry("DB-5", "Camphor", 1145),
-      Entry("WAX", "Limonene", 1198),
-    ])
-    Peers.misbehave(:on_phase("DB-17"), FakeResponse { status: 404 })
-    write_file("l.csv", three_ladders)
-    write_file("r.csv", "column,peak,time\n{rows}")
-    scene()
-  })
+// Makes the server say that it doesn't know column C's phase.
+fn forget_db17() {
+  Peers.misbehave(:on_phase("DB-17"), FakeResponse { status: 404 })
 }
 
 // The peak that each of a command's messages names.
@@ -539,7 +516,9 @@ fn peaks_named(run: CommandResult) -> List<Text> {
 }
 
 test "--keep-going reports the other peaks if the server doesn't know a phase" {
-  with_batch("C,u1,2.1\nA,u2,6.6\nC,u3,9\nC,u4,2.5\nA,u5,7.3\n", () => {
+  with_tool(with_cineole, () => {
+    forget_db17()
+    write_file("r.csv", run_header + "C,u1,2.1\nA,u2,6.6\nC,u3,9\nC,u4,2.5\nA,u5,7.3\n")
     stopped = failure(3, "can't look up u1 of r.csv on DB-17: {not_known}")
     rows = """
       r.csv,u1,DB-17,2.1,1110.00,lookup failed,,,,
@@ -553,13 +532,14 @@ test "--keep-going reports the other peaks if the server doesn't know a phase" {
     expect run_command(keep_going) == CommandResult { ..stopped, stdout: header + rows }
     expect Peers.asked_at.size == 2
 
-    expect run_command("--ladders l.csv r.csv") == stopped
+    expect run_command(plain) == stopped
     expect Peers.asked_at.size == 3
   })
 }
 
 test "a range that fails isn't asked for again, but the phase's other ranges are asked for" {
-  with_batch(two_ranges, () => {
+  with_tool(with_cineole, () => {
+    write_file("r.csv", two_ranges)
     Peers.answer_first(List.filled(3, FakeResponse { status: 503 }))
     run = run_command(keep_going)
     expect run.stdout == header + """
@@ -573,15 +553,17 @@ test "a range that fails isn't asked for again, but the phase's other ranges are
 }
 
 test "a request that's answered at its third try hasn't failed" {
-  with_batch(two_ranges, () => {
-    usual = run_command("--ladders l.csv r.csv").stdout
+  with_tool(with_cineole, () => {
+    write_file("r.csv", two_ranges)
+    usual = run_command(plain).stdout
     Peers.answer_first(List.filled(2, FakeResponse { status: 503 }))
     expect usual.lines().size == 5 and run_command(keep_going) == CommandResult { stdout: usual }
   })
 }
 
 test "with no server, each peak is still reported with its index" {
-  with_batch(two_ranges, () => {
+  with_tool(with_cineole, () => {
+    write_file("r.csv", two_ranges)
     set_peer("reference", :down)
     run = run_command(keep_going)
     expect run.stdout == header + """
@@ -595,7 +577,8 @@ test "with no server, each peak is still reported with its index" {
 }
 
 test "during a long pause, a reply that's cached is still used" {
-  with_batch("A,u1,6.6\nA,u2,8.9\nB,u3,4.06\nA,u4,7.3\n", () => {
+  with_tool(with_cineole, () => {
+    write_file("r.csv", run_header + "A,u1,6.6\nA,u2,8.9\nB,u3,4.06\nA,u4,7.3\n")
     Peers.answer_first([
       FakeResponse { body: `{"phase":"DB-5","compounds":[]}` },
       FakeResponse { status: each(429, 503), headers: [("retry-after", "3600")] },
@@ -613,7 +596,9 @@ test "during a long pause, a reply that's cached is still used" {
 }
 
 test "another unknown's failed lookup doesn't stop a compound from being confirmed" {
-  with_batch("C,u0,2.1\nA,u1,6.6\nB,u1,4.06\n", () => {
+  with_tool(with_cineole, () => {
+    forget_db17()
+    write_file("r.csv", run_header + "C,u0,2.1\nA,u1,6.6\nB,u1,4.06\n")
     run = run_command("--confirm {keep_going}")
     expect run.stdout == confirm_header + """
       r.csv,r.csv,u0,DB-17,2.1,1110.00,lookup failed,,,,,,
@@ -627,7 +612,9 @@ test "another unknown's failed lookup doesn't stop a compound from being confirm
 }
 
 test "a compound isn't confirmed while one of its own unknown's phases is unchecked" {
-  with_batch("A,u1,6.6\nC,u1,2.1\nB,u1,4.06\n", () => {
+  with_tool(with_cineole, () => {
+    forget_db17()
+    write_file("r.csv", run_header + "A,u1,6.6\nC,u1,2.1\nB,u1,4.06\n")
     run = run_command("--confirm {keep_going}")
     expect run.stdout == confirm_header + """
       r.csv,r.csv,u1,DB-5,6.6,1030.00,candidate,1,Limonene,1030.00,0.00,,
@@ -641,7 +628,8 @@ test "a compound isn't confirmed while one of its own unknown's phases is unchec
 }
 
 test "whatever fails, each peak has its usual rows or says that its lookup failed" {
-  with_batch("A,u1,8.9\nB,u2,4.06\nA,u3,7.3\nA,u4,9.9\n", () => {
+  with_tool(with_cineole, () => {
+    write_file("r.csv", run_header + "A,u1,8.9\nB,u2,4.06\nA,u3,7.3\nA,u4,9.9\n")
     usual = run_command(keep_going).stdout.lines().map(line => "{line}")
     set_peer("reference", :flaky(60))
     asked = Peers.asked_at.size
@@ -685,7 +673,8 @@ test "with --keep-going, a bad file, option or setting still stops it before any
     ("{keep_going} missing.csv", 1, "missing.csv"),
     ("--confirm {keep_going} r.csv", 1, "already has a row"),
   )
-  with_batch(two_ranges, () => {
+  with_tool(with_cineole, () => {
+    write_file("r.csv", two_ranges)
     run = run_command(arguments)
     expect run.exit_code == code and run.stdout == "" and run.stderr.contains(named)
     expect Peers.asked_at.is_empty()
@@ -702,28 +691,6 @@ test "--help describes --keep-going" {
 
 // ## Samples, line breaks and pauses
 
-const two_ladders = """
-  column,phase,polarity,carbons,time
-  A,DB-5,nonpolar,10,6
-  A,DB-5,nonpolar,12,10
-  B,WAX,polar,10,2
-  B,WAX,polar,14,6
-  """
-
-// Unless a test writes another, r.csv has a peak at limonene's index and one at camphor's.
-fn with_two_peaks(scene: fn()) {
-  with_tool(() => {
-    Peers.serve([
-      Entry("DB-5", "Limonene", 1030),
-      Entry("DB-5", "Camphor", 1145),
-      Entry("WAX", "Limonene", 1198),
-    ])
-    write_file("l.csv", two_ladders)
-    write_file("r.csv", "column,peak,time\nA,u1,6.6\nA,u2,8.9\n")
-    scene()
-  })
-}
-
 fn is_refused(run: CommandResult, words: [Str]) -> Bool {
   run.exit_code == 1
     and run.stdout == ""
@@ -733,20 +700,20 @@ fn is_refused(run: CommandResult, words: [Str]) -> Bool {
 
 test "--confirm refuses a run whose samples are under another heading" {
   heading = each("Sample Name", "SAMPLE_ID", "subsample", "sample\u{a0}")
-  with_two_peaks(() => {
+  with_tool(() => {
     run = confirm_run("column,peak,time,{heading}\nA,u1,6.6,oil\nB,u1,4.06,soil\n")
     expect is_refused(run, ["r.csv", heading, "samples go under `sample`"])
-    expect run_command("--ladders l.csv r.csv").exit_code == 0
+    expect run_command(plain).exit_code == 0
 
     // A bad setting is still reported first.
-    expect run_command("REFERENCE_URL= {confirm} r.csv") == failure(2, "REFERENCE_URL isn't set")
-    expect run_command("{confirm} r.csv --confirm")
+    expect run_command("REFERENCE_URL= {confirm}") == failure(2, "REFERENCE_URL isn't set")
+    expect run_command("{confirm} --confirm")
       == failure(2, "--confirm was given twice (see --help)")
   })
 }
 
 test "beside the heading sample, others may have that word in them" {
-  with_two_peaks(() => {
+  with_tool(() => {
     run = confirm_run("column,peak,time,Sample,sample type\nA,u1,6.6,oil,x\nB,u1,4.06,soil,x\n")
     expect run == confirm_report("""
       oil,r.csv,u1,DB-5,6.6,1030.00,candidate,1,Limonene,1030.00,0.00,,
@@ -757,8 +724,8 @@ test "beside the heading sample, others may have that word in them" {
 
 test "ditto marks are refused, and don't swallow a peak" {
   lines = ["column,peak,time,note", ",,,", `A,u1,6.6,"`, `A,u2,8.9,"`, ""]
-  with_two_peaks(() => {
-    run = run_one_peak(two_ladders, lines.join(each("\n", "\r\n")))
+  with_tool(() => {
+    run = run_on(lines.join(each("\n", "\r\n")))
     expect is_refused(run, ["r.csv", "line 3", "line break"])
 
     // A bad setting is still reported first.
@@ -773,8 +740,9 @@ test "ditto marks are refused, and don't swallow an alkane" {
     A,DB-5,nonpolar,11,8.4,"
     A,DB-5,nonpolar,12,10,
     """
-  with_two_peaks(() => {
-    expect is_refused(run_one_peak(ladder_file), ["l.csv", "line 2", "line break"])
+  with_tool(() => {
+    write_file("l.csv", ladder_file)
+    expect is_refused(run_command(plain), ["l.csv", "line 2", "line break"])
 
     // A bad option is still reported first.
     run = run_command("--rate 0 --ladders l.csv r.csv")
@@ -782,12 +750,10 @@ test "ditto marks are refused, and don't swallow an alkane" {
   })
 }
 
-const camphor_row = "r.csv,u2,DB-5,8.9,1145.00,candidate,1,Camphor,1145.00,0.00\n"
-
 test "a note on one line may have commas and quotes in it" {
   lines = ["column,peak,time,note", ",,,", `A,u1,6.6,"broad, tailing"`, `A,u2,8.9,""""`, ""]
-  with_two_peaks(() => {
-    expect run_one_peak(two_ladders, lines.join(each("\n", "\r\n")))
+  with_tool(() => {
+    expect run_on(lines.join(each("\n", "\r\n")))
       == CommandResult { stdout: header + limonene_row + camphor_row }
   })
 }
@@ -800,7 +766,7 @@ fn pause(status: Int, seconds: Int) -> FakeResponse {
 }
 
 test "after a 502 or 504 that asks for a long pause, the next lookup fails unsent" {
-  with_two_peaks(() => {
+  with_tool(() => {
     Peers.answer_first(List.filled(2, pause(each(502, 504), 600)))
     start = Clock.monotonic()
     run = run_command(keep_going)
@@ -810,7 +776,7 @@ test "after a 502 or 504 that asks for a long pause, the next lookup fails unsen
 }
 
 test "a pause that came with the last 504 holds back the next lookup" {
-  with_two_peaks(() => {
+  with_tool(() => {
     Peers.answer_first(List.filled(3, pause(504, 3)))
     run = run_command(keep_going)
     expect run.exit_code == 3 and peaks_named(run) == ["u1"]
@@ -820,7 +786,7 @@ test "a pause that came with the last 504 holds back the next lookup" {
 }
 
 test "after a pause of just 2 minutes, the next lookup is sent and answered" {
-  with_two_peaks(() => {
+  with_tool(() => {
     Peers.answer_first([pause(each(503, 504), 120)])
     run = run_command(keep_going + each("", " --rate 1", " --rate 1000000"))
     expect run.exit_code == 3 and peaks_named(run) == ["u1"]
@@ -838,16 +804,15 @@ fn mislabelled_page(status: Int, seconds: Int) -> FakeResponse {
 }
 
 test "a busy server is tried again after its pause, though its page isn't the gzip that it says" {
-  with_two_peaks(() => {
+  with_tool(() => {
     Peers.answer_first([mislabelled_page(each(503, 429), 5)])
-    expect run_command("--ladders l.csv r.csv")
-      == CommandResult { stdout: header + limonene_row + camphor_row }
+    expect run_command(plain) == CommandResult { stdout: header + limonene_row + camphor_row }
     expect Peers.asked_at.size == 3 and Peers.asked_at[1] - Peers.asked_at[0] >= 5s
   })
 }
 
 test "a long pause that comes with such a page holds back the next lookup" {
-  with_two_peaks(() => {
+  with_tool(() => {
     Peers.answer_first([mislabelled_page(each(503, 429), 600)])
     run = run_command(keep_going)
     expect run.exit_code == 3 and run.stdout == header + u1_failed + u2_failed
@@ -873,7 +838,7 @@ table Wait | seconds: Int {
 }
 
 test "nothing is sent during a pause, whichever try it came with" (replies: [(Refusal, Wait); 6]) {
-  with_two_peaks(() => {
+  with_tool(() => {
     write_file(
       "r.csv",
       "column,peak,time\nA,u1,6\nA,u2,8\nB,u3,2\nB,u4,3\nB,u5,4\nB,u6,5\nB,u7,6\n",
@@ -892,19 +857,11 @@ test "nothing is sent during a pause, whichever try it came with" (replies: [(Re
 
 const mixed_unknowns = "column,peak,time\nA,u1,6.6\nA,u2,8.9\nB,u1,4.06\n"
 
-fn serve_cineole_at_the_edges() {
-  Peers.serve([
-    Entry("DB-5", "Limonene", 1030),
-    Entry("DB-5", "Cineole", 1040),
-    Entry("DB-5", "Camphor", 1145),
-    Entry("WAX", "Limonene", 1198),
-    Entry("WAX", "Cineole", 1236),
-  ])
-}
+const cineole_at_the_edges: List<Entry> =
+  usual_entries + [Entry("DB-5", "Cineole", 1040), Entry("WAX", "Cineole", 1236)]
 
 test "unknowns whose rows are mixed are looked up in the file's order, and reported together" {
-  with_two_peaks(() => {
-    serve_cineole_at_the_edges()
+  with_tool(cineole_at_the_edges, () => {
     expect confirm_run(mixed_unknowns) == confirm_report("""
       r.csv,r.csv,u1,DB-5,6.6,1030.00,confirmed,1,Limonene,1030.00,0.00,1,13.33
       r.csv,r.csv,u1,WAX,4.06,1206.00,confirmed,1,Limonene,1198.00,8.00,1,13.33
@@ -914,14 +871,13 @@ test "unknowns whose rows are mixed are looked up in the file's order, and repor
       """)
     requests: List<Text> = ["DB-5 989 to 1110", "DB-5 1089 to 1210", "WAX 1169 to 1330"]
     expect Peers.asked_for == requests
-    expect run_command("--ladders l.csv r.csv").exit_code == 0
+    expect run_command(plain).exit_code == 0
     expect Peers.asked_for == requests + requests
   })
 }
 
 test "messages go by the file's order, and rows by unknown" {
-  with_two_peaks(() => {
-    serve_cineole_at_the_edges()
+  with_tool(cineole_at_the_edges, () => {
     Peers.misbehave(:in_hundred("DB-5", 11), FakeResponse { status: 500 })
     Peers.misbehave(:on_phase("WAX"), FakeResponse { status: 500 })
     stopped = confirm_run(mixed_unknowns)
@@ -943,7 +899,7 @@ test "messages go by the file's order, and rows by unknown" {
 test "of several mistakes in a run, the header's come first and a repeated measurement last" {
   var run_file =
     "column,peak,rt,Sample Name\nA,u1,6.6,oil\nA,u1,6.7,oil\nZ,u2,7,oil\nA,u3,8,\"a\nb\"\n"
-  with_two_peaks(() => {
+  with_tool(() => {
     for (message, mistake, mended) in [
       ("a heading is missing: time", "rt", "time"),
       ("Sample Name", "Sample Name", "sample"),
@@ -985,8 +941,8 @@ test "a command line's first mistake is the one that's named" {
     ("--window 5 --ladders l.csv r.csv", "--window"),
     ("--keep-going --keep-going --confirm --confirm --ladders l.csv r.csv", "--confirm"),
   )
-  with_two_peaks(() => {
-    write_file("--keep-going", one_peak)
+  with_tool(() => {
+    write_file("--keep-going", run_header)
     run = run_command("REFERENCE_URL= {arguments}")
     expect run.exit_code == 2 and run.stdout == "" and run.stderr.contains(named)
   })
@@ -1075,11 +1031,10 @@ test "matches a simple model" (
     expected.add(model_rows(setup, time, entries))
   }
 
-  with_tool(() => {
-    Peers.serve(entries)
-    write_file("ladders.csv", model_ladders())
+  with_tool(entries, () => {
+    write_file("l.csv", model_ladders())
     write_file("run.csv", run_file)
-    expect run_command("--ladders ladders.csv run.csv") == CommandResult { stdout: expected }
+    expect run_command("--ladders l.csv run.csv") == CommandResult { stdout: expected }
   })
 }
 
@@ -1110,15 +1065,14 @@ test "--keep-going matches the model, whichever requests fail" (
     expected.add(model_rows(setup, time, entries, "u{i}"))
   }
 
-  with_tool(() => {
-    Peers.serve(entries)
+  with_tool(entries, () => {
     for (phase, hundred) in failing {
       Peers.misbehave(:in_hundred(phase, hundred), FakeResponse { status: 500 })
     }
 
-    write_file("ladders.csv", model_ladders())
+    write_file("l.csv", model_ladders())
     write_file("run.csv", run_file)
-    run = run_command("--keep-going --ladders ladders.csv run.csv")
+    run = run_command("--keep-going --ladders l.csv run.csv")
     expect run.stdout == expected and run.exit_code == if named.is_empty() { 0 } else { 3 }
     expect peaks_named(run) == named and Peers.asked_at.size == requests.size
   })
@@ -1259,12 +1213,12 @@ fn without_repeats(rows: [Drawn]) -> List<Drawn> {
   kept
 }
 
-fn serve_near_c11(known: [(Setup, Letter, Nearby)]) {
-  Peers.serve(known.map(((setup, letter, step)) => Entry {
+fn entries_near_c11(known: [(Setup, Letter, Nearby)]) -> List<Entry> {
+  known.map(((setup, letter, step)) => Entry {
     phase: setup.phase,
     name: letter.name,
     thousandths: 1_100_000 + 1_510 * step,
-  }))
+  })
 }
 
 // What --confirm should print, given the plain report on `rows`.
@@ -1284,12 +1238,11 @@ test "--confirm matches the plain report, crossed by hand" (
 ) {
   rows = drawn.sorted_by(row => row.source is :unnamed)
   kept = without_repeats(rows)
-  with_tool(() => {
-    serve_near_c11(known)
+  with_tool(entries_near_c11(known), () => {
     write_file("l.csv", model_ladders())
     if List.filled_by(rows.size, i => repeats(rows[i], rows[..i])).find(true) is some(at) {
       write_runs(rows)
-      (row, refused) = (rows[at], run_command("{confirm} a.csv b.csv"))
+      (row, refused) = (rows[at], run_command("--confirm --ladders l.csv a.csv b.csv"))
       line = 2 + rows[..at].count(other => other.file() == row.file())
       expect refused == failure(
         1,
@@ -1301,7 +1254,8 @@ test "--confirm matches the plain report, crossed by hand" (
     write_runs(kept)
     expected = crossed(run_command("--ladders l.csv a.csv b.csv").stdout, kept)
     requests = copy Peers.asked_for
-    expect run_command("{confirm} a.csv b.csv") == CommandResult { stdout: expected }
+    expect run_command("--confirm --ladders l.csv a.csv b.csv")
+      == CommandResult { stdout: expected }
     expect Peers.asked_for == requests + requests
   })
 }
@@ -1313,16 +1267,15 @@ test "--confirm with --keep-going matches the plain report, crossed by hand" (
   is_below_c11: Bool,
 ) {
   rows = without_repeats(drawn.sorted_by(row => row.source is :unnamed))
-  with_tool(() => {
-    serve_near_c11(known)
+  with_tool(entries_near_c11(known), () => {
     hundred = if is_below_c11 { 10 } else { 11 }
     Peers.misbehave(:in_hundred(broken.phase, hundred), FakeResponse { status: 500 })
     write_file("l.csv", model_ladders())
     write_runs(rows)
-    plain = run_command("--keep-going --ladders l.csv a.csv b.csv")
+    usual = run_command("--keep-going --ladders l.csv a.csv b.csv")
     requests = copy Peers.asked_for
-    expect run_command("--keep-going {confirm} a.csv b.csv")
-      == CommandResult { ..plain, stdout: crossed(plain.stdout, rows) }
+    expect run_command("--keep-going --confirm --ladders l.csv a.csv b.csv")
+      == CommandResult { ..usual, stdout: crossed(usual.stdout, rows) }
     expect Peers.asked_for == requests + requests
   })
 }
