@@ -9,7 +9,7 @@ with scenarios, Peers = Library {}
 // ## Running the tool
 
 // Columns A and D share a phase.
-const ladders = """
+pub const ladders = """
   column,phase,polarity,carbons,time
   A,DB-5,nonpolar,10,6
   A,DB-5,nonpolar,11,8
@@ -23,7 +23,7 @@ const ladders = """
 
   """
 
-const usual_entries: List<Entry> = [
+pub const usual_entries: List<Entry> = [
   Entry("DB-5", "Limonene", 1030),
   Entry("DB-5", "Camphor", 1145),
   Entry("WAX", "Limonene", 1198),
@@ -31,7 +31,7 @@ const usual_entries: List<Entry> = [
 
 // Runs `scene` with `ladders` in l.csv, and with a server that knows `entries`. Until a test writes
 // another, r.csv has a peak at limonene's index and one at camphor's.
-fn with_tool(entries: [Entry] = usual_entries, scene: fn()) {
+pub fn with_tool(entries: [Entry] = usual_entries, scene: fn()) {
   Peers.serve(copy entries)
   scenarios.run(
     main,
@@ -43,28 +43,34 @@ fn with_tool(entries: [Entry] = usual_entries, scene: fn()) {
 }
 
 // The three usual command lines.
-const plain = "--ladders l.csv r.csv"
-const confirm = "--confirm {plain}"
-const keep_going = "--keep-going {plain}"
+pub const plain = "--ladders l.csv r.csv"
+pub const confirm = "--confirm {plain}"
+pub const keep_going = "--keep-going {plain}"
 
 // Writes r.csv, and runs the command.
-fn run_on(run_file: Str, arguments: Str = plain) -> CommandResult {
+pub fn run_on(run_file: Str, arguments: Str = plain) -> CommandResult {
   write_file("r.csv", run_file)
   run_command(arguments)
 }
 
-const run_header = "column,peak,time\n"
-const header = "run,peak,phase,time,index,result,rank,candidate,reference,distance\n"
+pub const run_header = "column,peak,time\n"
+pub const header = "run,peak,phase,time,index,result,rank,candidate,reference,distance\n"
 
-const confirm_header =
+pub const confirm_header =
   "sample,run,peak,phase,time,index,result,rank,candidate,reference,distance,overall,score\n"
 
 // The rows for the usual r.csv.
-const limonene_row = "r.csv,u1,DB-5,6.6,1030.00,candidate,1,Limonene,1030.00,0.00\n"
-const camphor_row = "r.csv,u2,DB-5,8.9,1145.00,candidate,1,Camphor,1145.00,0.00\n"
+pub const limonene_row = "r.csv,u1,DB-5,6.6,1030.00,candidate,1,Limonene,1030.00,0.00\n"
+pub const camphor_row = "r.csv,u2,DB-5,8.9,1145.00,candidate,1,Camphor,1145.00,0.00\n"
 
-fn failure(exit_code: u8, message: Str) -> CommandResult {
+pub fn failure(exit_code: u8, message: Str) -> CommandResult {
   CommandResult { exit_code, stderr: "peak-lookup: {message}\n" }
+}
+
+// A refusal is one message, with no report, before any request.
+pub fn expect_refusal(run: CommandResult, exit_code: u8, message: Str) {
+  expect run == failure(exit_code, message)
+  expect Peers.asked_at.is_empty()
 }
 
 // ## Tests
@@ -131,64 +137,6 @@ test "a compound that's rounded into the window is listed, even at the edge of a
       == header
         + "r.csv,u1,DB-5,6,1000.00,candidate,1,low,990.00,10.00\n"
         + "r.csv,u2,DB-5,7.9998,1099.99,candidate,1,high,1109.99,10.00\n"
-  })
-}
-
-test "a bad file stops it before any request" {
-  with_tool(() => {
-    write_file("c.csv", "column,peak,time\nZ,u1,2.5\n")
-    expect run_command("{plain} c.csv") == failure(1, "c.csv: line 2: column Z has no ladder")
-    expect run_command("{plain} d.csv") == failure(1, "\"d.csv\": no such file or folder")
-    expect run_command("--ladders c.csv r.csv")
-      == failure(1, "c.csv: a heading is missing: phase (cells must be separated by commas)")
-    expect Peers.asked_at.is_empty()
-  })
-}
-
-test "empty rows are skipped in both kinds of file, but still count as lines" {
-  run_file = "column,peak,time\n,,\nA,u1,6.6\n  \n\"\", ,,,\n"
-  with_tool(() => {
-    write_file("l.csv", ladders.replace(",6\n", ",6\n,,,,\n"))
-    expect run_on(run_file) == CommandResult { stdout: header + limonene_row }
-    expect run_on(run_file + "A,,\n") == failure(1, `r.csv: "peak: can't be blank, on line 6"`)
-    expect run_on("column,peak,time,area\n,,,100\n")
-      == failure(1, `r.csv: "column: can't be blank, on line 2"`)
-  })
-}
-
-test "a file that's separated by semicolons is told to use commas" {
-  with_tool(() => {
-    run = run_on("column;peak;time\nA;u1;6,6\n")
-    expect run.exit_code == 1 and run.stdout == "" and run.stderr.contains("commas")
-  })
-}
-
-test "a bad command line or setting exits with 2" {
-  with_tool(() => {
-    expect run_command(each("r.csv", "--ladders l.csv", "{plain} --rate 0")).exit_code == 2
-    expect run_command("REFERENCE_URL= {plain}") == failure(2, "REFERENCE_URL isn't set")
-    expect run_command("REFERENCE_URL=ftp://x {plain}").exit_code == 2
-  })
-}
-
-test "an option that's given twice is refused, before any file or setting is read" {
-  (arguments, option) = each(
-    ("--ladders l.csv --ladders feb.csv r.csv", "--ladders"),
-    ("--ladders=l.csv r.csv --ladders l.csv", "--ladders"),
-    ("--ladders missing.csv --ladders l.csv r.csv", "--ladders"),
-    ("--ladders l.csv --ladders missing.csv missing.csv", "--ladders"),
-    ("--rate 1 --ladders l.csv --rate 100 r.csv", "--rate"),
-    ("--rate=5 --rate=5 --ladders l.csv r.csv", "--rate"),
-    ("--confirm --ladders l.csv --confirm r.csv", "--confirm"),
-    ("--keep-going --ladders l.csv --keep-going r.csv", "--keep-going"),
-    ("--confirm --keep-going --ladders l.csv --confirm r.csv", "--confirm"),
-  )
-  with_tool(() => {
-    write_file("feb.csv", ladders.replace(",6\n", ",5.4\n").replace(",8\n", ",7.4\n"))
-    run = run_command(each("", "REFERENCE_URL= ") + arguments)
-    expect run.exit_code == 2 and run.stdout == ""
-    expect run.stderr.contains("{option} was given twice")
-    expect Peers.asked_at.is_empty()
   })
 }
 
@@ -403,34 +351,6 @@ test "a tie goes by name, a repeated listing is kept, and two spellings don't ma
   })
 }
 
-test "--confirm refuses a repeated measurement or a bad sample, before any request" {
-  (files, run_file, message) = each(
-    (
-      "r.csv",
-      "column,peak,time\nA,u1,6.6\n,,\nD,u1,5.6\n",
-      "r.csv: line 4: u1 of r.csv already has a row on DB-5",
-    ),
-    ("a.csv a.csv", "", "a.csv: line 2: u1 of oil already has a row on DB-5"),
-    (
-      "r.csv",
-      "sample,column,peak,time\noil,A,u1,6.6\n,B,u1,4.06\n",
-      `r.csv: "sample: can't be blank, on line 3"`,
-    ),
-    (
-      "r.csv",
-      "sample,column,peak,time,Sample\noil,A,u1,6.6,oil\n",
-      `r.csv: "two columns have the same name, on line 1"`,
-    ),
-  )
-  with_tool(on_three_phases, () => {
-    write_two_samples()
-    write_file("r.csv", run_file)
-    expect run_command("--confirm --ladders l.csv {files}") == failure(1, message)
-    expect Peers.asked_at.is_empty()
-    expect run_command("--ladders l.csv {files}").exit_code == 0
-  })
-}
-
 test "if one phase's lookup fails there's no report, even if the others agree" {
   (files, phase) = each(("a.csv b.csv", "WAX"), ("r.csv", "DB-17"))
   with_tool(on_three_phases, () => {
@@ -467,35 +387,6 @@ test "names that are printed alike aren't matched, and a sample's name is made s
         '=1,r.csv,u1,DB-5,20,,outside ladder,,,,,,
 
         """
-  })
-}
-
-test "--confirm still needs the rest of the command line" {
-  (arguments, named) = each(
-    ("--confirm r.csv", "--ladders"),
-    ("--confirm --ladders l.csv", "RUN"),
-    ("--ladders l.csv r.csv --confirm --rate 0", "--rate"),
-  )
-  with_tool(() => {
-    run = run_command(arguments)
-    expect run.exit_code == 2 and run.stdout == "" and run.stderr.contains(named)
-  })
-}
-
-test "a run may be named --confirm, after --" {
-  with_tool(() => {
-    write_file("--confirm", "column,peak,time\nA,u1,20\n")
-    expect run_command("--confirm --ladders l.csv -- --confirm").exit_code == 0
-    expect run_command("--confirm --confirm --ladders l.csv -- r.csv")
-      == failure(2, "--confirm was given twice (see --help)")
-  })
-}
-
-test "--help describes --confirm" {
-  with_tool(() => {
-    expect run_command("--help").stdout
-      .lines()
-      .any(line => line.contains("--confirm") and line.contains("score"))
   })
 }
 
@@ -666,51 +557,7 @@ test "whatever fails, each peak has its usual rows or says that its lookup faile
   })
 }
 
-test "with --keep-going, a bad file, option or setting still stops it before any request" {
-  (arguments, code, named) = each(
-    ("REFERENCE_URL= {keep_going}", 2, "REFERENCE_URL"),
-    ("--ladders l.csv r.csv --keep-going --rate 0", 2, "--rate"),
-    ("{keep_going} missing.csv", 1, "missing.csv"),
-    ("--confirm {keep_going} r.csv", 1, "already has a row"),
-  )
-  with_tool(with_cineole, () => {
-    write_file("r.csv", two_ranges)
-    run = run_command(arguments)
-    expect run.exit_code == code and run.stdout == "" and run.stderr.contains(named)
-    expect Peers.asked_at.is_empty()
-  })
-}
-
-test "--help describes --keep-going" {
-  with_tool(() => {
-    expect run_command("--help").stdout
-      .lines()
-      .any(line => line.contains("--keep-going") and line.contains("lookup failed"))
-  })
-}
-
 // ## Samples, line breaks and pauses
-
-fn is_refused(run: CommandResult, words: [Str]) -> Bool {
-  run.exit_code == 1
-    and run.stdout == ""
-    and Peers.asked_at.is_empty()
-    and words.all(word => run.stderr.contains(word))
-}
-
-test "--confirm refuses a run whose samples are under another heading" {
-  heading = each("Sample Name", "SAMPLE_ID", "subsample", "sample\u{a0}")
-  with_tool(() => {
-    run = confirm_run("column,peak,time,{heading}\nA,u1,6.6,oil\nB,u1,4.06,soil\n")
-    expect is_refused(run, ["r.csv", heading, "samples go under `sample`"])
-    expect run_command(plain).exit_code == 0
-
-    // A bad setting is still reported first.
-    expect run_command("REFERENCE_URL= {confirm}") == failure(2, "REFERENCE_URL isn't set")
-    expect run_command("{confirm} --confirm")
-      == failure(2, "--confirm was given twice (see --help)")
-  })
-}
 
 test "beside the heading sample, others may have that word in them" {
   with_tool(() => {
@@ -719,42 +566,6 @@ test "beside the heading sample, others may have that word in them" {
       oil,r.csv,u1,DB-5,6.6,1030.00,candidate,1,Limonene,1030.00,0.00,,
       soil,r.csv,u1,WAX,4.06,1206.00,candidate,1,Limonene,1198.00,8.00,,
       """)
-  })
-}
-
-test "ditto marks are refused, and don't swallow a peak" {
-  lines = ["column,peak,time,note", ",,,", `A,u1,6.6,"`, `A,u2,8.9,"`, ""]
-  with_tool(() => {
-    run = run_on(lines.join(each("\n", "\r\n")))
-    expect is_refused(run, ["r.csv", "line 3", "line break"])
-
-    // A bad setting is still reported first.
-    expect run_command("REFERENCE_URL= {keep_going}") == failure(2, "REFERENCE_URL isn't set")
-  })
-}
-
-test "ditto marks are refused, and don't swallow an alkane" {
-  ladder_file = """
-    column,phase,polarity,carbons,time,note
-    A,DB-5,nonpolar,10,6,"
-    A,DB-5,nonpolar,11,8.4,"
-    A,DB-5,nonpolar,12,10,
-    """
-  with_tool(() => {
-    write_file("l.csv", ladder_file)
-    expect is_refused(run_command(plain), ["l.csv", "line 2", "line break"])
-
-    // A bad option is still reported first.
-    run = run_command("--rate 0 --ladders l.csv r.csv")
-    expect run.exit_code == 2 and run.stdout == "" and run.stderr.contains("--rate")
-  })
-}
-
-test "a note on one line may have commas and quotes in it" {
-  lines = ["column,peak,time,note", ",,,", `A,u1,6.6,"broad, tailing"`, `A,u2,8.9,""""`, ""]
-  with_tool(() => {
-    expect run_on(lines.join(each("\n", "\r\n")))
-      == CommandResult { stdout: header + limonene_row + camphor_row }
   })
 }
 
@@ -893,58 +704,6 @@ test "messages go by the file's order, and rows by unknown" {
 
       """
     expect run.exit_code == 3 and peaks_named(run) == ["u2", "u1"] and Peers.asked_at.size == 2 + 3
-  })
-}
-
-test "of several mistakes in a run, the header's come first and a repeated measurement last" {
-  var run_file =
-    "column,peak,rt,Sample Name\nA,u1,6.6,oil\nA,u1,6.7,oil\nZ,u2,7,oil\nA,u3,8,\"a\nb\"\n"
-  with_tool(() => {
-    for (message, mistake, mended) in [
-      ("a heading is missing: time", "rt", "time"),
-      ("Sample Name", "Sample Name", "sample"),
-      ("line 5: a cell has a line break", "\"a\nb\"", "oil"),
-      ("line 4: column Z has no ladder", "Z", "A"),
-      ("line 3: u1 of oil already has a row on DB-5", "u1,6.7", "u4,6.7"),
-    ] {
-      run = confirm_run(run_file)
-      expect is_refused(run, [message]) and run.stderr.lines().size == 1
-      run_file = run_file.replace(mistake, mended)
-    }
-  })
-}
-
-test "--help prints the whole usage" {
-  with_tool(() => {
-    expect run_command("--help") == CommandResult {
-      stdout: """
-        usage: peak-lookup [options] RUN...
-        Lists candidate compounds for each peak of each RUN, a CSV file with the header column,peak,time.
-        With --confirm, rows with the same sample and peak are one unknown. A row's sample is under the
-        heading sample, or is its file's name if there's no such heading.
-        Set REFERENCE_URL to the address of the reference index server.
-          --ladders FILE  the alkanes, as CSV with the header column,phase,polarity,carbons,time (required)
-          --rate N        the most requests to send in a second (1 to 1000000) (5 by default)
-          --confirm       confirm and score the compounds that match an unknown on all its phases
-          --keep-going    report a failed lookup as "lookup failed" and go on, but still exit with 3
-          -h, --help
-
-        """,
-    }
-  })
-}
-
-test "a command line's first mistake is the one that's named" {
-  (arguments, named) = each(
-    ("--keep-going --ladders l.csv -- --keep-going", "REFERENCE_URL"),
-    ("--rate 1000001 --ladders l.csv r.csv", "--rate"),
-    ("--window 5 --ladders l.csv r.csv", "--window"),
-    ("--keep-going --keep-going --confirm --confirm --ladders l.csv r.csv", "--confirm"),
-  )
-  with_tool(() => {
-    write_file("--keep-going", run_header)
-    run = run_command("REFERENCE_URL= {arguments}")
-    expect run.exit_code == 2 and run.stdout == "" and run.stderr.contains(named)
   })
 }
 
