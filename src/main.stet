@@ -12,8 +12,8 @@ import ./cache { Cache }
 import ./failure { Failure }
 import ./inputs { Column, Run }
 import ./lookup { Lookups }
+import ./pacing { RequestsPerSecond }
 import ./reference { Server }
-import ./tries { RequestsPerSecond }
 
 // Lists candidate compounds for each peak of each RUN, a CSV file with the header column,peak,time.
 // With --confirm, rows with the same sample and peak are one unknown. A row's sample is under the

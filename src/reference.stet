@@ -2,11 +2,12 @@
 import error
 import json { Json }
 import web
+import ./pacing { Pacer, RequestsPerSecond }
 import ./ranking { Compound }
+import ./reply_adapter { ReplyAdapter }
 import ./retention { Index }
-import ./tries { RequestsPerSecond, Tries }
 
-pub type Server { api: web.Client, tries: Tries }
+pub type Server { api: web.Client, pacer: Pacer }
 
 // Asks for a phase's compounds whose indices are from `min` to `max`, inclusive.
 pub data Query { phase: Text, min: Int, max: Int }
@@ -60,11 +61,8 @@ fn detail_of(e: json.Error) -> LogLine {
 // The time that a request has for all its tries, and the longest pause that's waited out before it.
 const time_limit = 2m
 
-// `Tries` keeps to the rate and the server's pauses, retries included. So the client needs no
-// `max_rate`, which heeds Retry-After on the wrong statuses, and no budget of retries, which would
-// end a long command at a request's first failure.
 pub fn Server.new(url: Url, rate: RequestsPerSecond) -> Server {
-  claim if succeeds { result.tries.rate == rate }
+  claim if succeeds { result.pacer.rate == rate }
 
   Server {
     api: web.Client {
@@ -72,13 +70,13 @@ pub fn Server.new(url: Url, rate: RequestsPerSecond) -> Server {
       timeout: 10s,
       retry: web.Retry {
         max_attempts: 3,
-        statuses: tries.busy_statuses,
+        statuses: pacing.busy_statuses,
         first_delay: 500ms,
         time_limit,
-        budget: false,
+        budget: false,  // With a budget, a long command would run out of retries.
       },
     },
-    tries: Tries.new(rate),
+    pacer: Pacer.new(rate),
   }
 }
 
@@ -94,7 +92,7 @@ spec fn is_read_from(compounds: [Compound], sent: [CompoundJson]) -> Bool {
   }
 }
 
-// A reply needn't have a length, since JSON shows where it ends. `Tries` undoes the gzip.
+// A reply needn't have a length, since JSON shows where it ends. `ReplyAdapter` undoes the gzip.
 const get_json = web.Request {
   headers: [("accept", "application/json"), ("accept-encoding", "gzip")],
   allow_close_delimited: true,
@@ -102,12 +100,17 @@ const get_json = web.Request {
 
 // Returns the body of the server's answer.
 fn Server.fetch(edit self, query: Query) -> List<u8> {
-  if @tries.time_left() > time_limit { fail LookupFailure.paused }
+  if @pacer.time_until_ready() > time_limit { fail LookupFailure.paused }
 
   // The client's time limit starts with its call, so the wait for the first try comes before that.
   // Each try still makes sure of its own turn, so it doesn't matter how this wait ends.
-  _ = @tries.wait_until_ready()
-  sent = with web.Http = edit @tries { @api.send(query.path(), get_json) }
+  _ = @pacer.wait_until_ready()
+
+  // Each try goes from the client through the adapter, and then through the pacer.
+  sent = with web.Http = edit @pacer, web.Http = ReplyAdapter {} {
+    @api.send(query.path(), get_json)
+  }
+
   if sent.status() == 404 { fail LookupFailure.unknown_phase }
   if sent.status() is some(status) and 300 <= status <= 399 {
     fail LookupFailure.redirected(status)
@@ -139,8 +142,8 @@ pub fn Server.ask(edit self, query: Query) -> Reply {
   claim never uses network except [web.Client.send]
 
   // The wait before a try is for this server's rate.
-  claim before Tries.send_when_ready(used, _, _, _) { used.rate == old @tries.rate }
-  claim @tries.rate == old @tries.rate
+  claim before Pacer.send(used, _, _, _) { used.rate == old @pacer.rate }
+  claim @pacer.rate == old @pacer.rate
 
   // `Response.parse_json` would refuse a byte-order mark in a reply that has no length.
   bytes = @fetch(query)

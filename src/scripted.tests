@@ -1,8 +1,8 @@
 // A reference server on simulated sockets, whose replies a test scripts.
 import fake_net
 import test_peers { Step, with_peers }
+import ./pacing { RequestsPerSecond }
 import ./reference { Server }
-import ./tries { RequestsPerSecond }
 
 // A request that reached the server. `target` is its path and query.
 pub data Request { at_ms: Int, target: Text }
