@@ -1,5 +1,6 @@
 // Reads the chemist's CSV files: the ladders, and the peaks of a run.
 import csv
+import ./csv_file { CsvFile, decode_next_row, name_of, trimmed }
 import ./ranking { Polarity }
 import ./retention { Alkane, Carbons, Ladder, Time }
 
@@ -27,10 +28,7 @@ pub spec fn is_peak_at(position: Int, runs: [Run], name: Str, peak: Peak) -> Boo
 }
 
 pub type BadInput =
-  | missing_heading(Text)
   | misnamed_sample(heading: Text)
-  | bad_header(csv.ParseError)
-  | line_break(line: Int)
   | bad_time(line: Int)
   | two_phases(line: Int, column: Text)
   | two_polarities(line: Int, phase: Text)
@@ -40,12 +38,8 @@ pub type BadInput =
 pub BadInput is Shown {
   fn text(self) -> LogLine {
     match self {
-      :missing_heading(name) => "a heading is missing: {name} (cells must be separated by commas)"
       :misnamed_sample(heading) =>
-        "the heading {heading} isn't used, since samples go under `sample`"
-      :bad_header(e) => "the header can't be read (cells must be separated by commas): {e}"
-      :line_break(line) =>
-        "line {line}: a cell has a line break (look for a lone quote, and end lines in LF or CR LF)"
+        "the heading {heading} isn't used, since samples go under `{sample_heading}`"
       :bad_time(line) => "line {line}: the time must be 0 to 1000000000"
       :two_phases(line, column) => "line {line}: column {column} already has another phase"
       :two_polarities(line, phase) => "line {line}: phase {phase} already has another polarity"
@@ -69,171 +63,21 @@ data PeakRow is csv.Csv { column: Name, peak: Name, time: F64 }
 // This isn't an optional field of PeakRow, since a blank cell would then pass for no heading.
 data SampleCell is csv.Csv { sample: Name }
 
-const trimmed = csv.RecordOptions { trim_cells: true }
+const sample_heading = csv.column_names<SampleCell>()[0]
 
 fn time_of(number: F64, line: Int) -> Time {
   retention.nearest_time(number) else fail BadInput.bad_time(line)
 }
 
-fn name_of(heading: Str) -> Text { heading.trim().lower_ascii() }
-
-// Reads a row, if there's one left. It has to be on one line, since CSV takes two lone quotes, such
-// as ditto marks, and all the rows between them for one cell.
-fn next_line(edit reader: csv.Reader) -> Bool {
-  claim csv.Reader.next.calls.size == 1
-  claim if succeeds { csv.Reader.next returned result }
-
-  is_row = reader.next() catch e {
-    // A mistake on a later line of the row comes after its line break.
-    if e.kind is :bare_cr or e.line > reader.line { fail BadInput.line_break(reader.line) }
-    fail e
-  }
-
-  if is_row and reader.row.any(cell => cell.has('\r') or cell.has('\n')) {
-    fail BadInput.line_break(reader.line)
-  }
-
-  is_row
-}
-
-// A run with no `sample` heading is all one sample, so one that has its samples under a heading
-// such as "Sample Name" would have them confirm each other.
-fn check_sample_heading(headings: [Text]) {
-  if headings.any(heading => name_of(heading) == "sample") { return }
-  if headings.first_where(heading => name_of(heading).contains("sample")) is some(heading) {
+// Whether a run has samples of its own. One with no such heading is all one sample, so it's refused
+// if it seems to have them under a heading such as "Sample Name", where they'd confirm each other.
+fn check_for_samples(headings: [Text]) -> Bool {
+  if headings.any(heading => name_of(heading) == sample_heading) { return true }
+  if headings.first_where(heading => name_of(heading).contains(sample_heading)) is some(heading) {
     fail BadInput.misnamed_sample(heading.trim())
   }
-}
 
-// Reads the header, and numbers the headings that aren't used, since they may be repeated. It's
-// checked first, so that an empty file isn't taken for a run with no peaks, and a file with another
-// separator isn't refused for its rows.
-fn header_changes<Row: csv.Csv + Owned>(
-  edit reader: csv.Reader,
-  with_samples: Bool,
-) -> List<csv.Change> {
-  claim csv.Reader.next.calls.size == 1
-  claim if succeeds {
-    every change in result { change is :set(row, _, _) and row == reader.row_number }
-  }
-
-  // Another separator beside a quoted heading looks like a stray quote.
-  _ = next_line(edit reader) catch csv.ParseError(e) {
-    if e.kind is :bare_quote | :text_after_quote { fail BadInput.bad_header(e) }
-    fail e
-  }
-
-  for name in csv.column_names<Row>() {
-    if not reader.row.any(heading => name_of(heading) == name) {
-      fail BadInput.missing_heading(name)
-    }
-  }
-
-  var used = csv.column_names<Row>()
-  if with_samples {
-    check_sample_heading(reader.row)
-    used += csv.column_names<SampleCell>()
-  }
-
-  var changes = List<csv.Change>()
-  for position, heading in reader.row {
-    if not used.has(name_of(heading)) {
-      changes.push(:set(reader.row_number, position, "{position} {heading}"))
-    }
-  }
-
-  changes
-}
-
-// Whether the row with this number has been read, and has nothing in any cell but spaces and tabs.
-spec fn was_empty(row_number: Int) -> Bool {
-  any csv.Reader.next(reader) returned true {
-    reader.row_number == row_number and every cell in reader.row {
-      every byte in cell.bytes { byte == ' ' or byte == '\t' }
-    }
-  }
-}
-
-// Reads the remaining rows, and puts a blank line in the place of each empty one.
-fn empty_row_changes(edit reader: csv.Reader) -> List<csv.Change> {
-  claim if succeeds {
-    every change in result {
-      (change is :remove(row) and was_empty(row)) or change is :insert(_, [])
-    }
-  }
-
-  var changes = List<csv.Change>()
-  while next_line(edit reader) {
-    if reader.row.all(cell => cell.bytes.all(byte => byte is ' ' | '\t')) {
-      changes.push(:remove(reader.row_number))
-      changes.push(:insert(reader.row_number, []))
-    }
-  }
-
-  changes
-}
-
-// Whether no row that has been read goes on to another line.
-spec fn rows_are_lines() -> Bool {
-  every next_line(reader) returned is_row {
-    if is_row {
-      every cell in reader.row { not cell.has('\r') and not cell.has('\n') }
-    }
-  }
-}
-
-// Rewrites a file so that the strict reader takes it, with each row on the line that it was on.
-// That reader skips a blank line, but refuses spaces around quotes, a repeated heading, and even an
-// empty row if it isn't as wide as the header.
-fn tidy<Row: csv.Csv + Owned>(file: Str, with_samples: Bool = false) -> Text {
-  // Nothing is changed but the spaces around quotes, the first row and the empty rows.
-  claim before header_changes(_, _) { csv.Reader.next never called }
-  claim csv.reader.calls.size <= 1
-  claim before csv.with_changes(source, _, changes) {
-    (any csv.reader(scanned, _) returned _ { scanned == source })
-      and any header_changes returned first {
-        any empty_row_changes returned rest { changes == first + rest }
-      }
-  }
-
-  claim before csv.reader(scanned, _) {
-    any csv.repair(given, _, _) returned repaired { given == file and scanned == repaired }
-  }
-
-  claim if succeeds {
-    csv.with_changes returned result or csv.repair returned result
-  }
-
-  // No row swallows another line, from the header to the end of the file.
-  claim if succeeds { rows_are_lines() and last next_line returned false }
-  claim never uses csv.Reader.next except [next_line, csv.with_changes]
-
-  text = csv.repair(file, ',', csv.Leniency { trim_around_quotes: true })
-  var reader = csv.reader(text, ',')
-  changes = header_changes<Row>(edit reader, with_samples) + empty_row_changes(edit reader)
-  if changes.is_empty() { return text }
-
-  csv.with_changes(text, csv.Writer.for_programs(','), changes) catch csv.MissingRow(_) {
-    panic("each row that's changed has just been read")
-  }
-}
-
-fn reader_for(text: Str) -> csv.Reader {
-  // Only the header is read.
-  claim never uses csv.Reader.next except [csv.named_reader]
-
-  var reader = csv.named_reader(text, ',')
-  reader.rename_columns(name_of)
-  reader
-}
-
-// Returns none at the end of the file. The claims below are about the rows that this returns.
-fn next_row<Row: csv.Csv + Owned>(edit reader: csv.Reader) -> Row? {
-  // It passes over no row, and doesn't stop early.
-  claim csv.Reader.next.calls.size == 1
-  claim if succeeds and result is none { csv.Reader.next returned false }
-
-  if reader.next() { reader.decode<Row>(trimmed) } else { none }
+  false
 }
 
 spec fn LadderRow.gives(self, alkane: Alkane) -> Bool {
@@ -242,7 +86,7 @@ spec fn LadderRow.gives(self, alkane: Alkane) -> Bool {
 
 // Whether a row that has been read gives this alkane to the column `name`.
 spec fn has_row(name: Str, alkane: Alkane) -> Bool {
-  any next_row<LadderRow> returned some(row) { row.column == name and row.gives(alkane) }
+  any decode_next_row<LadderRow> returned some(row) { row.column == name and row.gives(alkane) }
 }
 
 // A column whose rows are still being read.
@@ -250,7 +94,7 @@ data Draft { phase: Name, polarity: Polarity, alkanes: List<Alkane> = [] }
 
 // Whether the drafts hold each row that has been read, and nothing else.
 spec fn holds_the_rows(drafts: Map<Text, Draft>) -> Bool {
-  (every next_row<LadderRow> returned found {
+  (every decode_next_row<LadderRow> returned found {
     if found is some(row) {
       drafts.get(row.column) is some(draft)
         and draft.phase == row.phase
@@ -265,7 +109,7 @@ spec fn holds_the_rows(drafts: Map<Text, Draft>) -> Bool {
 
 fn read_drafts(text: Str) -> Map<Text, Draft> {
   claim if succeeds { holds_the_rows(result) }
-  claim if succeeds { last next_row<LadderRow> returned none }
+  claim if succeeds { last decode_next_row<LadderRow> returned none }
   claim if succeeds {
     every _, a in result {
       every _, b in result {
@@ -275,9 +119,10 @@ fn read_drafts(text: Str) -> Map<Text, Draft> {
   }
 
   var drafts = Map<Text, Draft>(), polarities = Map<Text, Polarity>()
-  tidied = tidy<LadderRow>(text)
-  var reader = reader_for(tidied)
-  while next_row<LadderRow>(edit reader) is some(row) {
+  headings = csv.column_names<LadderRow>()
+  mended = CsvFile.check_header(text, headings).check_rows_and_mend(headings)
+  var reader = csv_file.decoding_reader(mended)
+  while decode_next_row<LadderRow>(edit reader) is some(row) {
     invariant holds_the_rows(drafts)
     invariant every _, draft in drafts { polarities.get(draft.phase) == draft.polarity }
 
@@ -322,7 +167,7 @@ fn columns_of(drafts: Map<Text, Draft>) -> Map<Text, Column> {
 pub fn read_columns(text: Str) -> Map<Text, Column> {
   // Each row's phase, polarity and alkane go to the column that it names.
   claim if succeeds {
-    every next_row<LadderRow> returned found {
+    every decode_next_row<LadderRow> returned found {
       if found is some(row) {
         result.get(row.column) is some(column)
           and column.phase == row.phase
@@ -340,7 +185,7 @@ pub fn read_columns(text: Str) -> Map<Text, Column> {
   }
 
   // The file is read to its end.
-  claim if succeeds { last next_row<LadderRow> returned none }
+  claim if succeeds { last decode_next_row<LadderRow> returned none }
 
   // A phase has one window, whichever column it's on.
   claim if succeeds {
@@ -361,9 +206,9 @@ pub fn read_peaks(text: Str, columns: Map<Text, Column>, with_samples: Bool = fa
   }
 
   // Each row becomes one peak.
-  claim if succeeds { last next_row<PeakRow> returned none }
+  claim if succeeds { last decode_next_row<PeakRow> returned none }
   claim if succeeds {
-    rows = next_row<PeakRow>.calls
+    rows = decode_next_row<PeakRow>.calls
     rows.size == result.size + 1 and every i, peak in result {
       rows[i].result is some(some(row))
         and peak.name == row.peak
@@ -385,10 +230,14 @@ pub fn read_peaks(text: Str, columns: Map<Text, Column>, with_samples: Bool = fa
     }
   }
 
-  tidied = tidy<PeakRow>(text, with_samples)
-  var peaks = List<Peak>(), reader = reader_for(tidied)
-  has_samples = with_samples and reader.names.has("sample")
-  while next_row<PeakRow>(edit reader) is some(row) {
+  var headings = csv.column_names<PeakRow>()
+  file = CsvFile.check_header(text, headings)
+  has_samples = with_samples and check_for_samples(file.headings)
+  if has_samples { headings.push(sample_heading) }
+
+  mended = file.check_rows_and_mend(headings)
+  var peaks = List<Peak>(), reader = csv_file.decoding_reader(mended)
+  while decode_next_row<PeakRow>(edit reader) is some(row) {
     invariant csv.Reader.decode<SampleCell>.calls.size == if has_samples { peaks.size } else { 0 }
 
     line = reader.line
