@@ -1,6 +1,7 @@
 // Picks the compounds that are candidates on all of an unknown's phases, and scores them.
 import ./lookup { Finding }
 import ./ranking { Compound, Polarity }
+import ./results { Result }
 import ./retention { Hundredths, Index }
 import ./unknowns { Measurement, Unknown }
 
@@ -243,25 +244,23 @@ fn undecided_names(outcomes: [Outcome]) -> Set<Text> {
   Set.of(first.keys().filter(name => phases.all(nearest => nearest.has(name))))
 }
 
-// What confirming says of a row. It's `untested` if the row has no candidate, the unknown has fewer
-// than two indices, or only a failed lookup keeps the candidate from being confirmed.
-pub type Standing = confirmed(overall: Int, score: Hundredths) | unconfirmed | untested
-
-// Row number `position` of an unknown's outcome number `outcome`. Both count from 0.
-pub data Row { outcome: Int, position: Int, standing: Standing }
+// A row of the report on one unknown. `outcome_at` is its outcome's position among the unknown's,
+// and `row_at` its own among that outcome's rows.
+pub data Row { outcome_at: Int, row_at: Int, result: Result }
 
 // Confirmed compounds come first, by their numbers.
 fn Row.sort_key(self) -> (Bool, Int, Int, Int) {
-  match @standing {
-    :confirmed(overall, _) => (false, overall, @outcome, @position)
-    :unconfirmed | :untested => (true, 0, @outcome, @position)
+  if @result is :confirmed(overall, _) {
+    (false, overall, @outcome_at, @row_at)
+  } else {
+    (true, 0, @outcome_at, @row_at)
   }
 }
 
 spec fn Row.is_before(self, other: Row) -> Bool {
   was_before =
-    @outcome < other.outcome or (@outcome == other.outcome and @position < other.position)
-  match (@standing, other.standing) {
+    @outcome_at < other.outcome_at or (@outcome_at == other.outcome_at and @row_at < other.row_at)
+  match (@result, other.result) {
     (:confirmed(a, _), :confirmed(b, _)) => a < b or (a == b and was_before)
     (:confirmed(_, _), _) => true
     (_, :confirmed(_, _)) => false
@@ -272,17 +271,19 @@ spec fn Row.is_before(self, other: Row) -> Bool {
 // Whether this is a row of one of `outcomes`. If its candidate is one of `confirmed`, it has that
 // compound's number and score.
 spec fn Row.is_true_to(self, outcomes: [Outcome], confirmed: [Confirmed]) -> Bool {
-  outcome = outcomes.get(@outcome) else return false
+  outcome = outcomes.get(@outcome_at) else return false
   match outcome.finding {
-    :outside_ladder | :lookup_failed(_) | :indexed(_, []) =>
-      @position == 0 and @standing is :untested
-    :indexed(_, candidates) => candidates.get(@position) is some(candidate) and match @standing {
+    :outside_ladder => @row_at == 0 and @result is :outside_ladder
+    :lookup_failed(_) => @row_at == 0 and @result is :lookup_failed
+    :indexed(_, []) => @row_at == 0 and @result is :no_candidates
+    :indexed(_, candidates) => candidates.get(@row_at) is some(candidate) and match @result {
       :confirmed(overall, score) => confirmed.get(overall - 1) is some(compound)
         and compound.name == candidate.name
         and compound.score == score
-      :unconfirmed | :untested => (@standing is :unconfirmed)
+      :unconfirmed | :candidate => (@result is :unconfirmed)
           == (has_two_phases(outcomes) and is_ruled_out(outcomes, candidate.name))
         and every compound in confirmed { compound.name != candidate.name }
+      :outside_ladder | :lookup_failed | :no_candidates => false
     }
   }
 }
@@ -309,38 +310,39 @@ fn unsorted_rows(outcomes: [Outcome], confirmed: [Confirmed]) -> List<Row> {
 
   positions = positions_by_name(confirmed)
   undecided = undecided_names(outcomes)
-  otherwise: Standing = if can_confirm(outcomes) { :unconfirmed } else { :untested }
+  otherwise: Result = if can_confirm(outcomes) { :unconfirmed } else { :candidate }
   var rows = List<Row>()
   for i, outcome in outcomes {
     for position in 0..outcome.finding.row_count() {
       invariant every row in rows {
         row.is_true_to(outcomes, confirmed)
-          and (row.outcome < i or (row.outcome == i and row.position < position))
+          and (row.outcome_at < i or (row.outcome_at == i and row.row_at < position))
       }
 
       invariant has_each_row_once(rows, outcomes[..i])
       invariant every done in 0..position { times_listed(rows, i, done) == 1 }
 
-      standing: Standing = match outcome.finding {
-        :outside_ladder | :lookup_failed(_) | :indexed(_, []) => :untested
+      said: Result = match outcome.finding {
+        :outside_ladder | :lookup_failed(_) | :indexed(_, []) =>
+          results.plain_result(outcome.finding)
         :indexed(_, candidates) => if positions.get(candidates[position].name) is some(at) {
           :confirmed(at + 1, confirmed[at].score)
         } else if undecided.has(candidates[position].name) {
-          :untested
+          :candidate
         } else {
           otherwise
         }
       }
 
-      rows.push(Row { outcome: i, position, standing })
+      rows.push(Row { outcome_at: i, row_at: position, result: said })
     }
   }
 
   rows
 }
 
-spec fn times_listed(rows: [Row], outcome: Int, position: Int) -> Int {
-  rows.count(row => row.outcome == outcome and row.position == position)
+spec fn times_listed(rows: [Row], outcome_at: Int, row_at: Int) -> Int {
+  rows.count(row => row.outcome_at == outcome_at and row.row_at == row_at)
 }
 
 spec fn has_each_row_once(rows: [Row], outcomes: [Outcome]) -> Bool {

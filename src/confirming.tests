@@ -63,8 +63,8 @@ test "compounds are ordered by printed score, and then by name" {
   ]) == ["z 0.00", "Z 0.03", "a 0.03", "b 0.03"]
 }
 
-fn described_rows(outcomes: [Outcome]) -> List<(Int, Int, Standing)> {
-  rows_of(outcomes).map(row => (row.outcome, row.position, row.standing))
+fn described_rows(outcomes: [Outcome]) -> List<(Int, Int, Result)> {
+  rows_of(outcomes).map(row => (row.outcome_at, row.row_at, row.result))
 }
 
 test "each confirmed compound has all its rows together, and the rest keep their order" {
@@ -80,36 +80,37 @@ test "each confirmed compound has all its rows together, and the rest keep their
       (0, 3, :confirmed(2, 30)),
       (2, 2, :confirmed(2, 30)),
       (0, 0, :unconfirmed),
-      (1, 0, :untested),
+      (1, 0, :outside_ladder),
       (2, 1, :unconfirmed),
     ]
 }
 
 test "a candidate is only unconfirmed if there's a second index, even one with no candidates" {
   first = at_1000(:nonpolar, [("a", 1000)])
-  expect described_rows([first, outside()]) == [(0, 0, :untested), (1, 0, :untested)]
-  expect described_rows([first, at_1000(:polar, [])]) == [(0, 0, :unconfirmed), (1, 0, :untested)]
+  expect described_rows([first, outside()]) == [(0, 0, :candidate), (1, 0, :outside_ladder)]
+  expect described_rows([first, at_1000(:polar, [])])
+    == [(0, 0, :unconfirmed), (1, 0, :no_candidates)]
 }
 
 fn failed() -> Outcome { outcome_of("down", :midpolar, :lookup_failed(1000)) }
 
-test "a failed lookup leaves a compound untested, unless another phase rules it out" {
+test "a failed lookup leaves a compound a candidate, unless another phase rules it out" {
   first = at_1000(:nonpolar, [("only here", 1000), ("a", 1001)])
   second = at_1000(:polar, [("a", 1000), ("only there", 1001)])
   expect scores([failed(), first, second]).is_empty()
   expect described_rows([first, failed(), second]) == [
     (0, 0, :unconfirmed),
-    (0, 1, :untested),
-    (1, 0, :untested),
-    (2, 0, :untested),
+    (0, 1, :candidate),
+    (1, 0, :lookup_failed),
+    (2, 0, :candidate),
     (2, 1, :unconfirmed),
   ]
 }
 
 test "a failed lookup isn't taken for a second phase with no candidates" {
   first = at_1000(:nonpolar, [("a", 1000)])
-  expect described_rows([failed()]) == [(0, 0, :untested)]
-  expect described_rows([failed(), first]) == [(0, 0, :untested), (1, 0, :untested)]
+  expect described_rows([failed()]) == [(0, 0, :lookup_failed)]
+  expect described_rows([failed(), first]) == [(0, 0, :lookup_failed), (1, 0, :candidate)]
   expect described_rows([failed(), first, at_1000(:polar, [])])
-    == [(0, 0, :untested), (1, 0, :unconfirmed), (2, 0, :untested)]
+    == [(0, 0, :lookup_failed), (1, 0, :unconfirmed), (2, 0, :no_candidates)]
 }

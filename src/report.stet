@@ -1,9 +1,10 @@
 // Writes the findings as CSV, with a row for each candidate, or one for a peak that has none.
 import csv
 import printf
-import ./confirming { Outcome, Row, Standing }
+import ./confirming { Outcome, Row }
 import ./inputs { Column, Peak }
 import ./lookup { Finding }
+import ./results { Result }
 import ./unknowns { Measurement }
 
 // The plain report writes a peak's rows as it's added. With `confirm`, an unknown's rows depend on
@@ -79,7 +80,8 @@ pub fn Report.finish(edit self) -> Text {
 }
 
 // Whether `cells` are those from "index" to "distance" for a finding's row, counting from 0.
-spec fn shows(cells: [Text], finding: Finding, row: Int, verdict: Str) -> Bool {
+// `if_candidate` is its result if it has a candidate.
+spec fn shows(cells: [Text], finding: Finding, row: Int, if_candidate: Str) -> Bool {
   match finding {
     :outside_ladder => cells == ["", "outside ladder", "", "", "", ""]
     :lookup_failed(index) => cells == ["{index}", "lookup failed", "", "", "", ""]
@@ -87,7 +89,7 @@ spec fn shows(cells: [Text], finding: Finding, row: Int, verdict: Str) -> Bool {
     :indexed(index, candidates) => candidates.get(row) is some(candidate)
       and cells.size == 6
       and cells[0] == "{index}"
-      and cells[1] == verdict
+      and cells[1] == if_candidate
       and cells[2] == signed_decimal(row + 1)
       and cells[3] == printable(candidate.name)
       and cells[4] == "{candidate.index}"
@@ -113,11 +115,13 @@ fn Report.write_peak(edit self, run: Str, peak: Peak, phase: Str, finding: Findi
   claim never uses csv.Writer.write_cell except [Report.write_row]
 
   about = peak_cells(run, peak, phase)
-  for row in 0..finding.row_count() { @write_row(about, finding_cells(finding, row, "candidate")) }
+  for row in 0..finding.row_count() {
+    @write_row(about, finding_cells(finding, row, results.plain_result(finding)))
+  }
 }
 
-// Whether these are the cells that `write_peak` would write, with the sample before and the
-// standing after.
+// Whether these are the cells that `write_peak` would write, with the row's own result, its sample
+// before them, and its number and score after them.
 spec fn shows_row(about_peak: [Text], rest: [Text], outcome: Outcome, row: Row) -> Bool {
   Outcome { measurement, finding } = outcome
   about_peak == [
@@ -128,14 +132,14 @@ spec fn shows_row(about_peak: [Text], rest: [Text], outcome: Outcome, row: Row) 
     measurement.peak.time.text().without_trailing_zeros(),
   ]
     and rest.size == 8
-    and match row.standing {
-      :confirmed(overall, score) => shows(rest[..6], finding, row.position, "confirmed")
+    and match row.result {
+      :confirmed(overall, score) => shows(rest[..6], finding, row.row_at, "confirmed")
         and rest[6] == signed_decimal(overall)
         and rest[7] == "{score}"
       :unconfirmed =>
-        shows(rest[..6], finding, row.position, "unconfirmed") and rest[6] == "" and rest[7] == ""
-      :untested =>
-        shows(rest[..6], finding, row.position, "candidate") and rest[6] == "" and rest[7] == ""
+        shows(rest[..6], finding, row.row_at, "unconfirmed") and rest[6] == "" and rest[7] == ""
+      :outside_ladder | :lookup_failed | :no_candidates | :candidate =>
+        shows(rest[..6], finding, row.row_at, "candidate") and rest[6] == "" and rest[7] == ""
     }
 }
 
@@ -145,7 +149,7 @@ fn Report.write_unknown(edit self, outcomes: [Outcome]) {
   claim Report.write_row.calls.size == confirming.rows_of(outcomes).size
   claim before Report.write_row(_, about_peak, rest) {
     confirming.rows_of(outcomes).get(Report.write_row.calls.size) is some(row)
-      and shows_row(about_peak, rest, outcomes[row.outcome], row)
+      and shows_row(about_peak, rest, outcomes[row.outcome_at], row)
   }
 
   // No other row is written, and none is taken out.
@@ -153,25 +157,19 @@ fn Report.write_unknown(edit self, outcomes: [Outcome]) {
   claim never uses csv.Writer.write_cell except [Report.write_row]
 
   for row in confirming.rows_of(outcomes) {
-    Outcome { measurement, finding } = outcomes[row.outcome]
+    Outcome { measurement, finding } = outcomes[row.outcome_at]
     about = peak_cells(measurement.run, measurement.peak, measurement.phase)
-    found = finding_cells(finding, row.position, verdict_of(row.standing))
+    found = finding_cells(finding, row.row_at, row.result)
     @write_row(
       [printable(measurement.unknown.sample)] + about[..],
-      found[..] + standing_cells(row.standing),
+      found[..] + score_cells(row.result),
     )
   }
 }
 
-table verdict_of(standing: Standing) -> Str {
-  :confirmed(_, _) => "confirmed"
-  :unconfirmed     => "unconfirmed"
-  :untested        => "candidate"
-}
-
 // The cells "overall" and "score".
-fn standing_cells(standing: Standing) -> [Text; 2] {
-  if standing is :confirmed(overall, score) { ["{overall}", "{score}"] } else { ["", ""] }
+fn score_cells(result: Result) -> [Text; 2] {
+  if result is :confirmed(overall, score) { ["{overall}", "{score}"] } else { ["", ""] }
 }
 
 // The cells from "run" to "time".
@@ -184,17 +182,17 @@ fn peak_cells(run: Str, peak: Peak, phase: Str) -> [Text; 4] {
   ]
 }
 
-// The cells from "index" to "distance". `verdict` is the result if the row has a candidate.
-fn finding_cells(finding: Finding, row: Int, verdict: Str) -> [Text; 6] {
+// The cells from "index" to "distance".
+fn finding_cells(finding: Finding, row: Int, result: Result) -> [Text; 6] {
+  text = results.text_of(result)
   match finding {
-    :outside_ladder => ["", "outside ladder", "", "", "", ""]
-    :lookup_failed(index) => ["{index}", "lookup failed", "", "", "", ""]
-    :indexed(index, []) => ["{index}", "no candidates", "", "", "", ""]
+    :outside_ladder => ["", text, "", "", "", ""]
+    :lookup_failed(index) | :indexed(index, []) => ["{index}", text, "", "", "", ""]
     :indexed(index, candidates) => {
       candidate = candidates[row]
       [
         "{index}",
-        verdict,
+        text,
         "{row + 1}",
         printable(candidate.name),
         "{candidate.index}",
