@@ -8,8 +8,9 @@ import ./unknowns { Measurement, Unknown }
 // A measurement that has been looked up.
 pub data Outcome { measurement: Measurement, finding: Finding }
 
-// A failed lookup has an index but lists no compound, so its unknown has none that's confirmed.
 fn Outcome.has_index(self) -> Bool { @finding is :indexed(_, _) | :lookup_failed(_) }
+
+fn Outcome.was_answered(self) -> Bool { @finding is :indexed(_, _) }
 
 // The unknowns are in the order of their first outcomes.
 pub fn by_unknown(outcomes: [Outcome]) -> Map<Unknown, List<Outcome>> {
@@ -21,8 +22,9 @@ pub fn by_unknown(outcomes: [Outcome]) -> Map<Unknown, List<Outcome>> {
   outcomes.group_by(outcome => outcome.measurement.unknown)
 }
 
-// The score is a percentage: 0 for a perfect match, and 100 for the edge of every window.
-pub data Confirmed { name: Text, score: Hundredths }
+// A compound that's a candidate on every phase that was answered. Its score is a percentage: 0 for
+// a perfect match, and 100 for the edge of every window.
+pub data Match { name: Text, score: Hundredths }
 
 // Every window divides this, so a distance is a whole number of these parts of its window, and
 // nothing is rounded until the score.
@@ -95,6 +97,79 @@ fn score_of(name: Str, phases: [Map<Text, Size>]) -> Hundredths? {
   score
 }
 
+// Whether the server answered for one of the phases, and the compound isn't a candidate there.
+spec fn is_ruled_out(outcomes: [Outcome], name: Str) -> Bool {
+  any outcome in outcomes {
+    outcome.finding is :indexed(_, _) and not outcome.lists(name)
+  }
+}
+
+spec fn is_match(outcomes: [Outcome], name: Str) -> Bool {
+  (any outcome in outcomes { outcome.lists(name) }) and not is_ruled_out(outcomes, name)
+}
+
+spec fn is_scored(outcomes: [Outcome], compound: Match) -> Bool {
+  answered = outcomes.filter(outcome => outcome.was_answered())
+  is_mean(compound.score, answered.sum(outcome => outcome.nearest(compound.name)), answered.size)
+}
+
+// Takes the outcomes of one unknown, and returns its matches, best first.
+pub fn matches_of(outcomes: [Outcome]) -> List<Match> {
+  claim every compound in result {
+    is_match(outcomes, compound.name) and is_scored(outcomes, compound)
+  }
+
+  claim every name: Text {
+    if is_match(outcomes, name) {
+      any compound in result { compound.name == name }
+    }
+  }
+
+  claim every i in 0..result.size {
+    every j in i + 1..result.size {
+      (a, b) = (result[i], result[j])
+      a.name != b.name and (a.score < b.score or (a.score == b.score and a.name < b.name))
+    }
+  }
+
+  answered = outcomes.filter(outcome => outcome.was_answered())
+  if answered.is_empty() { return [] }
+
+  phases = answered.map(outcome => outcome.nearest_by_name())
+  prove every name: Text {
+    is_match(outcomes, name) == every nearest in phases { nearest.has(name) }
+  }
+
+  names = phases[0].keys()
+  var matches = List<Match>()
+  for at, name in names {
+    invariant every compound in matches {
+      names[..at].has(compound.name)
+        and is_match(outcomes, compound.name)
+        and is_scored(outcomes, compound)
+    }
+
+    invariant every done in names[..at] {
+      if is_match(outcomes, done) {
+        any compound in matches { compound.name == done }
+      }
+    }
+
+    invariant every i in 0..matches.size {
+      every j in i + 1..matches.size { matches[i].name != matches[j].name }
+    }
+
+    if score_of(name, phases) is some(score) {
+      prove phases.sum(nearest => nearest.get(name) else 0)
+        == answered.sum(outcome => outcome.nearest(name))
+      matches.push(Match { name, score })
+    }
+  }
+
+  matches.sort_by(compound => (compound.score, compound.name[..]))
+  matches
+}
+
 spec fn has_two_phases(outcomes: [Outcome]) -> Bool {
   any a in outcomes {
     any b in outcomes {
@@ -122,69 +197,47 @@ spec fn has_failure(outcomes: [Outcome]) -> Bool {
   any outcome in outcomes { outcome.finding is :lookup_failed(_) }
 }
 
-spec fn is_scored(outcomes: [Outcome], compound: Confirmed) -> Bool {
-  indexed = outcomes.filter(outcome => outcome.has_index())
-  is_mean(compound.score, indexed.sum(outcome => outcome.nearest(compound.name)), indexed.size)
+// Whether `said` is the right result for the candidate `name`, if `matches` are the unknown's.
+spec fn is_result_for(said: Result, name: Str, outcomes: [Outcome], matches: [Match]) -> Bool {
+  match said {
+    :confirmed(overall, score) => is_confirmed(outcomes, name)
+      and matches.get(overall - 1) is some(compound)
+      and compound.name == name
+      and compound.score == score
+    :unconfirmed => has_two_phases(outcomes) and is_ruled_out(outcomes, name)
+    :candidate => not is_confirmed(outcomes, name)
+      and not (has_two_phases(outcomes) and is_ruled_out(outcomes, name))
+    :outside_ladder | :lookup_failed | :no_candidates => false
+  }
 }
 
-// Takes the outcomes of one unknown, and returns its confirmed compounds, best first.
-pub fn confirm(outcomes: [Outcome]) -> List<Confirmed> {
-  claim every compound in result {
-    is_confirmed(outcomes, compound.name) and is_scored(outcomes, compound)
-  }
-
-  claim every name: Text {
-    if is_confirmed(outcomes, name) {
-      any compound in result { compound.name == name }
-    }
+// Crosses an unknown's lists, and returns the result for each of its matches. Any other candidate
+// has been ruled out. Returns none if there aren't two phases to cross.
+pub fn cross(outcomes: [Outcome]) -> Map<Text, Result>? {
+  claim (result is not none) == has_two_phases(outcomes)
+  claim if result is some(by_name) {
+    (every name: Text { by_name.has(name) == is_match(outcomes, name) })
+      and every name, said in by_name { is_result_for(said, name, outcomes, matches_of(outcomes)) }
   }
 
   // Nothing is confirmed while one of the unknown's phases is unchecked.
-  claim if has_failure(outcomes) { result.is_empty() }
+  claim if has_failure(outcomes) and result is some(by_name) {
+    every _, said in by_name { said is not :confirmed(_, _) }
+  }
 
-  claim every i in 0..result.size {
-    every j in i + 1..result.size {
-      (a, b) = (result[i], result[j])
-      a.name != b.name and (a.score < b.score or (a.score == b.score and a.name < b.name))
+  if not can_confirm(outcomes) { return none }
+
+  is_unchecked = outcomes.any(outcome => outcome.finding is :lookup_failed(_))
+  var by_name = Map<Text, Result>()
+  for at, compound in matches_of(outcomes) {
+    by_name[compound.name] = if is_unchecked {
+      :candidate
+    } else {
+      :confirmed(at + 1, compound.score)
     }
   }
 
-  if not can_confirm(outcomes) { return [] }
-
-  indexed = outcomes.filter(outcome => outcome.has_index())
-  phases = indexed.map(outcome => outcome.nearest_by_name())
-  prove every name: Text {
-    is_confirmed(outcomes, name) == every nearest in phases { nearest.has(name) }
-  }
-
-  names = phases[0].keys()
-  var confirmed = List<Confirmed>()
-  for at, name in names {
-    invariant every compound in confirmed {
-      names[..at].has(compound.name)
-        and is_confirmed(outcomes, compound.name)
-        and is_scored(outcomes, compound)
-    }
-
-    invariant every done in names[..at] {
-      if is_confirmed(outcomes, done) {
-        any compound in confirmed { compound.name == done }
-      }
-    }
-
-    invariant every i in 0..confirmed.size {
-      every j in i + 1..confirmed.size { confirmed[i].name != confirmed[j].name }
-    }
-
-    if score_of(name, phases) is some(score) {
-      prove phases.sum(nearest => nearest.get(name) else 0)
-        == indexed.sum(outcome => outcome.nearest(name))
-      confirmed.push(Confirmed { name, score })
-    }
-  }
-
-  confirmed.sort_by(compound => (compound.score, compound.name[..]))
-  confirmed
+  by_name
 }
 
 // Whether the outcome's candidates were picked from `known`, as `lookup.identify` claims.
@@ -210,7 +263,7 @@ pub proof fn confirmed_when_in_every_window(
   name: Text,
 ) {
   require known.size == outcomes.size, every i, outcome in outcomes { outcome.is_from(known[i]) }
-  claim confirm(outcomes).any(compound => compound.name == name)
+  claim (cross(outcomes) is some(by_name) and by_name.get(name) is some(:confirmed(_, _)))
     == (has_two_phases(outcomes) and every i, outcome in outcomes {
       outcome.finding is :outside_ladder or outcome.has_in_window(known[i], name)
     })
@@ -218,30 +271,6 @@ pub proof fn confirmed_when_in_every_window(
   prove every i, outcome in outcomes {
     outcome.lists(name) == outcome.has_in_window(known[i], name)
   }
-}
-
-// Whether the server answered for one of the phases, and the compound isn't a candidate there.
-spec fn is_ruled_out(outcomes: [Outcome], name: Str) -> Bool {
-  any outcome in outcomes {
-    outcome.finding is :indexed(_, _) and not outcome.lists(name)
-  }
-}
-
-// Returns the candidates that the unknown's failed lookups would have settled.
-fn undecided_names(outcomes: [Outcome]) -> Set<Text> {
-  claim every name: Text {
-    result.has(name)
-      == (has_failure(outcomes)
-        and (any outcome in outcomes { outcome.lists(name) })
-        and not is_ruled_out(outcomes, name))
-  }
-
-  if not outcomes.any(outcome => outcome.finding is :lookup_failed(_)) { return Set() }
-
-  answered = outcomes.filter(outcome => outcome.finding is :indexed(_, _))
-  phases = answered.map(outcome => outcome.nearest_by_name())
-  first = phases.first() else return Set()
-  Set.of(first.keys().filter(name => phases.all(nearest => nearest.has(name))))
 }
 
 // A row of the report on one unknown. `outcome_at` is its outcome's position among the unknown's,
@@ -268,73 +297,46 @@ spec fn Row.is_before(self, other: Row) -> Bool {
   }
 }
 
-// Whether this is a row of one of `outcomes`. If its candidate is one of `confirmed`, it has that
-// compound's number and score.
-spec fn Row.is_true_to(self, outcomes: [Outcome], confirmed: [Confirmed]) -> Bool {
+// Whether this is a row of one of `outcomes`, with the right result.
+spec fn Row.is_true_to(self, outcomes: [Outcome], matches: [Match]) -> Bool {
   outcome = outcomes.get(@outcome_at) else return false
   match outcome.finding {
     :outside_ladder => @row_at == 0 and @result is :outside_ladder
     :lookup_failed(_) => @row_at == 0 and @result is :lookup_failed
     :indexed(_, []) => @row_at == 0 and @result is :no_candidates
-    :indexed(_, candidates) => candidates.get(@row_at) is some(candidate) and match @result {
-      :confirmed(overall, score) => confirmed.get(overall - 1) is some(compound)
-        and compound.name == candidate.name
-        and compound.score == score
-      :unconfirmed | :candidate => (@result is :unconfirmed)
-          == (has_two_phases(outcomes) and is_ruled_out(outcomes, candidate.name))
-        and every compound in confirmed { compound.name != candidate.name }
-      :outside_ladder | :lookup_failed | :no_candidates => false
-    }
+    :indexed(_, candidates) => candidates.get(@row_at) is some(candidate)
+      and is_result_for(@result, candidate.name, outcomes, matches)
   }
 }
 
-fn positions_by_name(confirmed: [Confirmed]) -> Map<Text, Size> {
-  claim every compound in confirmed { result.has(compound.name) }
-  claim every name, i in result { i < confirmed.size and confirmed[i].name == name }
-
-  var positions = Map<Text, Size>()
-  for i, compound in confirmed { positions[compound.name] = i }
-  positions
+// `crossed` is what `cross` returned for the finding's unknown.
+fn result_of(finding: Finding, row_at: Int, crossed: Map<Text, Result>?) -> Result {
+  if crossed is some(by_name) and finding is :indexed(_, candidates) and not candidates.is_empty() {
+    by_name.get(candidates[row_at].name) else :unconfirmed
+  } else {
+    results.plain_result(finding)
+  }
 }
 
 // Returns the rows in the order that they have without `--confirm`.
-fn unsorted_rows(outcomes: [Outcome], confirmed: [Confirmed]) -> List<Row> {
-  proved require every name: Text {
-    if is_confirmed(outcomes, name) {
-      any compound in confirmed { compound.name == name }
-    }
-  }
-
-  claim every row in result { row.is_true_to(outcomes, confirmed) }
+fn unsorted_rows(outcomes: [Outcome]) -> List<Row> {
+  claim every row in result { row.is_true_to(outcomes, matches_of(outcomes)) }
   claim has_each_row_once(result, outcomes)
 
-  positions = positions_by_name(confirmed)
-  undecided = undecided_names(outcomes)
-  otherwise: Result = if can_confirm(outcomes) { :unconfirmed } else { :candidate }
+  crossed = cross(outcomes)
   var rows = List<Row>()
-  for i, outcome in outcomes {
-    for position in 0..outcome.finding.row_count() {
+  for outcome_at, outcome in outcomes {
+    for row_at in 0..outcome.finding.row_count() {
       invariant every row in rows {
-        row.is_true_to(outcomes, confirmed)
-          and (row.outcome_at < i or (row.outcome_at == i and row.row_at < position))
+        row.is_true_to(outcomes, matches_of(outcomes))
+          and (row.outcome_at < outcome_at
+            or (row.outcome_at == outcome_at and row.row_at < row_at))
       }
 
-      invariant has_each_row_once(rows, outcomes[..i])
-      invariant every done in 0..position { times_listed(rows, i, done) == 1 }
+      invariant has_each_row_once(rows, outcomes[..outcome_at])
+      invariant every done in 0..row_at { times_listed(rows, outcome_at, done) == 1 }
 
-      said: Result = match outcome.finding {
-        :outside_ladder | :lookup_failed(_) | :indexed(_, []) =>
-          results.plain_result(outcome.finding)
-        :indexed(_, candidates) => if positions.get(candidates[position].name) is some(at) {
-          :confirmed(at + 1, confirmed[at].score)
-        } else if undecided.has(candidates[position].name) {
-          :candidate
-        } else {
-          otherwise
-        }
-      }
-
-      rows.push(Row { outcome_at: i, row_at: position, result: said })
+      rows.push(Row { outcome_at, row_at, result: result_of(outcome.finding, row_at, crossed) })
     }
   }
 
@@ -355,11 +357,11 @@ spec fn has_each_row_once(rows: [Row], outcomes: [Outcome]) -> Bool {
 pub fn rows_of(outcomes: [Outcome]) -> List<Row> {
   // No row is lost or repeated, and none is invented.
   claim has_each_row_once(result, outcomes)
-  claim every row in result { row.is_true_to(outcomes, confirm(outcomes)) }
+  claim every row in result { row.is_true_to(outcomes, matches_of(outcomes)) }
 
   claim every i in 1..result.size { not result[i].is_before(result[i - 1]) }
 
-  var rows = unsorted_rows(outcomes, confirm(outcomes))
+  var rows = unsorted_rows(outcomes)
   rows.sort_by(row => row.sort_key())
   rows
 }

@@ -14,8 +14,17 @@ fn at_1000(polarity: Polarity, entries: [(Str, Index)]) -> Outcome {
 
 fn outside() -> Outcome { outcome_of("other", :midpolar, :outside_ladder) }
 
+// The confirmed compounds, by their numbers.
 fn scores(outcomes: [Outcome]) -> List<Text> {
-  confirm(outcomes).map(compound => "{compound.name} {compound.score}")
+  var found = List<Text>()
+  for name, result in cross(outcomes) else Map() {
+    if result is :confirmed(overall, score) {
+      found.push("{name} {score}")
+      expect overall == found.size
+    }
+  }
+
+  found
 }
 
 test "a compound has to be a candidate on every phase, under the same name" {
