@@ -2,32 +2,12 @@ import client
 import fake_net
 import gzip
 import test_peers
-import ./scripted { reply, respond, with_server }
+import ./scripted {
+  Framing, db5, empty_body, hang_up, kept_open, limonene, outcome, pause, raw_reply, reply,
+  reply_after, reset, respond, silence, then_close, wax, with_server,
+}
 
 with fake_net, Http = client.new_pool(quiet: true)
-
-const wax = Query { phase: "WAX", min: 970, max: 1130 }
-
-fn outcome(edit server: Server, query: Query = wax) -> Text {
-  answer = server.ask(query) catch e { return "{e}" }
-  answer.compounds.map(compound => "{compound.name} {compound.index}").join(", ")
-}
-
-const empty_body = `{"phase":"WAX","compounds":[]}`
-const silence: List<test_peers.Step> = []
-const hang_up: List<test_peers.Step> = [test_peers.Step { action: :close }]
-
-fn reply_after(ms: Int) -> List<test_peers.Step> { test_peers.response_steps(ms, 200, empty_body) }
-
-// A reply after which the server leaves the connection open.
-fn kept_alive() -> List<test_peers.Step> {
-  [test_peers.send(10, "HTTP/1.1 200 OK\r\ncontent-length: {empty_body.size}\r\n\r\n{empty_body}")]
-}
-
-fn pause(seconds: Int, status: Int = 429) -> List<test_peers.Step> {
-  head = "HTTP/1.1 {status} Any\r\nretry-after: {seconds}\r\ncontent-length: 0\r\n\r\n"
-  [test_peers.send(10, head)]
-}
 
 test "a reply's indices are rounded to hundredths, and its other fields are ignored" {
   compounds = `{"name":"Camphene","index":1071,"cas":"79-92-5"},{"name":"Hexanal","index":1083.456}`
@@ -76,7 +56,6 @@ test "an impossible index is refused" {
 }
 
 test "a busy or broken server is tried three times" {
-  reset: List<test_peers.Step> = [test_peers.Step { action: :reset }]
   _ = with_server([respond(503), reset, reply("WAX")], server => {
     expect outcome(edit server) == ""
   })
@@ -105,12 +84,6 @@ test "a try gets 10 s" {
   expect 10_000 <= requests[1].at_ms - requests[0].at_ms <= 10_600
 }
 
-test "a server that never answers is tried three times" {
-  _ = with_server([silence, silence, silence], server => {
-    expect server.ask(wax) fails :call_failed(_)
-  })
-}
-
 test "a request gets 2 minutes in all" {
   _ = with_server([pause(115), reply_after(4800)], server => { expect outcome(edit server) == "" })
 
@@ -128,15 +101,6 @@ test "a pause that's past the 2 minutes isn't waited for, or cut short" {
     expect server.ask(wax) fails :call_failed(_)
     expect Clock.monotonic() - start < 1s
   })
-}
-
-test "a pause that came with a request's last try holds back the next request" {
-  requests = with_server([respond(503), respond(503), pause(60), reply("WAX")], server => {
-    expect server.ask(wax) fails :call_failed(_)
-    expect outcome(edit server) == ""
-  })
-
-  expect requests[3].at_ms - requests[2].at_ms >= 60_000
 }
 
 test "a later request isn't sent while over 2 minutes of a pause are left, and says why" {
@@ -225,9 +189,10 @@ test "a request waits out a pause of up to 2 minutes, and then has 2 minutes of 
 }
 
 test "a pause may be given as a date" {
-  head =
-    "HTTP/1.1 {each(Busy.all).status} Any\r\nretry-after: Fri, 01 Jan 2100 00:00:00 GMT\r\n\r\n"
-  _ = with_server([send_and_close(head)], server => {
+  sent = raw_reply(each(Busy.all).status, "", :by_closing, [
+    "retry-after: Fri, 01 Jan 2100 00:00:00 GMT",
+  ])
+  _ = with_server([then_close(sent)], server => {
     expect server.ask(wax) fails :call_failed(_)
     expect server.ask(wax) fails :paused
   })
@@ -242,7 +207,6 @@ test "neither the rate nor a pause is taken out of a request's 2 minutes" {
 }
 
 test "each request has all its tries and keeps to the rate, however many failed before it" {
-  reset: List<test_peers.Step> = [test_peers.Step { action: :reset }]
   script = List.filled(45, each(respond(503), respond(429), reset, silence)) + [reply("WAX")]
   requests = with_server(script, 1, server => {
     for _ in 0..15 { expect server.ask(wax) fails :call_failed(_) }
@@ -258,23 +222,16 @@ test "each request has its retries, however many needed one before it" {
 }
 
 test "a request that's lost on a kept connection counts as a try, and against the rate" {
-  requests = with_server([kept_alive(), hang_up, hang_up, hang_up], 1, server => {
-    expect outcome(edit server) == ""
-    expect server.ask(wax) fails :call_failed(_)
-  })
+  requests = with_server(
+    [kept_open(raw_reply(200, empty_body)), hang_up, hang_up, hang_up],
+    1,
+    server => {
+      expect outcome(edit server) == ""
+      expect server.ask(wax) fails :call_failed(_)
+    },
+  )
 
   for i in 1..requests.size { expect requests[i].at_ms - requests[i - 1].at_ms >= 1000 }
-}
-
-test "the third failure is final" {
-  _ = with_server([respond(503), respond(503), respond(503)], server => {
-    expect server.ask(wax) fails :call_failed(_)
-  })
-}
-
-test "a server that asks for a pause gets it" {
-  requests = with_server([pause(7), reply("WAX")], server => { expect outcome(edit server) == "" })
-  expect requests[1].at_ms - requests[0].at_ms >= 7000
 }
 
 test "a 429 that asks for no pause holds back the next try or request for a second" {
@@ -333,82 +290,47 @@ test "whatever is slow or fails, no second at the server holds more than the rat
   for i in rate..requests.size { expect requests[i].at_ms - requests[i - rate].at_ms >= 1000 }
 }
 
-// A reply with no length, whose end is marked only by the server closing the connection.
-fn until_closed(body: Str) -> List<test_peers.Step> {
-  [test_peers.send(10, "HTTP/1.0 200 OK\r\n\r\n{body}")] + hang_up
-}
-
-test "a connection that's lost in a reply with no length is tried again" {
-  _ = with_server([until_closed(`{"phase":"WAX","comp`), until_closed(empty_body)], server => {
-    expect outcome(edit server) == ""
-  })
-}
-
-type Framing = by_length | chunked | by_closing
-
-fn framed(status: Int, body: Str, framing: Framing) -> Text {
-  "HTTP/1.1 {status} Any\r\n" + match framing {
-    :by_length => "content-length: {body.size}\r\n\r\n{body}"
-    :chunked => "transfer-encoding: chunked\r\n\r\n{body.size.hex(1)}\r\n{body}\r\n0\r\n\r\n"
-    :by_closing => "\r\n{body}"
-  }
-}
-
-fn send_and_close(bytes: [u8]) -> List<test_peers.Step> {
-  [test_peers.Step { action: :send(copy bytes) }] + hang_up
-}
-
 test "a reply that's cut off at any byte is asked for again, however its end is marked" {
   body = each("", "\u{feff}", "\u{feff}\r\n ")
     + `{"phase":"WAX","compounds":[{"name":"α-Pinene","index":1025}]}`
-  sent = "HTTP/1.1 200 OK\r\n" + match each(Framing.all) {
-    :by_length => "content-length: {body.size}\r\n\r\n{body}"
-    :chunked => "transfer-encoding: chunked\r\n\r\n{body.size.hex(1)}\r\n{body}\r\n0"
-    :by_closing => "\r\n{body}"
-  }
+  framing = each(Framing.all)
+  sent = raw_reply(200, body, framing)
 
-  start = test_peers.Step { action: :send(copy sent.bytes[..each(1..sent.size)]) }
-  _ = with_server([[start] + hang_up, until_closed(body)], server => {
-    expect outcome(edit server) == "α-Pinene 1025.00"
-  })
+  // A chunked body is whole once the 0 that ends it has come.
+  whole = if framing is :chunked { sent.size - "\r\n\r\n".size } else { sent.size }
+  script = [then_close(sent[..each(1..whole)]), then_close(raw_reply(200, body, :http_1_0))]
+  _ = with_server(script, server => { expect outcome(edit server) == "α-Pinene 1025.00" })
 }
 
 test "a whole reply is read at once, whatever is around its JSON and however its end is marked" {
   body = each("", "\u{feff}") + each("", " \r\n\t") + limonene + each("", "\n")
-  _ = with_server([send_and_close(framed(200, body, each(Framing.all)))], server => {
+  _ = with_server([then_close(raw_reply(200, body, each(Framing.all)))], server => {
     expect outcome(edit server, db5) == "Limonene 1030.00"
   })
 }
 
 test "a reply with no length that's whole but wrong isn't asked for again" {
   body = each("", "\u{feff}") + each(`{"phase":"WAX"}`, "<html>")
-  _ = with_server([until_closed(body)], server => { expect server.ask(wax) fails :wrong_form(_) })
+  _ = with_server([then_close(raw_reply(200, body, :http_1_0))], server => {
+    expect server.ask(wax) fails :wrong_form(_)
+  })
 }
 
 test "a reply that's cut off three times fails" {
-  _ = with_server(List.filled(3, until_closed(`{"phase":"WAX","compounds":[]`)), server => {
+  sent = raw_reply(200, empty_body.trim_suffix("\}"), :http_1_0)
+  _ = with_server(List.filled(3, then_close(sent)), server => {
     expect server.ask(wax) fails :call_failed(_)
   })
 }
 
+const in_gzip = "content-encoding: gzip"
+
 test "a busy server is tried again after its pause, though its gzip is cut off and has no length" {
-  head = "HTTP/1.1 {each(503, 429)} Busy\r\nretry-after: 5\r\ncontent-encoding: gzip\r\n\r\n"
-  cut_off = send_and_close(concat([head, gzip.compress("<html>Busy</html>")[..15]]))
+  page = gzip.compress("<html>Busy</html>")
+  cut_off =
+    then_close(raw_reply(each(503, 429), page[..15], :by_closing, ["retry-after: 5", in_gzip]))
   requests = with_server([cut_off, reply("WAX")], server => { expect outcome(edit server) == "" })
   expect requests[1].at_ms - requests[0].at_ms >= 5000
-}
-
-// A reply that says it's gzip, as its head and what follows. `body` is sent as it is.
-fn labelled_gzip(status: Int, body: [u8], framing: Framing, more: Str = "") -> (Text, List<u8>) {
-  head = "HTTP/1.1 {status} Any\r\ncontent-encoding: gzip\r\n{more}"
-  match framing {
-    :by_length => ("{head}content-length: {body.size}\r\n\r\n", copy body)
-    :chunked => (
-      "{head}transfer-encoding: chunked\r\n\r\n",
-      concat(["{body.size.hex(1)}\r\n", body, "\r\n0\r\n\r\n"]),
-    )
-    :by_closing => ("{head}\r\n", copy body)
-  }
 }
 
 type Ending = closed | reset | stalled
@@ -422,14 +344,15 @@ test "a busy server gets three tries and each of its pauses, whatever follows it
   ending: Ending,
 ) {
   body = if is_packed { gzip.compress(page) } else { copy page }
-  (head, whole) = labelled_gzip(busy.status, body, framing, "retry-after: 15\r\n")
-  var rest = copy whole
+  (head, whole) =
+    raw_reply(busy.status, body, framing, [in_gzip, "retry-after: 15"]).cut_bytes("\r\n\r\n")
+  var rest = copy (whole else panic("a blank line ends the headers"))
   if damage is some((position, new_byte)) and not rest.is_empty() {
     at = Int(position) % rest.size
     if new_byte is some(byte) { rest[at] = byte } else { rest.truncate(at) }
   }
 
-  refusal = [test_peers.Step { action: :send(concat([head, rest])) }] + match ending {
+  refusal = [test_peers.Step { action: :send(concat([head, "\r\n\r\n", rest])) }] + match ending {
     :closed => hang_up
     :reset => [test_peers.Step { after_ms: 10, action: :reset }]
     :stalled => silence
@@ -449,9 +372,9 @@ test "an answer in gzip is unpacked, however it's labelled, split or padded" {
     gzip.compress(limonene.bytes[..9]) + gzip.compress(limonene.bytes[9..]),
     concat([gzip.compress(limonene), "\r\n"]),
   )
-  (head, rest) = labelled_gzip(200, body, each(Framing.all))
-  sent = concat([head.replace("gzip", each("gzip", "GZIP", "x-gzip")), rest])
-  _ = with_server([send_and_close(sent)], server => {
+  label = "content-encoding: {each("gzip", "GZIP", "x-gzip")}"
+  sent = raw_reply(200, body, each(Framing.all), [label])
+  _ = with_server([then_close(sent)], server => {
     expect outcome(edit server, db5) == "Limonene 1030.00"
   })
 }
@@ -459,8 +382,8 @@ test "an answer in gzip is unpacked, however it's labelled, split or padded" {
 test "an answer whose gzip is cut off or mislabelled is never read, but is asked for again" {
   packed = gzip.compress(limonene)
   body = each(packed[..15], packed[..packed.size - 1], limonene.bytes)
-  (head, rest) = labelled_gzip(200, body, each(Framing.all))
-  _ = with_server(List.filled(3, send_and_close(concat([head, rest]))), server => {
+  sent = raw_reply(200, body, each(Framing.all), [in_gzip])
+  _ = with_server(List.filled(3, then_close(sent)), server => {
     expect outcome(edit server, db5).contains("the body is damaged, ends early or isn't gzip")
   })
 }
@@ -468,8 +391,7 @@ test "an answer whose gzip is cut off or mislabelled is never read, but is asked
 test "whole gzip around JSON that's cut off is asked for again" {
   whole = "\u{feff}{limonene}"
   script = [whole.first_bytes(whole.size - 5), whole].map(body => {
-    (head, rest) = labelled_gzip(200, gzip.compress(body), :by_closing)
-    send_and_close(concat([head, rest]))
+    then_close(raw_reply(200, gzip.compress(body), :by_closing, [in_gzip]))
   })
 
   _ = with_server(script, server => { expect outcome(edit server, db5) == "Limonene 1030.00" })
@@ -502,42 +424,25 @@ test "any other 2xx fails at once with its status, even if its body is cut off" 
   framing: Framing,
   is_cut_off: Bool,
 ) {
-  sent = framed(status, empty_body, framing)
+  sent = raw_reply(status, empty_body, framing)
   end = if is_cut_off { sent.size - 10 } else { sent.size }
-  _ = with_server([send_and_close(sent.bytes[..end])], server => {
+  _ = with_server([then_close(sent[..end])], server => {
     expect outcome(edit server).contains("{status}")
   })
 }
 
-const limonene = `{"phase":"DB-5","compounds":[{"name":"Limonene","index":1030}]}`
-const db5 = Query { phase: "DB-5", min: 989, max: 1110 }
-
-test "a reply with a byte-order mark and no length is read" {
-  _ = with_server([until_closed("\u{feff}{limonene}")], server => {
-    expect outcome(edit server, db5) == "Limonene 1030.00"
-  })
-}
-
-test "a reply with a byte-order mark that stops ten bytes short is asked for again" {
-  whole = "\u{feff}{limonene}"
-  _ = with_server(
-    [until_closed(whole.first_bytes(whole.size - 10)), until_closed(whole)],
-    server => { expect outcome(edit server, db5) == "Limonene 1030.00" },
-  )
-}
-
 test "every redirect gives its status and says what to check, and isn't followed" {
   status = each(300..400)
-  sent = "HTTP/1.1 {status} Moved\r\nlocation: /elsewhere\r\ncontent-length: 0\r\n\r\n"
-  _ = with_server([send_and_close(sent)], server => {
+  sent = raw_reply(status, "", :by_length, ["location: /elsewhere"])
+  _ = with_server([then_close(sent)], server => {
     expect outcome(edit server)
       == "the server responded with {status}, but redirects aren't followed, so check REFERENCE_URL"
   })
 }
 
 test "a redirect that's cut off each time is still reported as a redirect" {
-  sent = framed(302, "It has moved.", :by_length)
-  _ = with_server(List.filled(3, send_and_close(sent.trim_suffix("."))), server => {
+  sent = raw_reply(302, "It has moved.", :by_length)
+  _ = with_server(List.filled(3, then_close(sent[..sent.size - 1])), server => {
     expect outcome(edit server).contains("302, but redirects aren't followed")
   })
 }
@@ -552,15 +457,15 @@ test "a value of the wrong kind is reported by its place, wherever it is" {
     (`{"phase":"WAX","compounds":[{"name":?,"index":1083}]}`, `"compounds[0].name"`),
     (`{"phase":"WAX","compounds":[{"name":"Hexanal","index":?}]}`, `"compounds[0].index"`),
   )
-  sent = framed(200, body.replace("?", each("null", "true")), each(Framing.all))
-  _ = with_server([send_and_close(sent)], server => {
+  sent = raw_reply(200, body.replace("?", each("null", "true")), each(Framing.all))
+  _ = with_server([then_close(sent)], server => {
     expect outcome(edit server) == "{wrong_form}, at {place}"
   })
 }
 
 test "a reply that isn't the right object at all isn't in README.md's form either" {
-  sent = framed(200, each("null", "[]", "\{\}", "<html>"), each(Framing.all))
-  _ = with_server([send_and_close(sent)], server => {
+  sent = raw_reply(200, each("null", "[]", "\{\}", "<html>"), each(Framing.all))
+  _ = with_server([then_close(sent)], server => {
     expect outcome(edit server).starts_with(wrong_form)
   })
 }

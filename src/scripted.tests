@@ -2,10 +2,16 @@
 import fake_net
 import test_peers { Step, with_peers }
 import ./pacing { RequestsPerSecond }
-import ./reference { Server }
+import ./reference { Query, Server }
 
 // A request that reached the server. `target` is its path and query.
 pub data Request { at_ms: Int, target: Text }
+
+// Two queries, and the body of an answer to each.
+pub const wax = Query { phase: "WAX", min: 970, max: 1130 }
+pub const empty_body = `{"phase":"WAX","compounds":[]}`
+pub const db5 = Query { phase: "DB-5", min: 989, max: 1110 }
+pub const limonene = `{"phase":"DB-5","compounds":[{"name":"Limonene","index":1030}]}`
 
 pub fn respond(status: Int, body: Str = "") -> List<Step> {
   test_peers.response_steps(10, status, body)
@@ -13,6 +19,49 @@ pub fn respond(status: Int, body: Str = "") -> List<Step> {
 
 pub fn reply(phase: Str, compounds: Str = "") -> List<Step> {
   respond(200, `{"phase":"` + phase + `","compounds":[` + compounds + "]\}")
+}
+
+pub fn reply_after(ms: Int) -> List<Step> { test_peers.response_steps(ms, 200, empty_body) }
+
+pub const silence: List<Step> = []
+pub const hang_up: List<Step> = [Step { action: :close }]
+pub const reset: List<Step> = [Step { action: :reset }]
+
+// How the end of a reply's body is marked. In HTTP/1.0, that's by closing the connection too.
+pub type Framing = by_length | chunked | by_closing | http_1_0
+
+// Returns a reply's bytes, for a test to send whole or damaged. Each of `headers` is one line.
+pub fn raw_reply(
+  status: Int,
+  body: [u8],
+  framing: Framing = :by_length,
+  headers: [Str] = [],
+) -> List<u8> {
+  version = if framing is :http_1_0 { "1.0" } else { "1.1" }
+  head = "HTTP/{version} {status} Any\r\n" + headers.map(header => "{header}\r\n").join("")
+  match framing {
+    :by_length => concat(["{head}content-length: {body.size}\r\n\r\n", body])
+    :chunked => concat([
+      "{head}transfer-encoding: chunked\r\n\r\n{body.size.hex(1)}\r\n",
+      body,
+      "\r\n0\r\n\r\n",
+    ])
+    :by_closing | :http_1_0 => concat(["{head}\r\n", body])
+  }
+}
+
+pub fn then_close(bytes: [u8]) -> List<Step> { [Step { action: :send(copy bytes) }] + hang_up }
+
+pub fn kept_open(bytes: [u8]) -> List<Step> { [Step { after_ms: 10, action: :send(copy bytes) }] }
+
+pub fn pause(seconds: Int, status: Int = 429) -> List<Step> {
+  kept_open(raw_reply(status, "", :by_length, ["retry-after: {seconds}"]))
+}
+
+// Asks the server, and returns the reply's compounds or the failure's message.
+pub fn outcome(edit server: Server, query: Query = wax) -> Text {
+  answer = server.ask(query) catch e { return "{e}" }
+  answer.compounds.map(compound => "{compound.name} {compound.index}").join(", ")
 }
 
 // Runs `program` against a server that answers each request with the next of `script`, and returns
