@@ -54,6 +54,14 @@ pub fn then_close(bytes: [u8]) -> List<Step> { [Step { action: :send(copy bytes)
 
 pub fn kept_open(bytes: [u8]) -> List<Step> { [Step { after_ms: 10, action: :send(copy bytes) }] }
 
+// The statuses that can ask for a pause.
+pub table Busy | status: Int {
+  too_many     | 429
+  bad_gateway  | 502
+  unavailable  | 503
+  timeout      | 504
+}
+
 pub fn pause(seconds: Int, status: Int = 429) -> List<Step> {
   kept_open(raw_reply(status, "", :by_length, ["retry-after: {seconds}"]))
 }
