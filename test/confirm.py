@@ -1,42 +1,26 @@
-#!/usr/bin/env python3
-# Runs the built tool, $PROGRAM, with --confirm on many unknowns, and on one with very long lists.
+#!/usr/bin/env -S python3 -B
+# Runs the built tool with --confirm on many unknowns, and on one with very long lists.
 import collections
 import csv
 import io
 import math
-import os
-import pathlib
 import random
-import subprocess
-import sys
 from fractions import Fraction
 
-project = pathlib.Path(__file__).resolve().parent.parent
-sys.dont_write_bytecode = True
-sys.path.insert(0, str(project / "example"))
-import server
+from harness import look_up, serve, write_ladders, write_run
 
 WINDOWS = {"nonpolar": 10, "midpolar": 20, "polar": 30}
 
-# Each phase and column is named for its polarity. Each alkane elutes at its index.
-pathlib.Path("ladders.csv").write_text(
-    "column,phase,polarity,carbons,time\n"
-    + "".join(f"{p},{p},{p},{carbons},{carbons * 100}\n" for p in WINDOWS for carbons in (8, 25))
-)
+# Each phase is named for its polarity.
+write_ladders({polarity: polarity for polarity in WINDOWS}, [8, 25])
 library = {}
-queries = server.start(int(os.environ["PORT"]), library)
+queries = serve(library)
 
 
 def report(*options):
     """Returns the rows of the report on run.csv, and the requests that it took."""
     queries.clear()
-    done = subprocess.run(
-        [os.environ["PROGRAM"], *options, "--rate", "1000", "--ladders", "ladders.csv", "run.csv"],
-        env={**os.environ, "REFERENCE_URL": os.environ["URL"]},
-        capture_output=True,
-        text=True,
-        timeout=60,
-    )
+    done = look_up(*options, "--rate", "1000")
     assert (done.returncode, done.stderr) == (0, ""), done.stderr
     return list(csv.reader(io.StringIO(done.stdout)))[1:], list(queries)
 
@@ -68,8 +52,7 @@ def crossed(rows):
 
 def check(peaks):
     """Compares the two reports on `peaks`, and returns how many rows are confirmed."""
-    lines = "".join(f"{column},{name},{time:.2f}\n" for column, name, time in peaks)
-    pathlib.Path("run.csv").write_text("column,peak,time\n" + lines)
+    write_run((column, name, f"{time:.2f}") for column, name, time in peaks)
     plain, plain_queries = report()
     unknowns = collections.defaultdict(list)
     for row in plain:

@@ -1,35 +1,18 @@
-#!/usr/bin/env python3
-# Runs the built tool, $PROGRAM, against the example's server over a real socket.
+#!/usr/bin/env -S python3 -B
+# Runs the built tool against the example's server over a real socket.
 import csv
 import io
 import os
 import pathlib
-import subprocess
-import sys
 
-project = pathlib.Path(__file__).resolve().parent.parent
-sys.dont_write_bytecode = True
-sys.path.insert(0, str(project / "example"))
-import server
+from harness import NO_SERVER, PROJECT, example_server, look_up, run, serve, write_ladders, write_run
 
 # The large phase has a compound at each whole index from C8 to C40.
 large = [(f"compound {index}", index) for index in range(800, 4001)]
-queries = server.start(int(os.environ["PORT"]), {**server.LIBRARY, "large": large})
-
-
-def run(*arguments, folder=".", url=os.environ["URL"]):
-    return subprocess.run(
-        [os.environ["PROGRAM"], *arguments],
-        cwd=folder,
-        env={**os.environ, "REFERENCE_URL": url},
-        capture_output=True,
-        text=True,
-        timeout=120,
-    )
-
+queries = serve({**example_server.LIBRARY, "large": large})
 
 example = ["--ladders", "example/ladders.csv", "example/oil.csv"]
-done = run(*example, folder=project)
+done = run(*example, folder=PROJECT)
 assert (done.returncode, done.stderr) == (0, ""), done
 assert done.stdout == """\
 run,peak,phase,time,index,result,rank,candidate,reference,distance
@@ -43,7 +26,7 @@ example/oil.csv,u4,WAX,2.5,1050.00,candidate,2,alpha-Pinene,1025.00,25.00
 """, done.stdout
 assert [query["phase"] for query in queries] == ["DB-5", "WAX"], queries
 
-done = run("--confirm", "--ladders", "example/ladders.csv", "example/paired.csv", folder=project)
+done = run("--confirm", "--ladders", "example/ladders.csv", "example/paired.csv", folder=PROJECT)
 assert (done.returncode, done.stderr) == (0, ""), done
 assert done.stdout == """\
 sample,run,peak,phase,time,index,result,rank,candidate,reference,distance,overall,score
@@ -55,7 +38,7 @@ oil,example/paired.csv,u1,DB-5,6.61,1030.50,unconfirmed,3,p-Cymene,1025.00,5.50,
 oil,example/paired.csv,u2,DB-5,7.96,1098.00,candidate,1,Linalool,1099.00,1.00,,
 """, done.stdout
 
-done = run("--keep-going", "--ladders", "example/ladders.csv", "example/mixed.csv", folder=project)
+done = run("--keep-going", "--ladders", "example/ladders.csv", "example/mixed.csv", folder=PROJECT)
 assert done.returncode == 3 and done.stderr == """\
 peak-lookup: can't look up u1 of example/mixed.csv on DB-17: the server doesn't know that phase, or its URL is wrong (404)
 """, done
@@ -66,27 +49,23 @@ example/mixed.csv,u2,DB-5,7.96,1098.00,candidate,1,Linalool,1099.00,1.00
 example/mixed.csv,u3,DB-17,2.5,1150.00,lookup failed,,,,
 """, done.stdout
 
-# Nothing listens on the next port.
-done = run(*example, folder=project, url=f"http://127.0.0.1:{int(os.environ['PORT']) + 1}")
+done = run(*example, folder=PROJECT, url=NO_SERVER)
 assert (done.returncode, done.stdout) == (3, ""), done
 
 # Two files whose names aren't UTF-8 are two samples, though they're printed alike.
 latin_names = [b"\xe4l.csv", b"\xf6l.csv"]
 for name in latin_names:
     pathlib.Path(os.fsdecode(name)).write_text("column,peak,time\nA,u1,20\n")
-done = run("--confirm", "--ladders", project / "example/ladders.csv", *latin_names)
+done = run("--confirm", "--ladders", PROJECT / "example/ladders.csv", *latin_names)
 assert (done.returncode, done.stderr) == (0, ""), done
 assert done.stdout.splitlines()[1:] == ["\ufffdl.csv,\ufffdl.csv,u1,DB-5,20,,outside ladder,,,,,,"] * 2
 
-# 32,000 peaks, in a scattered order. Each alkane elutes at its index, so a peak's index is its time.
+# 32,000 peaks, in a scattered order.
 tenths = [8000 + i * 7919 % 32_000 for i in range(32_000)]
-pathlib.Path("ladders.csv").write_text(
-    "column,phase,polarity,carbons,time\n"
-    + "".join(f"A,large,nonpolar,{carbons},{carbons * 100}\n" for carbons in range(8, 41))
-)
-pathlib.Path("run.csv").write_text("column,peak,time\n" + "".join(f"A,{t},{t / 10}\n" for t in tenths))
+write_ladders({"large": "nonpolar"}, range(8, 41))
+write_run(("large", t, t / 10) for t in tenths)
 queries.clear()
-done = run("--ladders", "ladders.csv", "--rate", "100", "run.csv")
+done = look_up("--rate", "100")
 assert (done.returncode, done.stderr) == (0, ""), done.stderr
 assert len(queries) == 32, len(queries)
 
@@ -102,6 +81,6 @@ assert [(row["peak"], row["candidate"], row["distance"]) for row in rows] == exp
 # A whole sheet of cleared rows, with a mistake in its last one.
 sheet = "column,peak,time,area\n" + ",,,\n" * ((1 << 20) - 2)
 pathlib.Path("run.csv").write_text(sheet + "B,u,1000,\n")
-done = run("--ladders", "ladders.csv", "run.csv")
+done = look_up()
 assert (done.returncode, done.stdout) == (1, ""), done
 assert done.stderr == "peak-lookup: run.csv: line 1048576: column B has no ladder\n", done.stderr
