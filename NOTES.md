@@ -34,14 +34,14 @@
 ### Requests
 - Peaks are looked up in the order of the files and their rows. The cache lasts for one command.
 - A request that timed out counts as ended, though the network may still deliver it later.
-- A request is also tried again after a timeout or a lost connection, even in the middle of a reply. A status from 201 to 299 isn't tried again, even if its body was cut off. Any 3xx counts as a redirect, and is only tried again if it was cut off.
+- Besides a busy status, a request is tried again after a timeout or a lost connection, even in the middle of a reply. A status from 201 to 299 isn't tried again, even if its body was cut off. Any 3xx counts as a redirect, and is only tried again if it was cut off.
 - The limit on a reply's size applies once it's decompressed.
 - Retry-After may be seconds or a date, and seconds are counted from the end of its reply. A 429 that asks for no pause gets one of 1 s.
 
 ### With `--confirm`
 - A file's name is a sample just as it was given, so a.csv and ./a.csv are two samples, and a `sample` cell that says a.csv is the first of them.
 - Samples, peaks and compounds are matched by their exact names, before those are made safe to print.
-- If an unknown is on one phase twice, the message is about the first row that repeats an earlier one. A mistake of another kind in any file is reported before it.
+- An unknown that's on one phase twice makes a bad file, and the message is about the first row that repeats an earlier one. A mistake of another kind in any file is reported before it.
 - A measurement outside its ladder takes no part in confirming. One that has an index but no candidates does, so nothing is confirmed.
 - A score uses the printed distances. It's rounded once, and halves go up. Confirmed compounds are numbered by that printed score.
 - Unknowns are in the order of their first rows, whatever those rows' results are.
