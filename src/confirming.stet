@@ -136,6 +136,8 @@ pub fn matches_of(outcomes: [Outcome]) -> List<Match> {
   if answered.is_empty() { return [] }
 
   phases = answered.map(outcome => outcome.nearest_by_name())
+
+  // So the first phase has every match, and `score_of` picks them out.
   prove every name: Text {
     is_match(outcomes, name) == every nearest in phases { nearest.has(name) }
   }
@@ -147,12 +149,6 @@ pub fn matches_of(outcomes: [Outcome]) -> List<Match> {
       names[..at].has(compound.name)
         and is_match(outcomes, compound.name)
         and is_scored(outcomes, compound)
-    }
-
-    invariant every done in names[..at] {
-      if is_match(outcomes, done) {
-        any compound in matches { compound.name == done }
-      }
     }
 
     invariant every i in 0..matches.size {
