@@ -75,7 +75,8 @@ pub fn report_on(
 
   claim if succeeds { Report.finish returned result }
 
-  // Only a repeat or a failed lookup stops it, and no failure is forgotten.
+  // Only a failed lookup stops it, or a repeat with `confirm`, and no failure is forgotten.
+  claim if not confirm { check_for_repeats never called }
   claim fails == (check_for_repeats failed _ or lookups.must_stop())
   claim lookups.follows_from(old lookups)
 
