@@ -115,9 +115,8 @@ fn Report.write_peak(edit self, run: Str, peak: Peak, phase: Str, finding: Findi
   claim never uses csv.Writer.write_cell except [Report.write_row]
 
   about = peak_cells(run, peak, phase)
-  for row in 0..finding.row_count() {
-    @write_row(about, finding_cells(finding, row, results.plain_result(finding)))
-  }
+  plain = results.plain_result(finding)
+  for row in 0..finding.row_count() { @write_row(about, finding_cells(finding, row, plain)) }
 }
 
 // Whether these are the cells that `write_peak` would write, with the row's own result, its sample
