@@ -121,7 +121,8 @@ test "a busy server gets three tries and each of its pauses, whatever follows it
 
   refusal = [test_peers.Step { action: :send(concat([head, "\r\n\r\n", rest])) }] + match ending {
     :closed => hang_up
-    :reset => [test_peers.Step { after_ms: 10, action: :reset }]
+    // The simulated network may send the headers slowly, and a reset would lose the rest of them.
+    :reset => [test_peers.Step { after_ms: 1000, action: :reset }]
     :stalled => silence
   }
 
